@@ -33,7 +33,42 @@ test "reads every kind of line" {
 
 test "reads a file from a Windows editor" { expect parse("\u{feff}sky 5\r\n").design.sky == 5 }
 
+fn low_corners(text: Str) -> List<Cell> { parse(text).design.blocks.map(block => block.region.low) }
+
+test "each kind of group copies its blocks" {
+  body = "\ncarve 1..2 3..4 0..1\nend"
+  expect low_corners("repeat 3 1 0 -1" + body) == [Cell(1, 3, 0), Cell(2, 3, -1), Cell(3, 3, -2)]
+  expect low_corners("mirror y" + body) == [Cell(1, 3, 0), Cell(1, -4, 0)]
+  expect low_corners("around 3" + body) == [Cell(1, 3, 0), Cell(3, -2, 0), Cell(-2, -4, 0)]
+}
+
+test "groups nest, and leave the blocks outside them alone" {
+  corners = low_corners("""
+    carve 9..10 0..1 0..1
+    mirror x
+      repeat 2 2 0 0
+        carve 1..2 0..1 0..1
+      end
+    end
+    """)
+  expect corners.map(corner => corner.x) == [9, 1, 3, -2, -4]
+}
+
+test "landings that share a name are numbered" {
+  scene = parse("landing rim 0..1 0..1 0\nrepeat 2 0 0 -3\nlanding step 0..1 0..1 -3\nend")
+  expect scene.landings.map(landing => "{landing.name} at {landing.region.low.z}").join(", ")
+    == "rim at 0, step 1 at -3, step 2 at -6"
+}
+
+test "repeats can't multiply without limit" {
+  expect mistake_in("repeat 1000000 0 0 0\nmirror x\ncarve 0..1 0..1 0..1\nend\nend")
+    == "5: this makes more than 1,000,000 blocks and landings"
+}
+
 test mistake_in {
+  "end"                              => "1: there's no group to end"
+  "mirror x\naround 2\nend"          => "1: this group has no end"
+  "mirror up"                        => "1: expected x, y or z, but found up"
   "\nwall"                           => "2: unknown keyword wall"
   "stone"                            => "1: expected the stone's name"
   "stone a #12345"                   => "1: expected a color such as #d9b382, but found #12345"
