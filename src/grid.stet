@@ -1,0 +1,91 @@
+// The built structure: what fills each cell once all the blocks have been laid and carved.
+import ./design { Color, Design }
+import ./space { Cell, Direction, Face, Region }
+
+pub type Fill = air | stone(Color) | water(Color)
+
+// `bounds` leaves one cell of air around the structure, so every exposed face's cell is inside it.
+pub type Grid { pub readonly bounds: Region, fills: List<Fill> }
+
+pub table GridError | message: Str {
+  no_blocks         | "the scene has no blocks"
+  too_many_cells    | "the structure spans more than 250,000,000 cells"
+  too_many_faces    | "the structure has more than 4,000,000 exposed faces"
+}
+
+const max_cells = 250_000_000  // These take a gigabyte.
+const max_faces = 4_000_000    // The light on this many adds up to less than an Int can hold.
+
+pub fn Grid.new(design: Design) -> Grid {
+  site = site_of(design) else fail GridError.no_blocks
+  bounds = site.grown(1)
+  cells = cell_count(bounds) else fail GridError.too_many_cells
+  var grid = Grid { bounds, fills: List.filled(cells, Fill.air) }
+  for block in design.blocks {
+    fill: Fill = if block.stone is some(color) { :stone(color) } else { :air }
+    block.region.overlap(site).each_cell(cell => { grid.fills[index_in(bounds, cell)] = fill })
+  }
+
+  if design.water is some(water) {
+    Region { ..site, high: Cell { ..site.high, z: water.level } }.each_cell(cell => {
+      edit fill = grid.fills[index_in(bounds, cell)]
+      if fill is :air { fill = :water(water.color) }
+    })
+  }
+
+  grid
+}
+
+pub fn Grid.fill_at(self, cell: Cell) -> Fill {
+  if @bounds.has(cell) { @fills[index_in(@bounds, cell)] } else { :air }
+}
+
+pub fn Grid.is_open(self, cell: Cell) -> Bool { @fill_at(cell) is :air }
+
+pub fn Grid.is_exposed(self, face: Face) -> Bool {
+  @is_open(face.cell) and not @is_open(face.cell_behind())
+}
+
+pub fn Grid.color_of(self, face: Face) -> Color {
+  match @fill_at(face.cell_behind()) {
+    :stone(color) | :water(color) => color
+    :air => panic("only an exposed face has a color")
+  }
+}
+
+pub fn Grid.exposed_faces(self) -> List<Face> {
+  var faces = List<Face>()
+  @bounds.each_cell(cell => {
+    if not @is_open(cell) { return }
+    for facing in Direction.all {
+      if @is_exposed(Face { cell, facing }) { faces.push(Face { cell, facing }) }
+    }
+
+    if faces.size > max_faces { fail GridError.too_many_faces }
+  })
+
+  faces
+}
+
+// The region that holds all the stone, raised to the water level if that is higher.
+fn site_of(design: Design) -> Region? {
+  var site = (try design.blocks.first_where(block => block.stone is not none)).region
+  for block in design.blocks {
+    if block.stone is not none { site = site.joined(block.region) }
+  }
+
+  if design.water is some(water) { site.high.z = max(site.high.z, water.level) }
+  site
+}
+
+// Returns none if there are more than max_cells.
+fn cell_count(region: Region) -> Size? {
+  extent = region.extent()
+  count = try (try extent.x.checked_mul(extent.y)).checked_mul(extent.z)
+  if count <= max_cells { count } else { none }
+}
+
+fn index_in(bounds: Region, cell: Cell) -> Int {
+  extent = bounds.extent()
+  ((cell.z - bounds.low.z) * extent.y + cell.y - bounds.low.y) * extent.x + cell.x - bounds.low.x
+}

@@ -1,0 +1,45 @@
+import ./samples { Hole, cube_with, design_of, pit }
+
+const white = Color { red: 255, green: 255, blue: 255 }
+const blue = Color { red: 0, green: 0, blue: 255 }
+
+test "later blocks replace earlier ones, and carving outside the stone adds nothing" {
+  grid = Grid(design_of("""
+    stone blue #0000ff
+    block white 0..3 0..1 0..1
+    block blue 1..3 0..1 0..1
+    carve 2..99 -99..99 0..1
+    """))
+  expect [0, 1, 2].map(x => grid.fill_at(Cell(x, 0, 0))) == [:stone(white), :stone(blue), :air]
+  expect grid.bounds == Region { low: Cell(-1, -1, -1), high: Cell(4, 2, 2) }
+  expect grid.exposed_faces().size == 10
+}
+
+test "water fills the open cells below its level, and its surface is a face" {
+  grid = Grid(design_of(pit + "water 1 #0000ff"))
+  expect grid.fill_at(Cell(0, 0, 0)) == :water(blue)
+  expect grid.fill_at(Cell(1, 0, 0)) == :stone(white)
+  expect grid.color_of(Face { cell: Cell(0, 0, 1), facing: :up }) == blue
+  expect Grid(design_of(pit + "water -9")).is_open(Cell(0, 0, 0))
+  expect Grid(design_of(pit + "water 9 #0000ff")).fill_at(Cell(1, 1, 8)) == :water(blue)
+}
+
+test "each stone cell shows six faces, less one for each stone beside it" (holes: List<Hole>) {
+  var stones = List<(Int, Int, Int)>()
+  for at in 0..64 {
+    (x, y, z) = (at % 4, at / 4 % 4, at / 16)
+    if not holes.has(Hole { x, y, z }) { stones.push((x, y, z)) }
+  }
+
+  expected = stones.sum(
+    a => 6 - stones.count(b => (a.0 - b.0).abs() + (a.1 - b.1).abs() + (a.2 - b.2).abs() == 1)
+  )
+  expect Grid(design_of(cube_with(holes))).exposed_faces().size == expected
+}
+
+test "refuses a structure that is empty or vast" {
+  expect Grid(design_of("carve 0..1 0..1 0..1")) fails GridError.no_blocks
+  expect Grid(design_of("block white 0..999 0..999 0..999")) fails GridError.too_many_cells
+  far_apart = "repeat 9 999999 999999 999999\nblock white 0..1 0..1 0..1\nend"
+  expect Grid(design_of(far_apart)) fails GridError.too_many_cells
+}
