@@ -1,0 +1,60 @@
+// Follows straight lines through the grid. All light, and every camera, goes through `cast`.
+import vectors { Vec3, vec3 }
+import ./grid { Grid }
+import ./space { Cell, Direction, Face }
+
+pub type Vector = Vec3<F64>
+
+pub fn to_vector(cell: Cell) -> Vector { vec3(F64(cell.x), F64(cell.y), F64(cell.z)) }
+
+pub data Ray { origin: Vector, direction: Vector }
+
+pub fn Ray.at(self, distance: F64) -> Vector { @origin + @direction.scale(distance) }
+
+pub data Hit { face: Face, point: Vector }
+
+// The cell walls that a ray crosses along one axis: how far it is to the next, and between each
+// two.
+data Crossings { next: F64, spacing: F64, facing: Direction }
+
+// `offset` is the ray's origin, measured from the low side of its cell.
+fn crossings(offset: F64, speed: F64, if_rising: Direction, if_falling: Direction) -> Crossings {
+  spacing = 1.0 / speed.abs()
+  if speed > 0.0 {
+    return Crossings { next: (1.0 - offset) * spacing, spacing, facing: if_rising }
+  }
+
+  next = if speed < 0.0 { offset * spacing } else { F64.infinity() }
+  Crossings { next, spacing, facing: if_falling }
+}
+
+fn Crossings.advance(edit self) -> (F64, Direction) {
+  distance = @next
+  @next += @spacing
+  (distance, @facing)
+}
+
+// Returns the first face that a ray meets after its origin in the open cell `start`, or none if it
+// leaves the structure. Floats only choose which wall of the cell comes next. The ray then goes
+// through that one wall, so no rounding can slip it between two stones that meet at an edge.
+pub fn cast(grid: Grid, start: Cell, ray: Ray) -> Hit? {
+  offset = ray.origin - to_vector(start)
+  var x = crossings(offset.x, ray.direction.x, :west, :east)
+  var y = crossings(offset.y, ray.direction.y, :south, :north)
+  var z = crossings(offset.z, ray.direction.z, :down, :up)
+  var cell = start
+  loop {
+    (distance, facing) = if x.next < y.next and x.next < z.next {
+      x.advance()
+    } else if y.next < z.next {
+      y.advance()
+    } else {
+      z.advance()
+    }
+
+    face = Face { cell, facing }
+    cell = face.cell_behind()
+    if not grid.bounds.has(cell) { return none }
+    if not grid.is_open(cell) { return Hit { face, point: ray.at(distance) } }
+  }
+}
