@@ -1,0 +1,86 @@
+// The light that comes straight from the sun and the sky, and where it changes sharply.
+import parallel
+import vectors { vec3 }
+import ./design { Design, Sun }
+import ./fan { Fan }
+import ./grid { Grid }
+import ./patch { Patch, divide, face_width }
+import ./ray { Ray, Vector, cast, to_vector }
+
+// How many times a face may be quartered.
+pub type Splits = Int where 0 <= it <= 4
+
+// Every probe of the sky uses the same rays, so a difference between two points isn't noise.
+const sky_probe = Fan(64, 0)
+
+// Divides the exposed faces into patches, which are smallest along sharp changes in the daylight.
+pub fn make_patches(grid: Grid, design: Design, splits: Splits) -> List<Patch> {
+  finest = face_width >> splits
+  pieces = parallel.map(grid.exposed_faces(), face => {
+    divide(face, patch => patch.width > finest and changes_sharply(grid, design, patch))
+  })
+
+  pieces.flat_map(patches => patches)
+}
+
+// The average lux that the sun casts on a patch.
+pub fn sunlight(grid: Grid, sun: Sun, patch: Patch) -> F64 {
+  (lit, samples) = count_sunlit(grid, sun, patch)
+  if lit == 0 { 0.0 } else { F64(sun.lux) * slant(sun, patch) * F64(lit) / F64(samples) }
+}
+
+fn changes_sharply(grid: Grid, design: Design, patch: Patch) -> Bool {
+  if design.sun is some(sun) and sun.lux > 0 {
+    (lit, samples) = count_sunlit(grid, sun, patch)
+    if 0 < lit < samples { return true }
+  }
+
+  design.sky > 0 and has_sky_edge(grid, patch)
+}
+
+// True if one quarter sees half as much sky again as another, and a tenth of the whole sky more.
+fn has_sky_edge(grid: Grid, patch: Patch) -> Bool {
+  var least = sky_probe.count, most = 0
+  for quarter in patch.split() {
+    origin = quarter.point(0.5, 0.5)
+    var seen = 0
+    for number in 0..sky_probe.count {
+      direction = sky_probe.direction(patch.face.facing, number)
+      if direction.z > 0.0 and cast(grid, patch.face.cell, Ray { origin, direction }) is none {
+        seen += 1
+      }
+    }
+
+    (least, most) = (min(least, seen), max(most, seen))
+  }
+
+  2 * most >= 3 * least and 10 * (most - least) >= sky_probe.count
+}
+
+// Tries a lattice of points on the patch. Returns how many see the sun, and how many there are.
+fn count_sunlit(grid: Grid, sun: Sun, patch: Patch) -> (Int, Int) {
+  across = max(patch.width / 2, 2)
+  if slant(sun, patch) <= 0.0 { return (0, across * across) }
+
+  direction = toward(sun)
+  var lit = 0
+  for at in 0..across * across {
+    origin =
+      patch.point((F64(at % across) + 0.5) / F64(across), (F64(at / across) + 0.5) / F64(across))
+    if cast(grid, patch.face.cell, Ray { origin, direction }) is none { lit += 1 }
+  }
+
+  (lit, across * across)
+}
+
+// The cosine of the sun's angle from the patch's normal.
+fn slant(sun: Sun, patch: Patch) -> F64 { toward(sun).dot(to_vector(patch.face.facing.normal)) }
+
+fn toward(sun: Sun) -> Vector {
+  (bearing, elevation) = (F64(sun.bearing).to_radians(), F64(sun.elevation).to_radians())
+  direction =
+    vec3(bearing.sin() * elevation.cos(), bearing.cos() * elevation.cos(), elevation.sin())
+
+  // The sine of 180 degrees comes out just above 0, but a sun due south doesn't light east walls.
+  direction.map(part => if part.abs() < 1e-12 { 0.0 } else { part })
+}
