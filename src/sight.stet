@@ -1,0 +1,79 @@
+// Finds what each patch can see: which other patches, and how much of the sky.
+//
+// Rays start at the receiver, so a dim gallery is sampled as well as a sunlit stair. They're then
+// filed under the patch that they end on, which divides its light among them. That way the shares
+// add up to what it has to give, however the rays happened to fall.
+import parallel
+import ./exchange { Link, Outlook }
+import ./fan { Fan }
+import ./grid { Grid }
+import ./mesh { Mesh }
+import ./patch { face_width }
+import ./ray { cast }
+
+// How many rays a whole face casts. A patch of half the width casts half as many, for a quarter of
+// the area, so the area that a ray stands for is in proportion to its patch's width.
+pub type Rays = Int
+  where 64 <= it <= 65_536 and it % face_width == 0, "has to be a multiple of 16, from 64 to 65536"
+
+pub data Sight {
+  outlooks: List<Outlook>,
+  sky_shares: List<F64>,  // 1 for open, level ground
+}
+
+pub data TooManyLinks {}
+
+// Patches look around in batches, so that few rays are held both before and after they're filed.
+const batch_size = 8192
+
+pub fn survey(grid: Grid, mesh: Mesh, rays: Rays, max_links: Size) -> Sight {
+  count = mesh.patches.size
+  var sight = Sight { outlooks: List.filled(count, Outlook {}), sky_shares: [] }, links = 0
+  while sight.sky_shares.size < count {
+    first = sight.sky_shares.size
+    views = parallel.filled_by(
+      min(batch_size, count - first),
+      at => look_around(grid, mesh, first + at, rays),
+    )
+    links += views.sum(view => view.seen.size)
+    if links > max_links { fail TooManyLinks {} }
+    for view in views { sight.add(view) }
+  }
+
+  sight
+}
+
+// Where one patch's rays ended.
+data View {
+  seen: List<u32> = [],  // the patch that each one met, if it met any
+  outside: Size = 0,     // how many left the structure
+  sky: Size = 0,         // how many of those were rising
+  weight: u8,            // of each ray
+}
+
+fn look_around(grid: Grid, mesh: Mesh, position: Size, rays: Rays) -> View {
+  patch = mesh.patches[position]
+  fan = Fan(rays / face_width * patch.width, position)
+  var view = View { weight: u8(patch.width) }
+  for number in 0..fan.count {
+    ray = fan.ray(patch, number)
+    if cast(grid, patch.face.cell, ray) is some(hit) {
+      view.seen.push(u32(mesh.struck_by(hit)))
+    } else {
+      view.outside += 1
+      if ray.direction.z > 0.0 { view.sky += 1 }
+    }
+  }
+
+  view
+}
+
+// Files the view of the next patch.
+fn Sight.add(edit self, view: View) {
+  receiver = @sky_shares.size
+  @sky_shares.push(F64(view.sky) / F64(view.seen.size + view.outside))
+  @outlooks[receiver].outside = view.outside * view.weight
+  for sender in view.seen {
+    @outlooks[sender].links.push(Link { to: u32(receiver), weight: view.weight })
+  }
+}

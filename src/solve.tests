@@ -1,0 +1,113 @@
+import random
+import ./light { brightness, to_lux }
+import ./patch { face_area }
+import ./samples { Hole, cube_with, design_of, pit }
+import ./sight { TooManyLinks }
+import ./space { Cell, Face }
+
+const rough = Quality { rays: 64, splits: 1 }
+const pit_floor = Face { cell: Cell(0, 0, 0), facing: :up }
+
+fn lux_on(solution: Solution, face: Face) -> F64 {
+  var lux = 0.0
+  for at, patch in solution.mesh.patches {
+    if patch.face != face { continue }
+    lux += brightness(channel => {
+      received = solution.light[at][Int(channel)]
+      to_lux(received.sun + received.sky + received.bounced, face_area)
+    })
+  }
+
+  lux
+}
+
+fn is_near(found: F64, expected: F64, tolerance: F64) -> Bool {
+  (found / expected - 1.0).abs() <= tolerance
+}
+
+test "a lone block gets all of the sky on top, half on a side and none below" {
+  (solution, _) =
+    solve(design_of("block white 0..1 0..1 0..1\nsky 1000"), Quality { rays: 1024, splits: 2 })
+  expect is_near(lux_on(solution, Face { cell: Cell(0, 0, 1), facing: :up }), 1000.0, 1e-5)
+  expect is_near(lux_on(solution, Face { cell: Cell(1, 0, 0), facing: :east }), 500.0, 0.01)
+  expect lux_on(solution, Face { cell: Cell(0, 0, -1), facing: :down }) == 0.0
+}
+
+// Inside a cube, each side fills a fifth of each other's view, to three places. So every face gets
+// a fifth of the sky, and nine tenths of a fifth of what each of four others gets.
+test "a cubic pit matches the textbook solution" {
+  (solution, _) = solve(design_of(pit + "sky 1000"), Quality { rays: 4096, splits: 0 })
+  expected = 200.0 / (1.0 - 0.9 * 0.8)
+  expect is_near(lux_on(solution, Face { cell: Cell(0, 0, 0), facing: :east }), expected, 0.01)
+  expect is_near(lux_on(solution, pit_floor), expected, 0.01)
+}
+
+// Drops photons into the pit from a sun in the south, and follows each as it bounces. It has no
+// patches, and shares no code with the solver. Returns how often a photon lands on the floor.
+fn floor_landings_per_photon(elevation: F64) -> F64 {
+  photons = 40_000
+  var rng = random.new(1), landings = 0
+  for _ in 0..photons {
+    var at = [rng.float(), rng.float(), 1.0], heading = [1e-9, elevation.cos(), -elevation.sin()]
+    loop {
+      distances =
+        [0, 1, 2].map(i => ((if heading[i] > 0.0 { 1.0 } else { 0.0 }) - at[i]) / heading[i])
+      axis = distances.find_min_by(distance => distance) else panic("there are three")
+      is_rising = heading[axis] > 0.0
+      if axis == 2 and is_rising { break }
+      if axis == 2 { landings += 1 }
+      if not rng.chance(0.9) { break }
+
+      // A matte bounce is the wall's normal plus a random unit vector.
+      for i in 0..3 {
+        (at[i], heading[i]) = (at[i] + heading[i] * distances[axis], rng.normal())
+      }
+
+      length = (heading[0].powi(2) + heading[1].powi(2) + heading[2].powi(2)).sqrt()
+      heading[axis] += if is_rising { -length } else { length }
+    }
+  }
+
+  F64(landings) / F64(photons)
+}
+
+test "a sunlit pit with split patches agrees with a count of photons" {
+  (solution, _) =
+    solve(design_of(pit + "sky 0\nsun 180 30 2000"), Quality { rays: 4096, splits: 3 })
+  expected = 1000.0 * floor_landings_per_photon(F64(30).to_radians())
+  expect is_near(lux_on(solution, pit_floor), expected, 0.03)
+}
+
+// The holes that daylight can't reach, found by spreading inward from the cube's surface.
+fn sealed_cells(holes: [Hole]) -> List<Cell> {
+  var open = holes.filter(hole => [hole.x, hole.y, hole.z].any(place => place is 0 | 3))
+  for _ in 0..8 {
+    open = holes.filter(
+      a => open.any(b => (a.x - b.x).abs() + (a.y - b.y).abs() + (a.z - b.z).abs() <= 1)
+    )
+  }
+
+  holes.filter(hole => not open.has(hole)).map(hole => Cell(hole.x, hole.y, hole.z))
+}
+
+test "a sealed chamber gets no light, however the stone around it is carved" (holes: List<Hole>) {
+  all_holes = holes + [Hole { x: 2, y: 2, z: 2 }, Hole { x: 3, y: 2, z: 3 }]
+  (solution, _) = solve(design_of(cube_with(all_holes) + "sun 90 45 200000"), rough)
+  sealed = sealed_cells(all_holes)
+  for at, patch in solution.mesh.patches {
+    if sealed.has(patch.face.cell) { expect solution.light[at] == [Received {}; 3] }
+  }
+}
+
+test "colored stone tints the light that it passes on" {
+  design = design_of("stone red #ff0000\nblock red -1..2 -1..2 -1..1\ncarve 0..1 0..1 0..1")
+  (solution, _) = solve(design, rough)
+  expect solution.light.any(light => light[0].bounced > 0)
+  expect solution.light.all(light => light[1].bounced == 0 and light[2].bounced == 0)
+}
+
+test "a survey stops before its links fill the memory" {
+  design = design_of(pit)
+  grid = Grid(design)
+  expect survey(grid, Mesh(make_patches(grid, design, 0)), 64, 100) fails TooManyLinks {}
+}
