@@ -1,0 +1,71 @@
+// The file that holds a solution: a signature, a checksum, and then a Saved.
+import bytes { Bytes }
+import crc
+import ./design { Design }
+import ./grid { Grid }
+import ./light { PatchLight }
+import ./mesh { Mesh }
+import ./patch { Patch, divide }
+import ./solve { Solution }
+
+const signature = "stepwell light 1\n"
+
+// The whole design is kept, and not a hash of it, so no change to it can go unnoticed.
+data Saved { design: Design, patches: List<Patch>, light: List<PatchLight> }
+  where patches.size == light.size
+
+Saved is Bytes { is_saved = true }
+
+pub table Unusable | message: Str {
+  not_light        | "isn't a saved solution"
+  damaged          | "is damaged: solve the scene again"
+  blocks_changed   | "is out of date, because the blocks or their colors have changed: solve the scene again"
+  water_changed    | "is out of date, because the water has changed: solve the scene again"
+  daylight_changed | "is out of date, because the sun or the sky has changed: solve the scene again"
+}
+
+pub fn encode(solution: Solution) -> List<u8> {
+  body = bytes.encode(Saved {
+    design: solution.design,
+    patches: solution.mesh.patches,
+    light: solution.light,
+  })
+
+  concat([signature, crc.crc32(0, body).be_bytes(), body])
+}
+
+pub fn decode(file: [u8], design: Design) -> Solution {
+  // A solution is only ever loaded for the very blocks, water and daylight that it was saved with.
+  claim if succeeds {
+    read_saved(file).design == design and result.light == read_saved(file).light
+  }
+
+  saved = read_saved(file)
+  if saved.design.blocks != design.blocks { fail Unusable.blocks_changed }
+  if saved.design.water != design.water { fail Unusable.water_changed }
+  if saved.design != design { fail Unusable.daylight_changed }
+
+  grid = Grid(design)
+  if not covers_exactly(saved.patches, grid) { fail Unusable.damaged }
+  Solution { design, grid, mesh: Mesh(saved.patches), light: saved.light }
+}
+
+fn read_saved(file: [u8]) -> Saved {
+  rest = file.strip_prefix(signature) else fail Unusable.not_light
+  checksum = rest.be32(0) else fail Unusable.damaged
+  if crc.crc32(0, rest[4..]) != checksum { fail Unusable.damaged }
+  bytes.try_decode<Saved>(rest[4..]) else fail Unusable.damaged
+}
+
+// True if the patches are what dividing each exposed face in turn could have made.
+fn covers_exactly(patches: [Patch], grid: Grid) -> Bool {
+  known = Set.of(patches)
+  var rest = patches
+  for face in grid.exposed_faces() {
+    expected = divide(face, patch => not known.has(patch))
+    if rest.first_items(expected.size) != expected { return false }
+    rest = rest[expected.size..]
+  }
+
+  rest.is_empty()
+}

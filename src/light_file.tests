@@ -1,0 +1,40 @@
+import ./samples { design_of, pit }
+import ./solve { Quality, solve }
+
+const sunny_pit = pit + "sun 200 50 1000\n"
+
+fn solved() -> Solution {
+  solve(design_of(sunny_pit), Quality { rays: 64, splits: 1 }).0
+}
+
+test "a solution reads back, whatever happens to the scene's comments and landings" {
+  solution = solved()
+  loaded = decode(encode(solution), design_of(sunny_pit + "// new\nlanding floor 0..1 0..1 0"))
+  expect loaded.light == solution.light and loaded.mesh.patches == solution.mesh.patches
+}
+
+test "any change that the light depends on makes it invalid" {
+  file = encode(solved())
+  expect decode(file, design_of(sunny_pit + "carve 1..2 1..2 0..1")) fails Unusable.blocks_changed
+  recolored = sunny_pit.replace("block white", "stone cream #fffffe\nblock cream")
+  expect decode(file, design_of(recolored)) fails Unusable.blocks_changed
+  expect decode(file, design_of(sunny_pit + "water 1")) fails Unusable.water_changed
+  expect decode(file, design_of(sunny_pit + "sky 1")) fails Unusable.daylight_changed
+  expect decode(file, design_of(pit)) fails Unusable.daylight_changed
+}
+
+test "a file with a changed bit or a missing end is refused" (position: u16, is_cut: Bool) {
+  var file = encode(solved())
+  at = signature.size + Int(position) % (file.size - signature.size)
+  if is_cut { file.truncate(at) } else { file[at] ^= 1 }
+  expect decode(file, design_of(sunny_pit)) fails Unusable.damaged
+}
+
+test "a file whose patches don't cover the faces is refused, even with a good checksum" {
+  solution = solved()
+  (patches, light) = (solution.mesh.patches, solution.light)
+  short = Solution { ..solution, mesh: Mesh(patches[1..]), light: light[1..] }
+  long = Solution { ..solution, mesh: Mesh(patches + patches), light: light + light }
+  expect decode(encode(short), solution.design) fails Unusable.damaged
+  expect decode(encode(long), solution.design) fails Unusable.damaged
+}
