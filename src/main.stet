@@ -4,15 +4,16 @@ import io
 import system
 import ./daylight { Splits }
 import ./grid { GridError }
-import ./light_file
+import ./light_file { Unusable }
 import ./report
 import ./scene { Scene }
 import ./sight { Rays, TooManyLinks }
-import ./solve { Quality, solve }
+import ./solve { Quality, Solution, solve }
 
 // Bounces daylight down a stepwell. Solve the light once, and then look at it as often as you like.
 type Command =
-  | solve(SolveOptions)  // work out the light in SCENE, and save it as LIGHT
+  | solve(SolveOptions)        // work out the light in SCENE, and save it as LIGHT
+  | landings(LandingsOptions)  // print the brightness of each landing
 
 Command is cli.Cli
 
@@ -24,6 +25,10 @@ data SolveOptions {
 }
 
 SolveOptions is cli.Cli { scene as "SCENE", light as "LIGHT" }
+
+data LandingsOptions { scene: cli.File, light: cli.File }
+
+LandingsOptions is cli.Cli { scene as "SCENE", light as "LIGHT" }
 
 // Something that the user can put right.
 data Refusal { message: Text }
@@ -49,6 +54,7 @@ fn refuse(message: Str) -> u8 { io.report(1, "stepwell: {system.unquoted_line(me
 fn run(command: Command) {
   match command {
     :solve(options) => run_solve(options)
+    :landings(options) => run_landings(options)
   }
 }
 
@@ -58,6 +64,19 @@ fn run_solve(options: SolveOptions) {
   (solution, ledgers) = solve(design, Quality { rays: options.rays, splits: options.splits })
   io.save(options.light.path(), light_file.encode(solution))
   io.write_stdout(report.summary(solution, ledgers))
+}
+
+fn run_landings(options: LandingsOptions) {
+  described = read_scene(options.scene)
+  solution = load(options.light, described)
+  if described.landings.is_empty() { fail Refusal("{options.scene.text()} names no landings") }
+  io.write_stdout(report.landings_table(solution, described.landings))
+}
+
+fn load(file: cli.File, described: Scene) -> Solution {
+  light_file.decode(io.read(file.path()), described.design) catch Unusable(reason) {
+    fail Refusal("{file.text()} {reason.message}")
+  }
 }
 
 fn read_scene(file: cli.File) -> Scene {

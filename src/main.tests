@@ -65,3 +65,20 @@ test "solve explains what it can't do, and saves nothing" with scenarios {
 test "whatever fails, a solution is saved whole or not at all" with scenarios {
   with_tool(() => check_all_or_nothing(solve_well))
 }
+
+test "landings prints each one's brightness" with scenarios {
+  with_tool(() => {
+    expect run_command(solve_well).exit_code == 0
+
+    // The rim gets 10,000 lux from the sky, and 80,000 times the sine of 60 degrees from the sun.
+    expect run_command("landings well light").stdout == """
+      landing  height   brightness  of open ground    sun    sky  bounced
+      rim           1   79,282 lux          100.0%  87.4%  12.6%     0.0%
+      floor        -1  under water
+
+      """
+    write_file("well", well.replace("landing", "// landing"))
+    expect run_command("landings well light") == refusal("well names no landings")
+    expect run_command("landings well well") == refusal("well isn't a saved solution")
+  })
+}

@@ -1,7 +1,10 @@
 // The text that the commands print.
+import unicode
 import ./exchange { Ledger }
+import ./landings { Measurement, measure, open_ground_lux }
 import ./light { Flux, brightness }
 import ./patch { face_area }
+import ./scene { Landing }
 import ./solve { Solution }
 
 pub fn summary(solution: Solution, ledgers: [Ledger]) -> Text {
@@ -24,3 +27,35 @@ fn percent(ledgers: [Ledger], part: fn(Ledger) -> Flux) -> Text {
     / brightness(channel => F64(ledgers[Int(channel)].entered))
   "{(100.0 * share).to_fixed(3)}%"
 }
+
+pub fn landings_table(solution: Solution, landings: [Landing]) -> Text {
+  var rows: List<List<Text>> = [
+    ["landing", "height", "brightness", "of open ground", "sun", "sky", "bounced"],
+  ]
+  for landing in landings {
+    measurement = measure(solution, landing)
+    var row: List<Text> = [landing.name, "{landing.region.low.z}", describe(measurement)]
+    if measurement is :dry(reading) and reading.lux() > 0.0 {
+      row.push(share_of(reading.lux(), open_ground_lux(solution.design)))
+      for part in [reading.sun, reading.sky, reading.bounced] {
+        row.push(share_of(part, reading.lux()))
+      }
+    }
+
+    rows.push(row)
+  }
+
+  unicode.format_table(rows, [:left, :right, :right, :right, :right, :right, :right])
+}
+
+// Only a landing with no light at all is said to have 0 lux.
+pub fn describe(measurement: Measurement) -> Text {
+  match measurement {
+    :dry(reading) if 0.0 < reading.lux() < 1.0 => "<1 lux"
+    :dry(reading) => "{reading.lux().to_fixed(0).with_commas()} lux"
+    :under_water => "under water"
+    :no_floor => "no open floor"
+  }
+}
+
+fn share_of(part: F64, whole: F64) -> Text { "{(100.0 * part / whole).to_fixed(1)}%" }

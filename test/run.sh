@@ -14,3 +14,7 @@ SCENE
 
 "$PROGRAM" solve shaft.well shaft.light > out
 grep -q '^Divided 3,056 faces' out
+
+"$PROGRAM" landings shaft.well shaft.light > out
+grep -Eq '^bottom +-18 +[1-9][0-9,]+ lux' out
+grep -Eq '^vault +-10 +0 lux$' out

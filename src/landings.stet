@@ -1,0 +1,54 @@
+// Measures the brightness of each landing from a solution.
+import ./design { Design }
+import ./light { Flux, Received, brightness, to_lux }
+import ./patch { Patch }
+import ./scene { Landing }
+import ./solve { Solution }
+
+// Average lux, by how the light came.
+pub data Reading { sun: F64, sky: F64, bounced: F64 }
+
+pub fn Reading.lux(self) -> F64 { @sun + @sky + @bounced }
+
+pub type Measurement = dry(Reading) | under_water | no_floor
+
+// Only the landing's bare stone counts, and not what stairs cover or what has been carved away.
+pub fn measure(solution: Solution, landing: Landing) -> Measurement {
+  if solution.design.water is some(water) and landing.region.low.z < water.level {
+    return :under_water
+  }
+
+  var floor = List<Size>(), area = 0
+  for position, patch in solution.mesh.patches {
+    if landing.region.has(patch.face.cell) and is_stone_floor(solution, patch) {
+      floor.push(position)
+      area += patch.area()
+    }
+  }
+
+  if floor.is_empty() { return :no_floor }
+  :dry(Reading {
+    sun: average(solution, floor, area, received => received.sun),
+    sky: average(solution, floor, area, received => received.sky),
+    bounced: average(solution, floor, area, received => received.bounced),
+  })
+}
+
+// The lux on level ground with nothing around it.
+pub fn open_ground_lux(design: Design) -> F64 {
+  sun = design.sun else return F64(design.sky)
+  F64(design.sky) + F64(sun.lux) * F64(sun.elevation).to_radians().sin()
+}
+
+fn is_stone_floor(solution: Solution, patch: Patch) -> Bool {
+  patch.face.facing is :up and solution.grid.fill_at(patch.face.cell_behind()) is :stone(_)
+}
+
+fn average(solution: Solution, positions: [Size], area: Int, part: fn(Received) -> Flux) -> F64 {
+  var lux = 0.0
+  for position in positions {
+    lux += brightness(channel => to_lux(part(solution.light[position][Int(channel)]), area))
+  }
+
+  lux
+}
