@@ -36,6 +36,11 @@ pub data Face { cell: Cell, facing: Direction }
 
 pub fn Face.cell_behind(self) -> Cell { @cell.minus(@facing.normal) }
 
+// Another face in the same plane, this many cells away along each edge.
+pub fn Face.moved(self, along_u: Int, along_v: Int) -> Face {
+  Face { ..self, cell: @cell.plus(@facing.u.times(along_u)).plus(@facing.v.times(along_v)) }
+}
+
 // The cells from `low` up to, but not including, `high`.
 pub data Region { low: Cell, high: Cell }
 
