@@ -1,0 +1,96 @@
+// Where a picture is taken from, and what its rays meet.
+import vectors { vec3 }
+import ./grid { Fill, Grid }
+import ./ray { Hit, Ray, Vector, cast, to_vector }
+import ./space { Cell, Direction, Region }
+
+pub type Camera { pub readonly eye: Vector, forward: Vector, right: Vector, up: Vector }
+
+// `angle` is the field of view across the picture's shorter side, in degrees. There's no camera if
+// the eye is at the target. One that looks straight up or down has east on its right.
+pub fn Camera.aimed(eye: Vector, target: Vector, angle: F64) -> Camera? {
+  forward = try (target - eye).normalize()
+  right = forward.cross(vec3(0.0, 0.0, 1.0)).normalize() else vec3(1.0, 0.0, 0.0)
+  spread = (angle / 2.0).to_radians().tan()
+  Camera { eye, forward, right: right.scale(spread), up: right.cross(forward).scale(spread) }
+}
+
+// The picture's shorter side runs from -1 to 1.
+pub fn Camera.ray(self, right: F64, up: F64) -> Ray {
+  Ray {
+    origin: @eye,
+    direction: (@forward + @right.scale(right) + @up.scale(up)).normalize_or_zero(),
+  }
+}
+
+pub fn center_of(region: Region) -> Vector { to_vector(region.low.plus(region.high)).scale(0.5) }
+
+// A place to one side of a region, and a little askew, from which all of it is in view.
+pub fn overlook(region: Region, side: Direction, angle: F64) -> Vector {
+  normal = to_vector(side.normal)
+  askew = if normal.z == 0.0 {
+    vec3(0.35 * normal.y, 0.35 * normal.x, 0.5)
+  } else {
+    vec3(0.0, -0.35, 0.0)
+  }
+
+  radius = to_vector(region.extent()).length() / 2.0
+  center_of(region)
+    + (normal + askew).normalize_or_zero().scale(radius / (angle / 2.0).to_radians().sin())
+}
+
+// What is left of a region once all that lies to one side of a plane is taken away. That may be
+// nothing.
+pub fn cut_away(region: Region, side: Direction, at: Int) -> Region? {
+  var left = region
+  match side {
+    :east => left.high.x = at
+    :west => left.low.x = at
+    :north => left.high.y = at
+    :south => left.low.y = at
+    :up => left.high.z = at
+    :down => left.low.z = at
+  }
+
+  left = left.overlap(region)
+  if left.has(left.low) { left } else { none }
+}
+
+pub type Seen =
+  | surface(Hit)
+  | cut(Fill)  // stone or water that a cutaway has sliced through
+  | nothing
+
+// Follows a ray from anywhere, as if only the `shown` part of the grid's bounds were there.
+pub fn look(grid: Grid, shown: Region, ray: Ray) -> Seen {
+  entry = ray.at(distance_to(shown, ray) else return :nothing)
+
+  // The entry is on the region's boundary, so its floor may be a cell outside.
+  cell = Cell(
+    entry.x.floor().to_int_clamped(shown.low.x, shown.high.x - 1),
+    entry.y.floor().to_int_clamped(shown.low.y, shown.high.y - 1),
+    entry.z.floor().to_int_clamped(shown.low.z, shown.high.z - 1),
+  )
+  if not grid.is_open(cell) { return :cut(grid.fill_at(cell)) }
+
+  hit = cast(grid, cell, Ray { ..ray, origin: entry }) else return :nothing
+  if shown.has(hit.face.cell_behind()) { :surface(hit) } else { :nothing }
+}
+
+// How far a ray goes before it's inside a region, or none if it misses.
+fn distance_to(region: Region, ray: Ray) -> F64? {
+  var enters = 0.0, leaves = F64.infinity()
+  for axis in 0..3 {
+    to_low = (to_vector(region.low) - ray.origin).component(axis)
+    to_high = (to_vector(region.high) - ray.origin).component(axis)
+    speed = ray.direction.component(axis)
+    if speed != 0.0 {
+      enters = max(enters, min(to_low / speed, to_high / speed))
+      leaves = min(leaves, max(to_low / speed, to_high / speed))
+    } else if to_low > 0.0 or to_high < 0.0 {
+      return none
+    }
+  }
+
+  if enters < leaves { enters } else { none }
+}
