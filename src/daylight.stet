@@ -2,7 +2,7 @@
 import parallel
 import vectors { vec3 }
 import ./design { Design, Sun }
-import ./fan { Fan }
+import ./fan { Fan, lattice_point }
 import ./grid { Grid }
 import ./patch { Patch, divide, face_width }
 import ./ray { Ray, Vector, cast, to_vector }
@@ -65,8 +65,8 @@ fn count_sunlit(grid: Grid, sun: Sun, patch: Patch) -> (Int, Int) {
   direction = toward(sun)
   var lit = 0
   for at in 0..across * across {
-    origin =
-      patch.point((F64(at % across) + 0.5) / F64(across), (F64(at / across) + 0.5) / F64(across))
+    (along_u, along_v) = lattice_point(at, across)
+    origin = patch.point(along_u, along_v)
     if cast(grid, patch.face.cell, Ray { origin, direction }) is none { lit += 1 }
   }
 

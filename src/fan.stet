@@ -32,4 +32,9 @@ pub fn Fan.ray(self, patch: Patch, number: Size) -> Ray {
   Ray { origin, direction: @direction(patch.face.facing, number) }
 }
 
+// The middle of one tile, when a unit square is tiled `across` by `across`.
+pub fn lattice_point(number: Int, across: Int) -> (F64, F64) {
+  ((F64(number % across) + 0.5) / F64(across), (F64(number / across) + 0.5) / F64(across))
+}
+
 fn fraction(x: F64) -> F64 { x - x.floor() }
