@@ -23,6 +23,11 @@ pub fn Camera.ray(self, right: F64, up: F64) -> Ray {
   }
 }
 
+pub fn Camera.is_buried(self, grid: Grid, shown: Region) -> Bool {
+  ahead = @ray(0.0, 0.0)
+  distance_to(shown, ahead) == 0.0 and look(grid, shown, ahead) is :cut(_)
+}
+
 pub fn center_of(region: Region) -> Vector { to_vector(region.low.plus(region.high)).scale(0.5) }
 
 // A place to one side of a region, and a little askew, from which all of it is in view.

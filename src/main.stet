@@ -1,34 +1,17 @@
-// The command line, and all of the reading and saving of files.
+// The commands, and all of the reading and saving of files.
 import cli
 import io
 import system
-import ./daylight { Splits }
+import ./camera { Camera, center_of, cut_away, overlook }
 import ./grid { GridError }
 import ./light_file { Unusable }
+import ./options { Command, LandingsOptions, SolveOptions, ViewOptions }
+import ./picture { Shot }
 import ./report
 import ./scene { Scene }
-import ./sight { Rays, TooManyLinks }
+import ./sight { TooManyLinks }
 import ./solve { Quality, Solution, solve }
-
-// Bounces daylight down a stepwell. Solve the light once, and then look at it as often as you like.
-type Command =
-  | solve(SolveOptions)        // work out the light in SCENE, and save it as LIGHT
-  | landings(LandingsOptions)  // print the brightness of each landing
-
-Command is cli.Cli
-
-data SolveOptions {
-  scene: cli.File,
-  light: cli.File,
-  rays: Rays = 1024,   // rays from each face; more give smoother light
-  splits: Splits = 3,  // how often a face may be quartered; more give sharper shadows
-}
-
-SolveOptions is cli.Cli { scene as "SCENE", light as "LIGHT" }
-
-data LandingsOptions { scene: cli.File, light: cli.File }
-
-LandingsOptions is cli.Cli { scene as "SCENE", light as "LIGHT" }
+import ./space { Direction, Region }
 
 // Something that the user can put right.
 data Refusal { message: Text }
@@ -55,6 +38,7 @@ fn run(command: Command) {
   match command {
     :solve(options) => run_solve(options)
     :landings(options) => run_landings(options)
+    :view(options) => run_view(options)
   }
 }
 
@@ -71,6 +55,40 @@ fn run_landings(options: LandingsOptions) {
   solution = load(options.light, described)
   if described.landings.is_empty() { fail Refusal("{options.scene.text()} names no landings") }
   io.write_stdout(report.landings_table(solution, described.landings))
+}
+
+fn run_view(options: ViewOptions) {
+  solution = load(options.light, read_scene(options.scene))
+  bounds = solution.grid.bounds
+  shown = if options.cut is some(side) { cut(bounds, side, options.at) } else { bounds }
+  angle = F64(options.angle)
+  eye = options.eye?.position else overlook(shown, options.cut else :up, angle)
+  camera = Camera.aimed(eye, options.target?.position else center_of(shown), angle)
+    else fail Refusal("the camera stands on the point that it should look at")
+  if camera.is_buried(solution.grid, shown) { fail Refusal("the camera is inside stone or water") }
+
+  shot = Shot {
+    camera,
+    shown,
+    width: options.width,
+    height: options.height,
+    exposure: options.exposure.map(lux => F32(lux)),
+    outlines_patches: options.patches,
+  }
+
+  save_drawing(options.out, options.scene, options.light, picture.draw(solution, shot))
+}
+
+fn cut(bounds: Region, side: Direction, at: Int?) -> Region {
+  middle = bounds.low.plus(bounds.high).on(side.axis).floor_div(2)
+  cut_away(bounds, side, at else middle)
+    else fail Refusal("that cut takes the whole structure away")
+}
+
+fn save_drawing(out: cli.File, scene_file: cli.File, light: cli.File, drawing: [u8]) {
+  protect(scene_file, out)
+  protect(light, out)
+  io.save_or_print(out.path(), add => add(drawing))
 }
 
 fn load(file: cli.File, described: Scene) -> Solution {

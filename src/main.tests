@@ -82,3 +82,59 @@ test "landings prints each one's brightness" with scenarios {
     expect run_command("landings well well") == refusal("well isn't a saved solution")
   })
 }
+
+const view_well = "view well light --width 4 --height 3"
+
+test "moving the camera changes the picture, and never the saved light" with scenarios {
+  with_tool(() => {
+    expect run_command(solve_well).exit_code == 0
+    light = read_file_bytes("light")
+    var pictures = Set<List<u8>>()
+    for camera in [
+      "",
+      "--from -4,-3.5,6 --to 0,0,0",
+      "--cut west",
+      "--cut up --at 0 --exposure 9",
+    ] {
+      expect run_command("{view_well} -o out {camera}") == CommandResult {}
+      pictures.add(read_file_bytes("out") else panic("no picture was saved"))
+      expect read_file_bytes("light") == light
+    }
+
+    expect pictures.size == 4
+    expect run_command("{view_well} -o ./light") == refusal("saving ./light would overwrite light")
+    expect run_command("{view_well} -o well") == refusal("saving well would overwrite well")
+    expect read_file_bytes("light") == light
+  })
+}
+
+test "view refuses a camera that can't see" with scenarios {
+  with_tool(() => {
+    expect run_command(solve_well).exit_code == 0
+    view = "{view_well} -o out"
+    expect run_command("{view} --from 1.5,1.5,0") == refusal("the camera is inside stone or water")
+    expect run_command("{view} --from 9,9,9 --to 9,9,9")
+      == refusal("the camera stands on the point that it should look at")
+    expect run_command("{view} --cut up --at -9")
+      == refusal("that cut takes the whole structure away")
+    for options in ["--from 1,2", "--from nan,0,0", "--to 1e300,0,0", "--at 3", "--exposure 0"] {
+      expect run_command("{view} {options}").exit_code == 2
+    }
+
+    expect read_file_bytes("out") is none
+  })
+}
+
+test "once the blocks change, nothing is shown until they're solved again" with scenarios {
+  command = each("landings well light", "view well light --width 4 --height 3 -o out")
+  with_tool(() => {
+    expect run_command(solve_well).exit_code == 0
+    write_file("well", well + "carve 1..2 1..2 0..1")
+    expect run_command(command) == refusal(
+      "light is out of date, because the blocks or their colors have changed: solve the scene again"
+    )
+    expect read_file_bytes("out") is none
+    expect run_command(solve_well).exit_code == 0
+    expect run_command(command).exit_code == 0
+  })
+}

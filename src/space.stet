@@ -22,13 +22,13 @@ pub fn Cell.on(self, axis: Axis) -> Int {
 }
 
 // The ways that a face can look. `u` and `v` are the steps along its two edges.
-pub table Direction | normal: Cell   | u: Cell       | v: Cell {
-  east              | Cell(1, 0, 0)  | Cell(0, 1, 0) | Cell(0, 0, 1)
-  west              | Cell(-1, 0, 0) | Cell(0, 1, 0) | Cell(0, 0, 1)
-  north             | Cell(0, 1, 0)  | Cell(1, 0, 0) | Cell(0, 0, 1)
-  south             | Cell(0, -1, 0) | Cell(1, 0, 0) | Cell(0, 0, 1)
-  up                | Cell(0, 0, 1)  | Cell(1, 0, 0) | Cell(0, 1, 0)
-  down              | Cell(0, 0, -1) | Cell(1, 0, 0) | Cell(0, 1, 0)
+pub table Direction | axis: Axis | normal: Cell   | u: Cell       | v: Cell {
+  east              | :x         | Cell(1, 0, 0)  | Cell(0, 1, 0) | Cell(0, 0, 1)
+  west              | :x         | Cell(-1, 0, 0) | Cell(0, 1, 0) | Cell(0, 0, 1)
+  north             | :y         | Cell(0, 1, 0)  | Cell(1, 0, 0) | Cell(0, 0, 1)
+  south             | :y         | Cell(0, -1, 0) | Cell(1, 0, 0) | Cell(0, 0, 1)
+  up                | :z         | Cell(0, 0, 1)  | Cell(1, 0, 0) | Cell(0, 1, 0)
+  down              | :z         | Cell(0, 0, -1) | Cell(1, 0, 0) | Cell(0, 1, 0)
 }
 
 // One of the six walls of `cell`, as seen from inside it. The cell's floor is facing up.

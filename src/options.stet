@@ -1,0 +1,76 @@
+// The command line. The comments on its cases and fields are what --help prints.
+import cli
+import vectors { vec3 }
+import ./daylight { Splits }
+import ./picture { Pixels }
+import ./ray { Vector }
+import ./sight { Rays }
+import ./space { Direction }
+
+// Bounces daylight down a stepwell. Solve the light once, and look at it as often as you like.
+pub type Command =
+  | solve(SolveOptions)        // work out the light in SCENE, and save it as LIGHT
+  | landings(LandingsOptions)  // print the brightness of each landing
+  | view(ViewOptions)          // draw a view or a cutaway in perspective, as a PPM file
+
+pub Command is cli.Cli
+
+pub data SolveOptions {
+  scene: cli.File,
+  light: cli.File,
+  rays: Rays = 1024,   // rays from each face; more give smoother light
+  splits: Splits = 3,  // how often a face may be quartered; more give sharper shadows
+}
+
+pub SolveOptions is cli.Cli { scene as "SCENE", light as "LIGHT" }
+
+pub data LandingsOptions { scene: cli.File, light: cli.File }
+
+pub LandingsOptions is cli.Cli { scene as "SCENE", light as "LIGHT" }
+
+pub data ViewOptions {
+  scene: cli.File,
+  light: cli.File,
+  out: cli.File,      // where to save the picture
+  eye: Point?,        // where the camera stands (default: far enough away to see everything)
+  target: Point?,     // what it looks at (default: the middle)
+  angle: Angle = 40,  // degrees across the picture's shorter side
+  cut: Direction?,    // cut away this side of the structure
+  at: Int?,           // where to cut (default: the middle)
+  width: Pixels = 1200,
+  height: Pixels = 900,
+  exposure: Exposure?,  // the lux that should look well lit (default: measured from the view)
+  patches: Bool,        // outline the patches
+} where at is none or cut is not none, "--at needs --cut"
+
+pub ViewOptions is cli.Cli {
+  scene as "SCENE"
+  light as "LIGHT"
+  out as "-o --out FILE"
+  eye as "--from X,Y,Z"
+  target as "--to X,Y,Z"
+  cut as "--cut"
+  exposure as "--exposure LUX"
+}
+
+pub type Angle = Int where 1 <= it <= 179
+pub type Exposure = F64 where 0.001 <= it <= 1e9, "has to be from 0.001 to 1000000000"
+
+pub data Point { position: Vector }
+
+pub Point is Shown, FromText {
+  misfit = "has to be three numbers, such as 4,-2.5,10"
+
+  fn text(self) -> Text { "{@position.x},{@position.y},{@position.z}" }
+
+  fn read(text: Str) -> Point? {
+    [x, y, z] = text.split(',').list() else return none
+    Point { position: vec3(try read_coordinate(x), try read_coordinate(y), try read_coordinate(z)) }
+  }
+}
+
+// From much farther away than this, floats couldn't aim a ray at one patch.
+fn read_coordinate(text: Str) -> F64? {
+  number = try text.trim().to_float()
+  if number.abs() <= 1e9 { number } else { none }
+}
