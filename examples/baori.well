@@ -1,24 +1,25 @@
 // A stepwell after Chand Baori: criss-crossing stairs on three sides, and galleries on the north.
 // One cell is one step. x runs east, y north and z up, and the ground is at z = 0.
-stone sand #d8b98c
-stone pale #e6d3ae
-stone rose #c98a66
+stone sand #cfae84
+stone pale #e4d6bc
+stone rose #c79478
 
-sun 222 48 70000
-sky 18000
-water -44 #2f7566
+sun 200 52 70000
+sky 20000
+water -43 #2f7566
 
-// The ground, and the pit in it.
+// The ground, and a pit that narrows by six terraces.
 block sand -42..42 -42..42 -50..0
-carve -34..34 -34..34 -48..0
+carve -34..34 -34..34 -7..0
+carve -30..30 -30..30 -14..-7
+carve -26..26 -26..26 -21..-14
+carve -22..22 -22..22 -28..-21
+carve -18..18 -18..18 -35..-28
+carve -14..14 -14..14 -42..-35
+carve -10..10 -10..10 -48..-42
 
 // The east side, which is copied to the south and the west.
 around 3
-  // Six terraces.
-  repeat 6 -4 0 -7
-    block sand 30..34 -34..34 -48..-7
-  end
-
   // Double flights of stairs stand against each wall, and every second row is staggered.
   repeat 3 -8 0 -14
     mirror y

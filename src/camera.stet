@@ -36,12 +36,22 @@ pub fn overlook(region: Region, side: Direction, angle: F64) -> Vector {
   askew = if normal.z == 0.0 {
     vec3(0.35 * normal.y, 0.35 * normal.x, 0.5)
   } else {
-    vec3(0.0, -0.35, 0.0)
+    vec3(0.0, -0.55, 0.0)
   }
 
-  radius = to_vector(region.extent()).length() / 2.0
-  center_of(region)
-    + (normal + askew).normalize_or_zero().scale(radius / (angle / 2.0).to_radians().sin())
+  away = (normal + askew).normalize_or_zero()
+  square_on = Camera.aimed(away, Vector.zero(), 90.0) else panic("askew never cancels the normal")
+  spread = (angle / 2.0).to_radians().tan()
+
+  // Steps back until each corner is in the frame.
+  var distance = 0.0
+  Region { low: Cell(0, 0, 0), high: Cell(2, 2, 2) }.each_cell(which => {
+    corner = (to_vector(which) - vec3(0.5, 0.5, 0.5)).times(to_vector(region.extent()))
+    off_center = max(corner.dot(square_on.right).abs(), corner.dot(square_on.up).abs())
+    distance = max(distance, corner.dot(away) + off_center / spread)
+  })
+
+  center_of(region) + away.scale(distance)
 }
 
 // What is left of a region once all that lies to one side of a plane is taken away. That may be

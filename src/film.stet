@@ -20,7 +20,7 @@ pub fn meter(glows: [Rgb]) -> F32 {
 
   var total = 0.0
   for level in levels { total += level.ln() }
-  F32((total / F64(levels.size)).exp() / 0.25)
+  F32((total / F64(levels.size)).exp() / 0.3)
 }
 
 // Stone under `exposure` lux looks about its own color. Brighter light fades smoothly toward white.

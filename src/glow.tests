@@ -12,7 +12,7 @@ fn Glow.on(self, cell: Cell, facing: Direction, u: F64, v: F64) -> Rgb {
 
 test "white stone under an open sky gives back nine tenths of it" {
   solution = solved("block white 0..2 0..2 0..1\nsky 1000")
-  expect (Glow(solution).on(Cell(0, 0, 1), :up, 0.3, 0.9).b - 900.0 * 1.3).abs() < 0.01
+  expect (Glow(solution).on(Cell(0, 0, 1), :up, 0.3, 0.9).b - 900.0 * 1.55).abs() < 0.01
 }
 
 test "the light is blended across the edge between two faces" {

@@ -16,9 +16,9 @@ pub fn to_lux(flux: Flux, area: Int) -> F64 { F64(flux) / units_per_lux / F64(ar
 // `weight` is how much a channel adds to brightness. Sunlight is warm and skylight is cool, and
 // with these weights each one's tints average to 1.
 pub table Channel | weight: F64 | sun_tint: F64 | sky_tint: F64 {
-  red             | 0.2126      | 1.08          | 0.86
-  green           | 0.7152      | 0.99238       | 1.01133
-  blue            | 0.0722      | 0.84          | 1.30
+  red             | 0.2126      | 1.08          | 0.72
+  green           | 0.7152      | 0.99237136    | 1.02770973
+  blue            | 0.0722      | 0.84          | 1.55
 }
 
 // The thousandths of its light that a surface gives back. Even the whitest stone keeps a tenth.
@@ -53,8 +53,8 @@ pub fn brightness(amount: fn(Channel) -> F64) -> F64 {
 }
 
 test "tints don't change how bright the daylight is" {
-  expect (brightness(channel => channel.sun_tint) - 1.0).abs() < 1e-5
-  expect (brightness(channel => channel.sky_tint) - 1.0).abs() < 1e-5
+  expect (brightness(channel => channel.sun_tint) - 1.0).abs() < 1e-8
+  expect (brightness(channel => channel.sky_tint) - 1.0).abs() < 1e-8
 }
 
 test "a color's reflectance follows sRGB, up to nine tenths" {
