@@ -68,7 +68,7 @@ pub fn cut_away(region: Region, side: Direction, at: Int) -> Region? {
   }
 
   left = left.overlap(region)
-  if left.has(left.low) { left } else { none }
+  if left.is_empty() { none } else { left }
 }
 
 pub type Seen =
@@ -93,7 +93,7 @@ pub fn look(grid: Grid, shown: Region, ray: Ray) -> Seen {
 }
 
 // How far a ray goes before it's inside a region, or none if it misses.
-fn distance_to(region: Region, ray: Ray) -> F64? {
+pub fn distance_to(region: Region, ray: Ray) -> F64? {
   var enters = 0.0, leaves = F64.infinity()
   for axis in 0..3 {
     to_low = (to_vector(region.low) - ray.origin).component(axis)

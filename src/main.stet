@@ -5,10 +5,11 @@ import system
 import ./camera { Camera, center_of, cut_away, overlook }
 import ./grid { GridError }
 import ./light_file { Unusable }
-import ./options { Command, LandingsOptions, SolveOptions, ViewOptions }
+import ./options { Command, LandingsOptions, SectionOptions, SolveOptions, ViewOptions }
 import ./picture { Shot }
 import ./report
 import ./scene { Scene }
+import ./section
 import ./sight { TooManyLinks }
 import ./solve { Quality, Solution, solve }
 import ./space { Direction, Region }
@@ -39,6 +40,7 @@ fn run(command: Command) {
     :solve(options) => run_solve(options)
     :landings(options) => run_landings(options)
     :view(options) => run_view(options)
+    :section(options) => run_section(options)
   }
 }
 
@@ -77,6 +79,14 @@ fn run_view(options: ViewOptions) {
   }
 
   save_drawing(options.out, options.scene, options.light, picture.draw(solution, shot))
+}
+
+fn run_section(options: SectionOptions) {
+  described = read_scene(options.scene)
+  solution = load(options.light, described)
+  shown = cut(solution.grid.bounds, options.cut, options.at)
+  drawing = section.draw(solution, described.landings, shown, options.cut)
+  save_drawing(options.out, options.scene, options.light, drawing)
 }
 
 fn cut(bounds: Region, side: Direction, at: Int?) -> Region {

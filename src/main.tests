@@ -103,6 +103,8 @@ test "moving the camera changes the picture, and never the saved light" with sce
 
     expect pictures.size == 4
     expect run_command("{view_well} -o ./light") == refusal("saving ./light would overwrite light")
+    expect run_command("section well light -o light")
+      == refusal("saving light would overwrite light")
     expect run_command("{view_well} -o well") == refusal("saving well would overwrite well")
     expect read_file_bytes("light") == light
   })
@@ -126,7 +128,11 @@ test "view refuses a camera that can't see" with scenarios {
 }
 
 test "once the blocks change, nothing is shown until they're solved again" with scenarios {
-  command = each("landings well light", "view well light --width 4 --height 3 -o out")
+  command = each(
+    "landings well light",
+    "view well light --width 4 --height 3 -o out",
+    "section well light -o out",
+  )
   with_tool(() => {
     expect run_command(solve_well).exit_code == 0
     write_file("well", well + "carve 1..2 1..2 0..1")

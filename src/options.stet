@@ -12,6 +12,7 @@ pub type Command =
   | solve(SolveOptions)        // work out the light in SCENE, and save it as LIGHT
   | landings(LandingsOptions)  // print the brightness of each landing
   | view(ViewOptions)          // draw a view or a cutaway in perspective, as a PPM file
+  | section(SectionOptions)    // draw a cutaway to scale and chart the landings, as an SVG file
 
 pub Command is cli.Cli
 
@@ -31,16 +32,16 @@ pub LandingsOptions is cli.Cli { scene as "SCENE", light as "LIGHT" }
 pub data ViewOptions {
   scene: cli.File,
   light: cli.File,
-  out: cli.File,      // where to save the picture
-  eye: Point?,        // where the camera stands (default: far enough away to see everything)
-  target: Point?,     // what it looks at (default: the middle)
-  angle: Angle = 40,  // degrees across the picture's shorter side
-  cut: Direction?,    // cut away this side of the structure
-  at: Int?,           // where to cut (default: the middle)
-  width: Pixels = 1200,
-  height: Pixels = 900,
-  exposure: Exposure?,  // the lux that should look well lit (default: measured from the view)
-  patches: Bool,        // outline the patches
+  out: cli.File,         // where to save the picture
+  eye: Point?,           // where the camera stands (default: far enough away to see everything)
+  target: Point?,        // what it looks at (default: the middle)
+  angle: Angle = 40,     // degrees across the picture's shorter side
+  cut: Direction?,       // cut away this side of the structure
+  at: Int?,              // where to cut (default: the middle)
+  width: Pixels = 1200,  // in pixels
+  height: Pixels = 900,  // in pixels
+  exposure: Exposure?,   // the lux that should look well lit (default: measured from the view)
+  patches: Bool,         // outline the patches
 } where at is none or cut is not none, "--at needs --cut"
 
 pub ViewOptions is cli.Cli {
@@ -51,6 +52,18 @@ pub ViewOptions is cli.Cli {
   target as "--to X,Y,Z"
   cut as "--cut"
   exposure as "--exposure LUX"
+}
+
+pub data SectionOptions {
+  scene: cli.File,
+  light: cli.File,
+  out: cli.File,           // where to save the drawing
+  cut: Direction = :west,  // cut away this side of the structure
+  at: Int?,                // where to cut (default: the middle)
+}
+
+pub SectionOptions is cli.Cli {
+  scene as "SCENE", light as "LIGHT", out as "-o --out FILE", cut as "--cut"
 }
 
 pub type Angle = Int where 1 <= it <= 179

@@ -48,6 +48,8 @@ pub fn Region.has(self, cell: Cell) -> Bool {
   @low.x <= cell.x < @high.x and @low.y <= cell.y < @high.y and @low.z <= cell.z < @high.z
 }
 
+pub fn Region.is_empty(self) -> Bool { not @has(@low) }
+
 pub fn Region.extent(self) -> Cell { @high.minus(@low) }
 
 pub fn Region.each_cell<E>(self, visit: fn(Cell) fails E) {

@@ -22,3 +22,6 @@ grep -Eq '^vault +-10 +0 lux$' out
 # From inside the vault, every byte after the header is 0.
 "$PROGRAM" view shaft.well shaft.light -o vault.ppm --from 7.5,0,-8 --width 40 --height 30
 { printf 'P6\n40 30\n255\n'; head -c 3600 /dev/zero; } | cmp - vault.ppm
+
+"$PROGRAM" section shaft.well shaft.light -o shaft.svg --cut south
+grep -q '>vault</text>' shaft.svg

@@ -1,0 +1,198 @@
+// Draws a cutaway to scale as an SVG file, with a chart of the landings beside it.
+import markup
+import ./camera { Seen, center_of, distance_to, look }
+import ./design { Color }
+import ./film { cut_color, develop, meter, paper, to_color }
+import ./glow { Glow }
+import ./grid { Grid }
+import ./landings { Measurement, Reading, measure }
+import ./ray { Ray, Vector, to_vector }
+import ./report { describe }
+import ./scene { Landing }
+import ./solve { Solution }
+import ./space { Direction, Region }
+
+// These are in the page's pixels.
+const margin = 24.0
+const drawing_size = 840.0
+const chart_width = 380.0
+const row_height = 40.0
+const indent = 28.0
+
+// The drawing has about this many dots along its longer side, and at least one for each cell.
+const dots = 512.0
+
+// `side` has been cut away to leave `shown`, and is where the viewer stands.
+pub fn draw(solution: Solution, landings: [Landing], shown: Region, side: Direction) -> Text {
+  sheet = Sheet(shown, side)
+  zoom = drawing_size / max(sheet.width, sheet.height)
+  var marks = List<Html>()
+  for position, landing in landings {
+    (x, y) = sheet.locate(solution.grid, landing.region) else continue
+    marks.push(marker(position, x * zoom, y * zoom))
+  }
+
+  chart_left = sheet.width * zoom + margin
+  width =
+    (margin + chart_left + if landings.is_empty() { 0.0 } else { chart_width + margin }).ceil()
+  height = (2.0 * margin + max(sheet.height * zoom, F64(landings.size + 1) * row_height)).ceil()
+  page: Html = """
+    <svg xmlns="http://www.w3.org/2000/svg" width="{width}" height="{height}" viewBox="0 0 {width} {height}" font-family="sans-serif" font-size="13">
+    <rect width="{width}" height="{height}" fill="{hex(to_color(paper))}"/>
+    <g transform="translate({margin} {margin})">
+    <g transform="scale({zoom / sheet.dots_per_cell})" shape-rendering="crispEdges">{paint(solution, sheet)}</g>
+    {marks}
+    <g transform="translate({chart_left} 0)">{chart(solution, landings)}</g>
+    </g>
+    </svg>
+
+    """
+  page.text()
+}
+
+// The flat window through which the structure is seen. It's measured in cells, from its top left.
+data Sheet { shown: Region, right: Vector, up: Vector, width: F64, height: F64, dots_per_cell: F64 }
+
+fn Sheet.new(shown: Region, side: Direction) -> Sheet {
+  up = to_vector(side.v)
+  right = up.cross(to_vector(side.normal))
+  extent = to_vector(shown.extent())
+  (width, height) = (extent.dot(right).abs(), extent.dot(up))
+  Sheet {
+    shown,
+    right,
+    up,
+    width,
+    height,
+    dots_per_cell: (dots / max(width, height)).floor().clamp(1.0, 16.0),
+  }
+}
+
+fn Sheet.ray(self, x: F64, y: F64) -> Ray {
+  direction = @up.cross(@right)
+  middle = center_of(@shown) + @right.scale(x - @width / 2.0) + @up.scale(@height / 2.0 - y)
+  Ray { origin: middle - direction.times(to_vector(@shown.extent())), direction }
+}
+
+// Where the middle of a region is on the sheet, unless it's cut away or hidden.
+fn Sheet.locate(self, grid: Grid, region: Region) -> (F64, F64)? {
+  left = region.overlap(@shown)
+  if left.is_empty() { return none }
+
+  offset = center_of(left) - center_of(@shown)
+  (x, y) = (@width / 2.0 + offset.dot(@right), @height / 2.0 - offset.dot(@up))
+  ray = @ray(x, y)
+  :surface(hit) = look(grid, @shown, ray) else return none
+  if (try distance_to(left, ray)) < (hit.point - ray.origin).length() { (x, y) } else { none }
+}
+
+// Makes one path for each color, with a stroke for each run of dots in that color.
+fn paint(solution: Solution, sheet: Sheet) -> List<Html> {
+  glow = Glow(solution)
+  rows = dot_centers(sheet.height, sheet.dots_per_cell).map(y => {
+    dot_centers(sheet.width, sheet.dots_per_cell)
+      .map(x => look(solution.grid, sheet.shown, sheet.ray(x, y)))
+  })
+
+  exposure = meter(rows.flat_map(row => row.filter_map(seen => if seen is :surface(hit) {
+    some(glow.at(hit))
+  } else {
+    none
+  })))
+
+  var strokes = Map<Color, Text>()
+  for y, row in rows {
+    var x = 0
+    colors = row.map(seen => color_of(seen, glow, exposure))
+    for run in colors.chunks_by(color => color) {
+      strokes.get_or_insert(run[0], "").add("M{x} {y}.5h{run.size}")
+      x += run.size
+    }
+  }
+
+  var paths = List<Html>()
+  for color, path in strokes { paths.push("<path stroke=\"{hex(color)}\" d=\"{path}\"/>\n") }
+  paths
+}
+
+fn dot_centers(cells: F64, per_cell: F64) -> List<F64> {
+  count = (cells * per_cell).to_int() else panic("both are whole numbers")
+  List.filled_by(count, dot => (F64(dot) + 0.5) / per_cell)
+}
+
+fn color_of(seen: Seen, glow: Glow, exposure: F32) -> Color {
+  to_color(match seen {
+    :surface(hit) => develop(glow.at(hit), exposure)
+    :cut(fill) => cut_color(fill)
+    :nothing => paper
+  })
+}
+
+table Source | color: Str {
+  sun        | "#f2b01e"
+  sky        | "#5b9bd5"
+  bounced    | "#b5583a"
+}
+
+fn chart(solution: Solution, landings: [Landing]) -> List<Html> {
+  if landings.is_empty() { return [] }
+
+  var parts = List<Html>()
+  for source in Source.all {
+    x = indent + 70.0 * F64(Int(source))
+    parts.push("""
+      <rect x="{x}" y="4" width="12" height="12" fill="{source.color}"/><text x="{x + 18.0}" y="14">{source.name}</text>
+      """)
+  }
+
+  measurements = landings.map(landing => measure(solution, landing))
+  var brightest = 0.0
+  for measurement in measurements {
+    if measurement is :dry(reading) { brightest = max(brightest, reading.lux()) }
+  }
+
+  for position, measurement in measurements {
+    parts.push("""
+      <g transform="translate(0 {F64(position + 1) * row_height})">
+      {marker(position, 10.0, 14.0)}<text x="{indent}" y="12">{landings[position].name}</text>
+      <text x="{chart_width}" y="12" text-anchor="end">{describe(measurement)}</text>
+      {bar(measurement, brightest)}</g>
+      """)
+  }
+
+  parts
+}
+
+fn bar(measurement: Measurement, brightest: F64) -> List<Html> {
+  :dry(reading) = measurement else return []
+  var pieces = List<Html>(), x = indent
+  for (source, lux) in [
+    (Source.sun, reading.sun),
+    (Source.sky, reading.sky),
+    (Source.bounced, reading.bounced),
+  ] {
+    if lux == 0.0 { continue }
+    width = (chart_width - indent) * lux / brightest
+    pieces.push("""
+      <rect x="{x.to_fixed(2)}" y="18" width="{width.to_fixed(2)}" height="10" fill="{source.color}"/>
+      """)
+    x += width
+  }
+
+  pieces
+}
+
+fn marker(position: Size, x: F64, y: F64) -> Html {
+  """
+    <g transform="translate({x.round()} {y.round()})"><circle r="9" fill="white" stroke="#333"/>
+    <text y="4" font-size="11" text-anchor="middle">{letters(position)}</text></g>
+    """
+}
+
+fn hex(color: Color) -> Text { "#{color.red.hex(2)}{color.green.hex(2)}{color.blue.hex(2)}" }
+
+// Counts as a spreadsheet's columns do. Numbers would clash with those in the landings' names.
+fn letters(position: Size) -> Text {
+  last = Char(u8('A' + position % 26))
+  if position < 26 { "{last}" } else { "{letters(position / 26 - 1)}{last}" }
+}

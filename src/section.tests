@@ -1,0 +1,38 @@
+import ./camera { cut_away }
+import ./samples { Hole, cube_with, design_of }
+import ./scene
+import ./solve { Quality, solve }
+
+// The sheet is six cells each way, so a cell is 140 pixels and 16 dots.
+fn drawn(side: Direction, at: Int) -> Text {
+  (solution, _) =
+    solve(design_of(cube_with([Hole { x: 2, y: 2, z: 2 }])), Quality { rays: 64, splits: 0 })
+  landings = scene.parse("landing <vault> 2..3 2..3 2").landings
+  draw(
+    solution,
+    landings,
+    cut_away(solution.grid.bounds, side, at) else panic("some is left"),
+    side,
+  )
+}
+
+test "a sealed vault is black, and is marked where it is seen from each side" {
+  from_west = drawn(:west, 2)
+  expect from_west.contains(`<path stroke="#000000" d="M32 32.5h16M32 33.5h16`)
+  expect from_west.contains("translate(350 350)")
+  expect drawn(:east, 3).contains("translate(490 350)")
+  expect drawn(:up, 3).contains("translate(490 350)")
+}
+
+test "a landing that is hidden or cut away is in the chart, but isn't marked" {
+  svg = drawn(:west, each(0, 3))
+  expect svg.count("<circle") == 1
+  expect svg.contains(">&lt;vault&gt;</text>") and svg.contains(">0 lux</text>")
+}
+
+test letters {
+  0   => "A"
+  25  => "Z"
+  26  => "AA"
+  702 => "AAA"
+}
