@@ -6,8 +6,8 @@ import ./light { Channel, to_linear }
 
 pub const paper = shading.srgb(0xf4f0e8)
 
-// A flat color that can't be mistaken for a dark room.
-const cut_stone = shading.srgb(0x77706b)
+// A flat color that can't be mistaken for a shadow or a dark room.
+const cut_stone = shading.srgb(0x4d5560)
 
 pub fn cut_color(fill: Fill) -> Rgb {
   if fill is :water(color) { to_linear(color) } else { cut_stone }

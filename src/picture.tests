@@ -42,7 +42,7 @@ test "a cutaway lets no light into a sealed chamber" {
   file =
     draw(solution, Shot { ..shot_of(solution, vec3(2.5, 2.5, 5.0), vec3(2.5, 2.5, 0.0)), shown })
   expect pixel(file, 3, 2) == (0, 0, 0)
-  expect pixel(file, 1, 2) == (0x77, 0x70, 0x6b)
+  expect pixel(file, 1, 2) == (0x4d, 0x55, 0x60)
 }
 
 test "black water mirrors a red wall" {

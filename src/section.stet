@@ -20,7 +20,7 @@ const row_height = 40.0
 const indent = 28.0
 
 // The drawing has about this many dots along its longer side, and at least one for each cell.
-const dots = 512.0
+const dots = 900.0
 
 // `side` has been cut away to leave `shown`, and is where the viewer stands.
 pub fn draw(solution: Solution, landings: [Landing], shown: Region, side: Direction) -> Text {
@@ -82,8 +82,13 @@ fn Sheet.locate(self, grid: Grid, region: Region) -> (F64, F64)? {
   offset = center_of(left) - center_of(@shown)
   (x, y) = (@width / 2.0 + offset.dot(@right), @height / 2.0 - offset.dot(@up))
   ray = @ray(x, y)
-  :surface(hit) = look(grid, @shown, ray) else return none
-  if (try distance_to(left, ray)) < (hit.point - ray.origin).length() { (x, y) } else { none }
+  is_in_view = match look(grid, @shown, ray) {
+    :surface(hit) => (try distance_to(left, ray)) < (hit.point - ray.origin).length()
+    :cut(_) => false
+    :nothing => true
+  }
+
+  if is_in_view { (x, y) } else { none }
 }
 
 // Makes one path for each color, with a stroke for each run of dots in that color.

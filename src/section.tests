@@ -4,10 +4,10 @@ import ./scene
 import ./solve { Quality, solve }
 
 // The sheet is six cells each way, so a cell is 140 pixels and 16 dots.
-fn drawn(side: Direction, at: Int) -> Text {
+fn drawn(side: Direction, at: Int, landing: Str = "<vault> 2..3 2..3 2") -> Text {
   (solution, _) =
     solve(design_of(cube_with([Hole { x: 2, y: 2, z: 2 }])), Quality { rays: 64, splits: 0 })
-  landings = scene.parse("landing <vault> 2..3 2..3 2").landings
+  landings = scene.parse("landing {landing}").landings
   draw(
     solution,
     landings,
@@ -28,6 +28,10 @@ test "a landing that is hidden or cut away is in the chart, but isn't marked" {
   svg = drawn(:west, each(0, 3))
   expect svg.count("<circle") == 1
   expect svg.contains(">&lt;vault&gt;</text>") and svg.contains(">0 lux</text>")
+}
+
+test "a landing with only sky behind it is marked" {
+  expect drawn(:west, 2, "roof 0..4 0..4 4").contains("translate(420 70)")
 }
 
 test letters {
