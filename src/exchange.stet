@@ -29,11 +29,37 @@ const little = 100_000
 pub fn settle(outlooks: [Outlook], reflectances: [Reflectance], direct: [Flux]) -> Exchange {
   require outlooks.size == direct.size, reflectances.size == direct.size
 
+  claim result.bounced.size == direct.size and result.given.size == direct.size
+
+  // No patch gives out more light than it receives, or more of it than its stone reflects.
+  claim every at in 0..direct.size { result.given[at] <= direct[at] + result.bounced[at] }
+  claim every at in 0..direct.size {
+    1000 * result.given[at] <= reflectances[at] * (direct[at] + result.bounced[at])
+  }
+
+  // What the patches gave is exactly what arrived or escaped, so no other light was handed out.
+  claim result.given.sum() == result.bounced.sum() + result.ledger.escaped
+
+  // The passes end with little light left, and all that entered is accounted for.
+  claim terminates
+  claim result.ledger.entered == direct.sum() and result.ledger.remaining * 100_000 <= direct.sum()
+  claim result.ledger.absorbed + result.ledger.escaped + result.ledger.remaining == direct.sum()
+
   count = direct.size
   var bounced = List.filled(count, Flux(0)), given = List.filled(count, Flux(0))
   var ledger = Ledger { entered: direct.sum(), remaining: direct.sum() }
   var waiting = copy direct
   while ledger.remaining > ledger.entered / little {
+    invariant bounced.size == count and given.size == count and waiting.size == count
+    invariant ledger.entered == direct.sum() and ledger.remaining == waiting.sum()
+    invariant ledger.absorbed + ledger.escaped + ledger.remaining == ledger.entered
+    invariant given.sum() == bounced.sum() + ledger.escaped
+    invariant every at in 0..count {
+      1000 * given[at] <= reflectances[at] * (direct[at] + bounced[at] - waiting[at])
+    }
+
+    decreases ledger.remaining
+
     pass = pass_once(outlooks, reflectances, waiting)
     add_each(edit bounced, pass.arrived)
     add_each(edit given, pass.given)
@@ -52,8 +78,18 @@ data Pass { arrived: List<Flux>, given: List<Flux>, escaped: Flux }
 fn pass_once(outlooks: [Outlook], reflectances: [Reflectance], waiting: [Flux]) -> Pass {
   require outlooks.size == waiting.size, reflectances.size == waiting.size
 
+  claim result.arrived.size == waiting.size and result.given.size == waiting.size
+  claim every at in 0..waiting.size { 1000 * result.given[at] <= reflectances[at] * waiting[at] }
+  claim result.given.sum() == result.arrived.sum() + result.escaped
+  claim 10 * result.given.sum() <= 9 * waiting.sum()
+
   var arrived = List.filled(waiting.size, Flux(0)), given = List<Flux>(), escaped: Flux = 0
   for sender, light in waiting {
+    invariant arrived.size == waiting.size and given.size == sender
+    invariant every at in 0..sender { 1000 * given[at] <= reflectances[at] * waiting[at] }
+    invariant given.sum() == arrived.sum() + escaped
+    invariant 10 * given.sum() <= 9 * waiting[..sender].sum()
+
     gift = give_out(outlooks[sender], light * reflectances[sender] / 1000, edit arrived)
     given.push(gift.total)
     escaped += gift.escaped
@@ -66,16 +102,32 @@ data Gift { total: Flux = 0, escaped: Flux = 0 }
 
 // Shares are rounded down, and the patch absorbs what is left over.
 fn give_out(outlook: Outlook, light: Flux, edit arrived: [Flux]) -> Gift {
+  claim result.total <= light
+  claim result.total == arrived.sum() - (old arrived).sum() + result.escaped
+
   weight = outlook.outside + outlook.links.sum(link => Int(link.weight))
   if weight == 0 or light < weight { return Gift {} }
 
   share = light / weight
-  for link in outlook.links { arrived[link.to] += share * link.weight }
+  for at, link in outlook.links {
+    invariant arrived.sum()
+      == (old arrived).sum() + share * outlook.links[..at].sum(done => Int(done.weight))
+
+    arrived[link.to] += share * link.weight
+  }
+
   Gift { total: share * weight, escaped: share * outlook.outside }
 }
 
 fn add_each(edit totals: [Flux], amounts: [Flux]) {
   require totals.size == amounts.size
 
-  for at, amount in amounts { totals[at] += amount }
+  claim every at in 0..totals.size { totals[at] == (old totals)[at] + amounts[at] }
+  claim totals.sum() == (old totals).sum() + amounts.sum()
+
+  for at, amount in amounts {
+    invariant totals.sum() == (old totals).sum() + amounts[..at].sum()
+
+    totals[at] += amount
+  }
 }
