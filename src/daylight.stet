@@ -6,6 +6,7 @@ import ./fan { Fan, lattice_point }
 import ./grid { Grid }
 import ./patch { Patch, divide, face_width }
 import ./ray { Ray, Vector, cast, to_vector }
+import ./sealed { is_sealed }
 
 // How many times a face may be quartered.
 pub type Splits = Int where 0 <= it <= 4
@@ -25,6 +26,8 @@ pub fn make_patches(grid: Grid, design: Design, splits: Splits) -> List<Patch> {
 
 // The average lux that the sun casts on a patch.
 pub fn sunlight(grid: Grid, sun: Sun, patch: Patch) -> F64 {
+  claim if is_sealed(grid, patch.face.cell) { result == 0.0 }
+
   (lit, samples) = count_sunlit(grid, sun, patch)
   if lit == 0 { 0.0 } else { F64(sun.lux) * slant(sun, patch) * F64(lit) / F64(samples) }
 }
@@ -59,6 +62,8 @@ fn has_sky_edge(grid: Grid, patch: Patch) -> Bool {
 
 // Tries a lattice of points on the patch. Returns how many see the sun, and how many there are.
 fn count_sunlit(grid: Grid, sun: Sun, patch: Patch) -> (Int, Int) {
+  claim if is_sealed(grid, patch.face.cell) { result.0 == 0 }
+
   across = max(patch.width / 2, 2)
   if slant(sun, patch) <= 0.0 { return (0, across * across) }
 

@@ -25,6 +25,23 @@ pub data Exchange {
 // The passes end when only one part in this many of the light is still on its way.
 const little = 100_000
 
+// The patches marked `dark` have no light, and no link leads to one from any other patch.
+pub spec fn is_cut_off(dark: [Bool], outlooks: [Outlook], light: [Flux]) -> Bool {
+  is_unlit(dark, light) and every sender in 0..outlooks.size {
+    dark.get(sender) == true or avoids(outlooks[sender], dark)
+  }
+}
+
+pub spec fn is_unlit(dark: [Bool], light: [Flux]) -> Bool {
+  every at in 0..light.size {
+    if dark.get(at) == true { light[at] == 0 }
+  }
+}
+
+pub spec fn avoids(outlook: Outlook, dark: [Bool]) -> Bool {
+  every link in outlook.links { dark.get(link.to) != true }
+}
+
 // In each pass, every patch gives out part of what it received in the pass before.
 pub fn settle(outlooks: [Outlook], reflectances: [Reflectance], direct: [Flux]) -> Exchange {
   require outlooks.size == direct.size, reflectances.size == direct.size
@@ -45,6 +62,11 @@ pub fn settle(outlooks: [Outlook], reflectances: [Reflectance], direct: [Flux]) 
   claim result.ledger.entered == direct.sum() and result.ledger.remaining * 100_000 <= direct.sum()
   claim result.ledger.absorbed + result.ledger.escaped + result.ledger.remaining == direct.sum()
 
+  // Light travels only along links.
+  claim every dark: List<Bool> {
+    if is_cut_off(dark, outlooks, direct) { is_unlit(dark, result.bounced) }
+  }
+
   count = direct.size
   var bounced = List.filled(count, Flux(0)), given = List.filled(count, Flux(0))
   var ledger = Ledger { entered: direct.sum(), remaining: direct.sum() }
@@ -56,6 +78,10 @@ pub fn settle(outlooks: [Outlook], reflectances: [Reflectance], direct: [Flux]) 
     invariant given.sum() == bounced.sum() + ledger.escaped
     invariant every at in 0..count {
       1000 * given[at] <= reflectances[at] * (direct[at] + bounced[at] - waiting[at])
+    }
+
+    invariant every dark: List<Bool> {
+      if is_cut_off(dark, outlooks, direct) { is_unlit(dark, bounced) and is_unlit(dark, waiting) }
     }
 
     decreases ledger.remaining
@@ -82,6 +108,9 @@ fn pass_once(outlooks: [Outlook], reflectances: [Reflectance], waiting: [Flux]) 
   claim every at in 0..waiting.size { 1000 * result.given[at] <= reflectances[at] * waiting[at] }
   claim result.given.sum() == result.arrived.sum() + result.escaped
   claim 10 * result.given.sum() <= 9 * waiting.sum()
+  claim every dark: List<Bool> {
+    if is_cut_off(dark, outlooks, waiting) { is_unlit(dark, result.arrived) }
+  }
 
   var arrived = List.filled(waiting.size, Flux(0)), given = List<Flux>(), escaped: Flux = 0
   for sender, light in waiting {
@@ -89,6 +118,9 @@ fn pass_once(outlooks: [Outlook], reflectances: [Reflectance], waiting: [Flux]) 
     invariant every at in 0..sender { 1000 * given[at] <= reflectances[at] * waiting[at] }
     invariant given.sum() == arrived.sum() + escaped
     invariant 10 * given.sum() <= 9 * waiting[..sender].sum()
+    invariant every dark: List<Bool> {
+      if is_cut_off(dark, outlooks, waiting) { is_unlit(dark, arrived) }
+    }
 
     gift = give_out(outlooks[sender], light * reflectances[sender] / 1000, edit arrived)
     given.push(gift.total)
@@ -104,6 +136,9 @@ data Gift { total: Flux = 0, escaped: Flux = 0 }
 fn give_out(outlook: Outlook, light: Flux, edit arrived: [Flux]) -> Gift {
   claim result.total <= light
   claim result.total == arrived.sum() - (old arrived).sum() + result.escaped
+  claim every to in 0..arrived.size {
+    if light == 0 or outlook.links.all(link => link.to != to) { arrived[to] == (old arrived)[to] }
+  }
 
   weight = outlook.outside + outlook.links.sum(link => Int(link.weight))
   if weight == 0 or light < weight { return Gift {} }

@@ -40,7 +40,19 @@ pub fn Grid.fill_at(self, cell: Cell) -> Fill {
   if @bounds.has(cell) { @fills[index_in(@bounds, cell)] } else { :air }
 }
 
-pub fn Grid.is_open(self, cell: Cell) -> Bool { @fill_at(cell) is :air }
+pub fn Grid.is_open(self, cell: Cell) -> Bool {
+  claim result == @has_air_at(cell)
+
+  @fill_at(cell) is :air
+}
+
+// What `is_open` means, in a form that claims can ask of any cell.
+pub spec fn Grid.has_air_at(self, cell: Cell) -> Bool {
+  opaque
+  Region { low, high } = @bounds
+  row = (cell.z - low.z) * (high.y - low.y) + cell.y - low.y
+  not @bounds.has(cell) or @fills.get(row * (high.x - low.x) + cell.x - low.x) is some(:air)
+}
 
 pub fn Grid.is_exposed(self, face: Face) -> Bool {
   @is_open(face.cell) and not @is_open(face.cell_behind())

@@ -8,6 +8,8 @@ pub type Flux = Int where it >= 0
 const units_per_lux = 10_000.0
 
 pub fn to_flux(lux: F64, area: Int) -> Flux {
+  claim if lux == 0.0 { result == 0 }
+
   (lux * units_per_lux * F64(area)).round().to_int() else panic("daylight is limited by max_lux")
 }
 

@@ -4,6 +4,9 @@ import ./ray { Hit }
 import ./space { Face }
 
 pub type Mesh { pub readonly patches: List<Patch>, positions: Map<Patch, Size> }
+  claim every patch, position in @positions {
+    position < @patches.size and @patches[position] == patch
+  }
 
 const widths: [Width; 5] = [16, 8, 4, 2, 1]
 
@@ -15,6 +18,8 @@ pub fn Mesh.new(take patches: List<Patch>) -> Mesh {
 
 // Finds the patch that covers a spot on a face. There's none if the face isn't exposed.
 pub fn Mesh.find(self, face: Face, u: Offset, v: Offset) -> Size? {
+  claim if result is some(found) { found < @patches.size and @patches[found].face == face }
+
   for width in widths {
     patch = Patch { face, u: u - u % width, v: v - v % width, width }
     if @positions.get(patch) is some(position) { return position }

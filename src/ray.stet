@@ -1,6 +1,7 @@
 // Follows straight lines through the grid. All light, and every camera, goes through `cast`.
 import vectors { Vec3, vec3 }
 import ./grid { Grid }
+import ./sealed { is_sealed, stays_sealed }
 import ./space { Cell, Direction, Face }
 
 pub type Vector = Vec3<F64>
@@ -38,12 +39,17 @@ fn Crossings.advance(edit self) -> (F64, Direction) {
 // leaves the structure. Floats only choose which wall of the cell comes next. The ray then goes
 // through that one wall, so no rounding can slip it between two stones that meet at an edge.
 pub fn cast(grid: Grid, start: Cell, ray: Ray) -> Hit? {
+  // No ray gets out of a sealed chamber, whatever its origin and direction.
+  claim if is_sealed(grid, start) { result is some(hit) and is_sealed(grid, hit.face.cell) }
+
   offset = ray.origin - to_vector(start)
   var x = crossings(offset.x, ray.direction.x, :west, :east)
   var y = crossings(offset.y, ray.direction.y, :south, :north)
   var z = crossings(offset.z, ray.direction.z, :down, :up)
   var cell = start
   loop {
+    invariant if is_sealed(grid, start) { is_sealed(grid, cell) }
+
     (distance, facing) = if x.next < y.next and x.next < z.next {
       x.advance()
     } else if y.next < z.next {
@@ -54,6 +60,7 @@ pub fn cast(grid: Grid, start: Cell, ray: Ray) -> Hit? {
 
     face = Face { cell, facing }
     cell = face.cell_behind()
+    proof stays_sealed(grid, face.cell, cell)
     if not grid.bounds.has(cell) { return none }
     if not grid.is_open(cell) { return Hit { face, point: ray.at(distance) } }
   }

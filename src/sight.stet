@@ -10,6 +10,7 @@ import ./grid { Grid }
 import ./mesh { Mesh }
 import ./patch { face_width }
 import ./ray { cast }
+import ./sealed { is_sealed }
 
 // How many rays a whole face casts. A patch of half the width casts half as many, for a quarter of
 // the area, so the area that a ray stands for is in proportion to its patch's width.
@@ -26,10 +27,31 @@ pub data TooManyLinks {}
 // Patches look around in batches, so that few rays are held both before and after they're filed.
 const batch_size = 8192
 
+pub spec fn is_shut_in(grid: Grid, mesh: Mesh, position: Int) -> Bool {
+  0 <= position < mesh.patches.size and is_sealed(grid, mesh.patches[position].face.cell)
+}
+
+// A patch in a sealed chamber sees no sky, and only another such patch has a link to it.
+pub spec fn Sight.keeps_seals(self, grid: Grid, mesh: Mesh) -> Bool {
+  sees_no_sky = every at in 0..@sky_shares.size {
+    if is_shut_in(grid, mesh, at) { @sky_shares[at] == 0.0 }
+  }
+
+  sees_no_sky and every sender in 0..@outlooks.size {
+    every link in @outlooks[sender].links {
+      if is_shut_in(grid, mesh, link.to) { is_shut_in(grid, mesh, sender) }
+    }
+  }
+}
+
 pub fn survey(grid: Grid, mesh: Mesh, rays: Rays, max_links: Size) -> Sight {
+  claim if succeeds { result.keeps_seals(grid, mesh) }
+
   count = mesh.patches.size
   var sight = Sight { outlooks: List.filled(count, Outlook {}), sky_shares: [] }, links = 0
   while sight.sky_shares.size < count {
+    invariant sight.keeps_seals(grid, mesh)
+
     first = sight.sky_shares.size
     views = parallel.filled_by(
       min(batch_size, count - first),
@@ -37,7 +59,12 @@ pub fn survey(grid: Grid, mesh: Mesh, rays: Rays, max_links: Size) -> Sight {
     )
     links += views.sum(view => view.seen.size)
     if links > max_links { fail TooManyLinks {} }
-    for view in views { sight.add(view) }
+    for at, view in views {
+      invariant sight.keeps_seals(grid, mesh) and sight.sky_shares.size == first + at
+
+      prove view.keeps_seals(grid, mesh, first + at)
+      sight.add(view)
+    }
   }
 
   sight
@@ -51,11 +78,20 @@ data View {
   weight: u8,            // of each ray
 }
 
+spec fn View.keeps_seals(self, grid: Grid, mesh: Mesh, viewer: Int) -> Bool {
+  not is_shut_in(grid, mesh, viewer)
+    or (@sky == 0 and every other in @seen { is_shut_in(grid, mesh, other) })
+}
+
 fn look_around(grid: Grid, mesh: Mesh, position: Size, rays: Rays) -> View {
+  claim result.keeps_seals(grid, mesh, position)
+
   patch = mesh.patches[position]
   fan = Fan(rays / face_width * patch.width, position)
   var view = View { weight: u8(patch.width) }
   for number in 0..fan.count {
+    invariant view.keeps_seals(grid, mesh, position)
+
     ray = fan.ray(patch, number)
     if cast(grid, patch.face.cell, ray) is some(hit) {
       view.seen.push(u32(mesh.struck_by(hit)))
@@ -70,10 +106,25 @@ fn look_around(grid: Grid, mesh: Mesh, position: Size, rays: Rays) -> View {
 
 // Files the view of the next patch.
 fn Sight.add(edit self, view: View) {
+  claim @sky_shares.size == (old @sky_shares).size + 1
+  claim every grid: Grid, mesh: Mesh {
+    if (old self).keeps_seals(grid, mesh) and view.keeps_seals(grid, mesh, (old @sky_shares).size) {
+      @keeps_seals(grid, mesh)
+    }
+  }
+
   receiver = @sky_shares.size
-  @sky_shares.push(F64(view.sky) / F64(view.seen.size + view.outside))
+  @sky_shares.push(
+    if view.sky == 0 { 0.0 } else { F64(view.sky) / F64(view.seen.size + view.outside) }
+  )
   @outlooks[receiver].outside = view.outside * view.weight
   for sender in view.seen {
+    invariant every grid: Grid, mesh: Mesh {
+      if (old self).keeps_seals(grid, mesh) and view.keeps_seals(grid, mesh, receiver) {
+        @keeps_seals(grid, mesh)
+      }
+    }
+
     @outlooks[sender].links.push(Link { to: u32(receiver), weight: view.weight })
   }
 }

@@ -1,15 +1,23 @@
 // Solves the light in a structure, from its blocks to what each patch receives.
-import arrays
 import parallel
 import ./daylight { Splits, make_patches, sunlight }
 import ./design { Design }
-import ./exchange { Ledger, settle }
+import ./exchange { Ledger, is_cut_off, is_unlit, settle }
 import ./grid { Grid }
-import ./light { Channel, PatchLight, Received, reflectance, to_flux }
+import ./light { Channel, Flux, PatchLight, Received, reflectance, to_flux }
 import ./mesh { Mesh }
-import ./sight { Rays, Sight, survey }
+import ./sealed { is_sealed }
+import ./sight { Rays, Sight, is_shut_in, survey }
 
 pub data Solution { design: Design, grid: Grid, mesh: Mesh, light: List<PatchLight> }
+
+spec fn Solution.is_black_where_sealed(self) -> Bool {
+  @light.size == @mesh.patches.size and every at in 0..@light.size {
+    if is_sealed(@grid, @mesh.patches[at].face.cell) {
+      every received in @light[at] { received == Received { sun: 0, sky: 0, bounced: 0 } }
+    }
+  }
+}
 
 pub data Quality { rays: Rays, splits: Splits }
 
@@ -17,6 +25,9 @@ pub const max_links = 400_000_000  // These take about five gigabytes.
 
 // Also returns a ledger for each channel.
 pub fn solve(design: Design, quality: Quality) -> (Solution, List<Ledger>) {
+  // A fully sealed chamber stays exactly black.
+  claim if succeeds { result.0.is_black_where_sealed() }
+
   grid = Grid(design)
   mesh = Mesh(make_patches(grid, design, quality.splits))
   sight = survey(grid, mesh, quality.rays, max_links)
@@ -31,10 +42,11 @@ pub fn solve(design: Design, quality: Quality) -> (Solution, List<Ledger>) {
     Channel.all,
     channel => solve_channel(channel, grid, mesh, sight, sun_lux, sky_lux),
   )
-  light = List.filled_by(
-    mesh.patches.size,
-    at => arrays.map(Channel.all, channel => channels[Int(channel)].received[at]),
-  )
+  light = List.filled_by(mesh.patches.size, at => [
+    channels[0].received[at],
+    channels[1].received[at],
+    channels[2].received[at],
+  ])
   (Solution { design, grid, mesh, light }, channels.map(channel => channel.ledger))
 }
 
@@ -48,13 +60,34 @@ fn solve_channel(
   sun_lux: [F64],
   sky_lux: [F64],
 ) -> ChannelLight {
+  proved require sight.keeps_seals(grid, mesh)
+  proved require every at in 0..sun_lux.size {
+    if is_shut_in(grid, mesh, at) { sun_lux[at] == 0.0 }
+  }
+
+  proved require every at in 0..sky_lux.size {
+    if is_shut_in(grid, mesh, at) { sky_lux[at] == 0.0 }
+  }
+
+  claim every at in 0..result.received.size {
+    if is_shut_in(grid, mesh, at) { result.received[at] == Received {} }
+  }
+
   var received = List.filled_by(mesh.patches.size, at => Received {
     sun: to_flux(sun_lux[at] * channel.sun_tint, mesh.patches[at].area()),
     sky: to_flux(sky_lux[at] * channel.sky_tint, mesh.patches[at].area()),
   })
 
   reflectances = mesh.patches.map(patch => reflectance(grid.color_of(patch.face), channel))
-  exchange = settle(sight.outlooks, reflectances, received.map(direct => direct.sun + direct.sky))
+  direct: List<Flux> = received.map(light => light.sun + light.sky)
+  spec dark = mesh.patches.map(patch => is_sealed(grid, patch.face.cell))
+  prove every at in 0..received.size {
+    if is_shut_in(grid, mesh, at) { received[at] == Received {} }
+  }
+
+  prove is_cut_off(dark, sight.outlooks, direct)
+  exchange = settle(sight.outlooks, reflectances, direct)
+  prove is_unlit(dark, exchange.bounced)
   for at, bounced in exchange.bounced { received[at].bounced = bounced }
   ChannelLight { received, ledger: exchange.ledger }
 }

@@ -1,0 +1,27 @@
+// What it means for a chamber to be sealed. Only claims use this.
+import ./grid { Grid }
+import ./space { Cell }
+
+pub spec fn share_a_wall(a: Cell, b: Cell) -> Bool {
+  (a.x - b.x).abs() + (a.y - b.y).abs() + (a.z - b.z).abs() == 1
+}
+
+// No step through open air leads out of the room.
+pub spec fn has_no_way_out(grid: Grid, room: Set<Cell>) -> Bool {
+  every cell in room {
+    grid.bounds.has(cell) and every next: Cell {
+      if share_a_wall(cell, next) and grid.has_air_at(next) { room.has(next) }
+    }
+  }
+}
+
+pub spec fn is_sealed(grid: Grid, cell: Cell) -> Bool {
+  opaque
+  any room: Set<Cell> { room.has(cell) and has_no_way_out(grid, room) }
+}
+
+pub proof fn stays_sealed(grid: Grid, cell: Cell, next: Cell) {
+  claim if is_sealed(grid, cell) and share_a_wall(cell, next) and grid.has_air_at(next) {
+    is_sealed(grid, next) and grid.bounds.has(next)
+  }
+}
