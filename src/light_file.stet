@@ -50,6 +50,18 @@ pub fn decode(file: [u8], design: Design) -> Solution {
   Solution { design, grid, mesh: Mesh(saved.patches), light: saved.light }
 }
 
+// Changing the blocks, the water or the daylight makes a saved solution invalid.
+pub proof fn a_change_invalidates(solution: Solution, changed: Design) {
+  require changed != solution.design
+
+  claim not is_usable(encode(solution), changed)
+}
+
+fn is_usable(file: [u8], design: Design) -> Bool {
+  _ = decode(file, design) catch _ { return false }
+  true
+}
+
 fn read_saved(file: [u8]) -> Saved {
   rest = file.strip_prefix(signature) else fail Unusable.not_light
   checksum = rest.be32(0) else fail Unusable.damaged

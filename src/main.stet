@@ -36,6 +36,12 @@ fn main() -> u8 {
 fn refuse(message: Str) -> u8 { io.report(1, "stepwell: {system.unquoted_line(message)}") }
 
 fn run(command: Command) {
+  // Moving the camera never changes the saved lighting: only the solve command solves or saves it,
+  // and the others write nothing but a drawing.
+  claim if command is not :solve(_) { run_solve never called }
+  claim never uses solve except [run_solve]
+  claim never uses files except [files.read, run_solve, save_drawing]
+
   match command {
     :solve(options) => run_solve(options)
     :landings(options) => run_landings(options)
@@ -96,6 +102,15 @@ fn cut(bounds: Region, side: Direction, at: Int?) -> Region {
 }
 
 fn save_drawing(out: cli.File, scene_file: cli.File, light: cli.File, drawing: [u8]) {
+  // A drawing is never saved over the lighting that it shows.
+  claim before io.save_or_print(target, _) {
+    any io.is_same_file(kept, checked) returned false {
+      identical(kept, light.path()) and identical(some(checked), target)
+    }
+  }
+
+  claim never uses files except [files.read, io.save_or_print]
+
   protect(scene_file, out)
   protect(light, out)
   io.save_or_print(out.path(), add => add(drawing))

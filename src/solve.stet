@@ -10,9 +10,10 @@ import ./sealed { is_sealed }
 import ./sight { Rays, Sight, is_shut_in, survey }
 
 pub data Solution { design: Design, grid: Grid, mesh: Mesh, light: List<PatchLight> }
+  where light.size == mesh.patches.size
 
 spec fn Solution.is_black_where_sealed(self) -> Bool {
-  @light.size == @mesh.patches.size and every at in 0..@light.size {
+  every at in 0..@light.size {
     if is_sealed(@grid, @mesh.patches[at].face.cell) {
       every received in @light[at] { received == Received { sun: 0, sky: 0, bounced: 0 } }
     }
