@@ -22,8 +22,9 @@ pub data Exchange {
   ledger: Ledger,
 }
 
-// The passes end when only one part in this many of the light is still on its way.
-const little = 100_000
+// The passes end when only one part in this many of the light is still on its way. It has to be
+// tiny, because nearly all of the light falls on open ground and is gone after the first pass.
+const little = 1_000_000_000
 
 // The patches marked `dark` have no light, and no link leads to one from any other patch.
 pub spec fn is_cut_off(dark: [Bool], outlooks: [Outlook], light: [Flux]) -> Bool {
@@ -59,7 +60,8 @@ pub fn settle(outlooks: [Outlook], reflectances: [Reflectance], direct: [Flux]) 
 
   // The passes end with little light left, and all that entered is accounted for.
   claim terminates
-  claim result.ledger.entered == direct.sum() and result.ledger.remaining * 100_000 <= direct.sum()
+  claim result.ledger.entered == direct.sum()
+    and result.ledger.remaining * 1_000_000_000 <= direct.sum()
   claim result.ledger.absorbed + result.ledger.escaped + result.ledger.remaining == direct.sum()
 
   // Light travels only along links.

@@ -10,10 +10,16 @@ test "light is shared by weight, and the outside takes its share" {
 }
 
 test "two facing patches settle at the sum of the geometric series" {
-  exchange = settle([looking_at(1), looking_at(0)], [500, 500], [3_000_000, 0])
-  expect 999_970 <= exchange.bounced[0] <= 1_000_000
-  expect 1_999_970 <= exchange.bounced[1] <= 2_000_000
-  expect exchange.ledger.passes == 17
+  exchange = settle([looking_at(1), looking_at(0)], [500, 500], [30_000_000_000, 0])
+  expect 9_999_999_970 <= exchange.bounced[0] <= 10_000_000_000
+  expect 19_999_999_970 <= exchange.bounced[1] <= 20_000_000_000
+  expect exchange.ledger.passes == 30
+}
+
+test "a wide, bright ground doesn't cut short the passes in a narrow shaft" {
+  outlooks = [looking_at(1), looking_at(0), Outlook { outside: 1 }]
+  exchange = settle(outlooks, [500, 500, 500], [3_000_000, 0, 300_000_000_000])
+  expect 1_999_000 <= exchange.bounced[1] <= 2_000_000
 }
 
 test "with no light there are no passes" {
