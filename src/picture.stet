@@ -70,10 +70,9 @@ fn shade(glow: Glow, shot: Shot, exposure: F32, ray: Ray) -> Rgb {
       if shot.outlines_patches and is_on_outline(glow.solution, hit) { color * 0.15 } else { color }
     }
     :cut(fill) => cut_color(fill)
-    :nothing => if ray.direction.z > 0.0 {
-      develop(sky_glow(glow.solution), exposure)
-    } else {
-      paper
+    :nothing => {
+      above_horizon = shading.smoothstep(0.0, 0.25, F32(ray.direction.z))
+      paper.mix(develop(sky_glow(glow.solution), exposure), above_horizon)
     }
   }
 }

@@ -91,7 +91,8 @@ fn Sheet.locate(self, grid: Grid, region: Region) -> (F64, F64)? {
   if is_in_view { (x, y) } else { none }
 }
 
-// Makes one path for each color, with a stroke for each run of dots in that color.
+// Makes one path for each color, with a rectangle for each run of dots in that color. Strokes would
+// be shorter, but a browser draws thin ones as translucent, and black would turn gray.
 fn paint(solution: Solution, sheet: Sheet) -> List<Html> {
   glow = Glow(solution)
   rows = dot_centers(sheet.height, sheet.dots_per_cell).map(y => {
@@ -105,18 +106,18 @@ fn paint(solution: Solution, sheet: Sheet) -> List<Html> {
     none
   })))
 
-  var strokes = Map<Color, Text>()
+  var outlines = Map<Color, Text>()
   for y, row in rows {
     var x = 0
     colors = row.map(seen => color_of(seen, glow, exposure))
     for run in colors.chunks_by(color => color) {
-      strokes.get_or_insert(run[0], "").add("M{x} {y}.5h{run.size}")
+      outlines.get_or_insert(run[0], "").add("M{x} {y}h{run.size}v1H{x}")
       x += run.size
     }
   }
 
   var paths = List<Html>()
-  for color, path in strokes { paths.push("<path stroke=\"{hex(color)}\" d=\"{path}\"/>\n") }
+  for color, path in outlines { paths.push("<path fill=\"{hex(color)}\" d=\"{path}\"/>\n") }
   paths
 }
 

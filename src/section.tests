@@ -18,7 +18,7 @@ fn drawn(side: Direction, at: Int, landing: Str = "<vault> 2..3 2..3 2") -> Text
 
 test "a sealed vault is black, and is marked where it is seen from each side" {
   from_west = drawn(:west, 2)
-  expect from_west.contains(`<path stroke="#000000" d="M32 32.5h16M32 33.5h16`)
+  expect from_west.contains(`<path fill="#000000" d="M32 32h16v1H32M32 33h16`)
   expect from_west.contains("translate(350 350)")
   expect drawn(:east, 3).contains("translate(490 350)")
   expect drawn(:up, 3).contains("translate(490 350)")
