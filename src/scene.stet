@@ -151,6 +151,10 @@ fn read_region(edit words: Words) -> Region {
 
 fn read_landing(edit words: Words) -> Landing {
   name = words.word("the landing's name")
+  if name.chars.any(c => c.is_unsafe_to_print() or c is '\u{fffe}' | '\u{ffff}') {
+    fail Mistake("the landing's name has a character that can't be printed")
+  }
+
   (west, east) = words.span("x", max_coordinate)
   (south, north) = words.span("y", max_coordinate)
   floor = read_coordinate(edit words, "the height of the floor")

@@ -66,6 +66,7 @@ test "repeats can't multiply without limit" {
 }
 
 test mistake_in {
+  "landing a\u{1}"                   => "1: the landing's name has a character that can't be printed"
   "end"                              => "1: there's no group to end"
   "mirror x\naround 2\nend"          => "1: this group has no end"
   "mirror up"                        => "1: expected x, y or z, but found up"
