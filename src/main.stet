@@ -11,7 +11,7 @@ import ./report
 import ./scene { Scene }
 import ./section
 import ./sight { TooManyLinks }
-import ./solve { Quality, Solution, solve }
+import ./solve { Quality, Solution, max_links, solve }
 import ./space { Direction, Region }
 
 // Something that the user can put right.
@@ -25,7 +25,7 @@ fn main() -> u8 {
     return match e {
       Refusal(refusal) => refuse(refusal.message)
       GridError(problem) => refuse(problem.message)
-      TooManyLinks(_) => refuse("these rays wouldn't fit in memory: use fewer --rays or --splits")
+      TooManyLinks(_) => refuse("over {max_links.with_commas()} rays meet stone: use fewer --rays")
       io.Error(problem) => io.report(2, "stepwell: {problem}")
     }
   }

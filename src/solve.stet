@@ -22,7 +22,7 @@ spec fn Solution.is_black_where_sealed(self) -> Bool {
 
 pub data Quality { rays: Rays, splits: Splits }
 
-pub const max_links = 400_000_000  // These take about five gigabytes.
+pub const max_links = 400_000_000  // These take a few gigabytes.
 
 // Also returns a ledger for each channel.
 pub fn solve(design: Design, quality: Quality) -> (Solution, List<Ledger>) {
