@@ -1,5 +1,4 @@
 // How each surface looks: the saved light, blended between patches, in the color of its stone.
-import arrays
 import parallel
 import shading { Rgb, black, rgb }
 import ./light { Channel, Flux, Received, reflectance, to_lux }
@@ -16,7 +15,9 @@ const sun_blend_width = 2
 
 pub fn Glow.new(solution: Solution) -> Glow {
   corners = parallel.filled_by(solution.light.size, position => {
-    arrays.map([0, 1, 2, 3], corner => corner_glow(solution, position, corner))
+    var glows = [black; 4]
+    for corner in 0..4 { glows[corner] = corner_glow(solution, position, corner) }
+    glows
   })
 
   Glow { solution, corners }
