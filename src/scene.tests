@@ -65,6 +65,16 @@ test "repeats can't multiply without limit" {
     == "5: this makes more than 1,000,000 blocks and landings"
 }
 
+const example: [u8] = embed "../examples/baori.well"
+
+test "a damaged scene is read, or refused at one of its lines" (position: u16, byte: u8?) {
+  var damaged = copy example
+  at = Int(position) % damaged.size
+  if byte is some(wrong) { damaged[at] = wrong } else { damaged.truncate(at) }
+  text = damaged.utf8_lossy()
+  _ = parse(text) catch e { expect 1 <= e.line_number <= text.lines().size }
+}
+
 test mistake_in {
   "landing a\u{1}"                   => "1: the landing's name has a character that can't be printed"
   "end"                              => "1: there's no group to end"

@@ -25,3 +25,13 @@ pub proof fn stays_sealed(grid: Grid, cell: Cell, next: Cell) {
     is_sealed(grid, next) and grid.bounds.has(next)
   }
 }
+
+// The definition can be met, so the claims that assume it aren't empty.
+pub proof fn a_walled_cell_is_sealed(grid: Grid, cell: Cell, room: Set<Cell>) {
+  require grid.bounds.has(cell), every other: Cell { room.has(other) == (other == cell) }
+  require every next: Cell {
+    if share_a_wall(cell, next) { not grid.has_air_at(next) }
+  }
+
+  claim is_sealed(grid, cell)
+}
