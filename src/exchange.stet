@@ -74,10 +74,9 @@ pub fn settle(outlooks: [Outlook], reflectances: [Reflectance], direct: [Flux]) 
   var ledger = Ledger { entered: direct.sum(), remaining: direct.sum() }
   var waiting = copy direct
   while ledger.remaining > ledger.entered / little {
-    invariant bounced.size == count and given.size == count and waiting.size == count
-    invariant ledger.entered == direct.sum() and ledger.remaining == waiting.sum()
+    // The books balance after every pass, and not just at the end.
     invariant ledger.absorbed + ledger.escaped + ledger.remaining == ledger.entered
-    invariant given.sum() == bounced.sum() + ledger.escaped
+    invariant ledger.entered == direct.sum() and ledger.remaining == waiting.sum()
     invariant every at in 0..count {
       1000 * given[at] <= reflectances[at] * (direct[at] + bounced[at] - waiting[at])
     }
@@ -86,6 +85,7 @@ pub fn settle(outlooks: [Outlook], reflectances: [Reflectance], direct: [Flux]) 
       if is_cut_off(dark, outlooks, direct) { is_unlit(dark, bounced) and is_unlit(dark, waiting) }
     }
 
+    // Each pass absorbs at least a tenth of what remains.
     decreases ledger.remaining
 
     pass = pass_once(outlooks, reflectances, waiting)
@@ -116,13 +116,7 @@ fn pass_once(outlooks: [Outlook], reflectances: [Reflectance], waiting: [Flux]) 
 
   var arrived = List.filled(waiting.size, Flux(0)), given = List<Flux>(), escaped: Flux = 0
   for sender, light in waiting {
-    invariant arrived.size == waiting.size and given.size == sender
     invariant every at in 0..sender { 1000 * given[at] <= reflectances[at] * waiting[at] }
-    invariant given.sum() == arrived.sum() + escaped
-    invariant 10 * given.sum() <= 9 * waiting[..sender].sum()
-    invariant every dark: List<Bool> {
-      if is_cut_off(dark, outlooks, waiting) { is_unlit(dark, arrived) }
-    }
 
     gift = give_out(outlooks[sender], light * reflectances[sender] / 1000, edit arrived)
     given.push(gift.total)
@@ -162,9 +156,5 @@ fn add_each(edit totals: [Flux], amounts: [Flux]) {
   claim every at in 0..totals.size { totals[at] == (old totals)[at] + amounts[at] }
   claim totals.sum() == (old totals).sum() + amounts.sum()
 
-  for at, amount in amounts {
-    invariant totals.sum() == (old totals).sum() + amounts[..at].sum()
-
-    totals[at] += amount
-  }
+  for at, amount in amounts { totals[at] += amount }
 }

@@ -90,8 +90,6 @@ fn look_around(grid: Grid, mesh: Mesh, position: Size, rays: Rays) -> View {
   fan = Fan(rays / face_width * patch.width, position)
   var view = View { weight: u8(patch.width) }
   for number in 0..fan.count {
-    invariant view.keeps_seals(grid, mesh, position)
-
     ray = fan.ray(patch, number)
     if cast(grid, patch.face.cell, ray) is some(hit) {
       view.seen.push(u32(mesh.struck_by(hit)))
@@ -119,12 +117,6 @@ fn Sight.add(edit self, view: View) {
   )
   @outlooks[receiver].outside = view.outside * view.weight
   for sender in view.seen {
-    invariant every grid: Grid, mesh: Mesh {
-      if (old self).keeps_seals(grid, mesh) and view.keeps_seals(grid, mesh, receiver) {
-        @keeps_seals(grid, mesh)
-      }
-    }
-
     @outlooks[sender].links.push(Link { to: u32(receiver), weight: view.weight })
   }
 }

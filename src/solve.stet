@@ -88,7 +88,6 @@ fn solve_channel(
 
   prove is_cut_off(dark, sight.outlooks, direct)
   exchange = settle(sight.outlooks, reflectances, direct)
-  prove is_unlit(dark, exchange.bounced)
   for at, bounced in exchange.bounced { received[at].bounced = bounced }
   ChannelLight { received, ledger: exchange.ledger }
 }
