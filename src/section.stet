@@ -5,7 +5,7 @@ import ./design { Color }
 import ./film { cut_color, develop, meter, paper, to_color }
 import ./glow { Glow }
 import ./grid { Grid }
-import ./landings { Measurement, Reading, measure }
+import ./landings { Measurement, measure }
 import ./ray { Ray, Vector, to_vector }
 import ./report { describe }
 import ./scene { Landing }

@@ -1,4 +1,5 @@
 import ./camera { cut_away }
+import ./landings { Reading }
 import ./samples { Hole, cube_with, design_of }
 import ./scene
 import ./solve { Quality, solve }
@@ -32,6 +33,14 @@ test "a landing that is hidden or cut away is in the chart, but isn't marked" {
 
 test "a landing with only sky behind it is marked" {
   expect drawn(:west, 2, "roof 0..4 0..4 4").contains("translate(420 70)")
+}
+
+test "a bar stacks the sun, the sky and the bounced light to one scale" {
+  pieces = bar(:dry(Reading { sun: 500.0, sky: 0.0, bounced: 250.0 }), 1000.0)
+  expect pieces.map(piece => piece.text()) == [
+    `<rect x="28.00" y="18" width="176.00" height="10" fill="#f2b01e"/>`,
+    `<rect x="204.00" y="18" width="88.00" height="10" fill="#b5583a"/>`,
+  ]
 }
 
 test letters {

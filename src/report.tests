@@ -1,0 +1,20 @@
+import ./landings { Reading }
+import ./samples { design_of }
+import ./scene
+import ./solve { Quality, solve }
+
+test "on an overcast day, a roof is as bright as open ground" {
+  (solution, _) = solve(design_of("block white 0..1 0..1 0..1"), Quality { rays: 64, splits: 0 })
+  expect landings_table(solution, scene.parse("landing roof 0..1 0..1 1").landings) == """
+    landing  height  brightness  of open ground   sun     sky  bounced
+    roof          1  10,000 lux          100.0%  0.0%  100.0%     0.0%
+
+    """
+}
+
+test describe {
+  :dry(Reading { sun: 0.0, sky: 0.0, bounced: 0.0 }) => "0 lux"
+  :dry(Reading { sun: 0.0, sky: 0.0, bounced: 0.001 }) => "<1 lux"
+  :dry(Reading { sun: 1000.0, sky: 200.0, bounced: 33.6 }) => "1,234 lux"
+  :no_floor => "no open floor"
+}
