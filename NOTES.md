@@ -14,3 +14,22 @@
 4. Moving the camera never changes the saved lighting.
 5. Once the blocks change, the old solution is refused.
 6. The bouncing ends with little light left, and all the light that came in is accounted for.
+
+## Other rules
+- The structure stands alone, like a model, under a sky that is equally bright all over. No light
+  comes from below the horizon. Sunlight is slightly warm, and skylight is blue.
+- Every surface is matte, and reflects nine tenths of its color, so white stone reflects 90%.
+- Stones that meet along an edge let no light through, and water seals an opening as stone does.
+- Water stays within the sides of the box that holds all the blocks.
+- A view shows reflections in the water. They depend on the camera, so they light nothing.
+- A cutaway shows the light of the whole structure: cutting lets none in. Cut stone is slate gray.
+- Each picture chooses its own exposure. To compare two views, give both the same `--exposure`.
+- Light that is lost to rounding, or that no ray carries away from a patch, counts as absorbed.
+- The same scene and options always give the same solution.
+- A landing's brightness is the average over its bare, dry stone. Landings that share a name are
+  numbered in order. A section marks only those that can be seen in it.
+- Memory and whole-number arithmetic set the limits: coordinates within ±1,000,000, groups that make
+  up to 1,000,000 blocks and landings, 250,000,000 cells, 4,000,000 exposed faces, 400,000,000 rays
+  that meet a surface, and 200,000 lux each for the sun and the sky.
+- The exit code is 1 for a scene, solution, camera or output name that is refused, and 2 for a wrong
+  command line or a file that can't be read or saved.
