@@ -5,7 +5,24 @@ import ./light { Flux, Reflectance }
 pub data Link { to: u32, weight: u8 }
 
 // Where a patch's light goes: along its links, and by the weight `outside` out of the structure.
-pub data Outlook { links: List<Link> = [], outside: Size = 0 }
+pub type Outlook {
+  pub readonly links: List<Link>,
+  pub readonly outside: Size,
+  pub readonly weight: Size,
+}
+  claim @weight == @outside + @links.sum(link => Int(link.weight))
+
+pub fn Outlook.new() -> Outlook { Outlook { links: [], outside: 0, weight: 0 } }
+
+pub fn Outlook.add_link(edit self, link: Link) {
+  @links.push(link)
+  @weight += link.weight
+}
+
+pub fn Outlook.add_outside(edit self, weight: Size) {
+  @outside += weight
+  @weight += weight
+}
 
 // What has become of the light that entered.
 pub data Ledger {
@@ -128,26 +145,77 @@ fn pass_once(outlooks: [Outlook], reflectances: [Reflectance], waiting: [Flux]) 
 
 data Gift { total: Flux = 0, escaped: Flux = 0 }
 
-// Shares are rounded down, and the patch absorbs what is left over.
 fn give_out(outlook: Outlook, light: Flux, edit arrived: [Flux]) -> Gift {
-  claim result.total <= light
+  // Rounding loses none of the light, however many rays it's shared among.
+  claim result.total == if outlook.weight == 0 { 0 } else { light }
   claim result.total == arrived.sum() - (old arrived).sum() + result.escaped
+
+  // Nor is any passed off as escaped: the outside gets its exact share, to within one unit.
+  claim if outlook.weight > 0 {
+    (result.escaped * outlook.weight - light * outlook.outside).abs() < outlook.weight
+  }
+
   claim every to in 0..arrived.size {
     if light == 0 or outlook.links.all(link => link.to != to) { arrived[to] == (old arrived)[to] }
   }
 
-  weight = outlook.outside + outlook.links.sum(link => Int(link.weight))
-  if weight == 0 or light < weight { return Gift {} }
+  if outlook.weight == 0 or light == 0 { return Gift {} }
 
-  share = light / weight
+  // What one link's share has over a whole unit is carried to the next link.
+  rate = Rate(light, outlook.weight)
+  var carry: Grains = 0, left = light
+  spec var done = 0
   for at, link in outlook.links {
-    invariant arrived.sum()
-      == (old arrived).sum() + share * outlook.links[..at].sum(done => Int(done.weight))
+    invariant done == outlook.links[..at].sum(earlier => Int(earlier.weight))
+    invariant 0 <= carry < grains and (light - left) * grains + carry == rate.in_grains() * done
+    invariant arrived.sum() == (old arrived).sum() + light - left
 
-    arrived[link.to] += share * link.weight
+    owed = carry + rate.fraction * link.weight
+    amount = rate.whole * link.weight + (owed >> grain_bits)
+    carry = owed & (grains - 1)
+    arrived[link.to] += amount
+    left -= amount
+    spec done += link.weight
   }
 
-  Gift { total: share * weight, escaped: share * outlook.outside }
+  proof is_close(light, outlook.weight, rate.in_grains(), done, light - left)
+  Gift { total: light, escaped: left }
+}
+
+// The parts into which a unit of light is divided while it's shared. It's far more than the weight
+// of all the rays that a survey allows.
+const grains = 1 << grain_bits
+const grain_bits = 40
+
+// The light for each unit of weight, in whole units and in grains.
+data Rate { whole: Flux, fraction: Grains }
+type Grains = Int where 0 <= it <= grains
+
+spec fn Rate.in_grains(self) -> Int { @whole * grains + @fraction }
+
+// Rounds up, by too little to add a unit to all the shares together.
+fn Rate.new(light: Flux, weight: Int) -> Rate {
+  require 0 < weight <= grains
+
+  claim light * grains <= result.in_grains() * weight < light * grains + weight
+
+  fraction = (light % weight).mul_div(grains, weight, :ceiling) else never
+  Rate { whole: light / weight, fraction }
+}
+
+proof fn is_close(light: Int, weight: Int, rate: Int, part: Int, shared: Int) {
+  require 0 < weight <= grains, 0 <= part <= weight, light >= 0
+  require light * grains <= rate * weight < light * grains + weight
+  require shared * grains <= rate * part < (shared + 1) * grains
+
+  claim (shared * weight - light * part).abs() < weight and shared <= light
+
+  prove shared * grains * weight <= rate * part * weight
+  prove rate * part * weight < (shared + 1) * grains * weight
+  prove light * grains * part <= rate * weight * part
+  prove rate * weight * part <= (light * grains + weight - 1) * part
+  prove (weight - 1) * part <= (weight - 1) * grains
+  prove light * part <= light * weight
 }
 
 fn add_each(edit totals: [Flux], amounts: [Flux]) {

@@ -1,12 +1,27 @@
-fn looking_at(patch: u32) -> Outlook { Outlook { links: [Link { to: patch, weight: 1 }] } }
+fn outlook_of(links: [Link], outside: Size = 0) -> Outlook {
+  var outlook = Outlook()
+  for link in links { outlook.add_link(link) }
+  outlook.add_outside(outside)
+  outlook
+}
+
+fn looking_at(patch: u32) -> Outlook { outlook_of([Link { to: patch, weight: 1 }]) }
 
 test "light is shared by weight, and the outside takes its share" {
-  sender = Outlook { links: [Link { to: 1, weight: 1 }, Link { to: 2, weight: 3 }], outside: 6 }
-  expect settle([sender, Outlook {}, Outlook {}], [500, 500, 500], [2010, 0, 0]) == Exchange {
-    bounced: [0, 100, 300],
-    given: [1000, 0, 0],
-    ledger: Ledger { entered: 2010, absorbed: 1410, escaped: 600, remaining: 0, passes: 2 },
+  sender = outlook_of([Link { to: 1, weight: 1 }, Link { to: 2, weight: 3 }], outside: 6)
+  expect settle([sender, Outlook(), Outlook()], [500, 500, 500], [2010, 0, 0]) == Exchange {
+    bounced: [0, 100, 302],
+    given: [1005, 0, 0],
+    ledger: Ledger { entered: 2010, absorbed: 1407, escaped: 603, remaining: 0, passes: 2 },
   }
+}
+
+test "light that is less than a unit for each ray is still shared out, and evenly" {
+  links = List.filled_by(3000, at => Link { to: u32(at / 1000), weight: 16 })
+  var arrived = List.filled(3, Flux(0))
+  expect give_out(outlook_of(links, outside: 16_000), 40, edit arrived)
+    == Gift { total: 40, escaped: 10 }
+  expect arrived == [10, 10, 10]
 }
 
 test "two facing patches settle at the sum of the geometric series" {
@@ -17,7 +32,7 @@ test "two facing patches settle at the sum of the geometric series" {
 }
 
 test "a wide, bright ground doesn't cut short the passes in a narrow shaft" {
-  outlooks = [looking_at(1), looking_at(0), Outlook { outside: 1 }]
+  outlooks = [looking_at(1), looking_at(0), outlook_of([], outside: 1)]
   exchange = settle(outlooks, [500, 500, 500], [3_000_000, 0, 300_000_000_000])
   expect 1_999_000 <= exchange.bounced[1] <= 2_000_000
 }

@@ -48,7 +48,7 @@ pub fn survey(grid: Grid, mesh: Mesh, rays: Rays, max_links: Size) -> Sight {
   claim if succeeds { result.keeps_seals(grid, mesh) }
 
   count = mesh.patches.size
-  var sight = Sight { outlooks: List.filled(count, Outlook {}), sky_shares: [] }, links = 0
+  var sight = Sight { outlooks: List.filled(count, Outlook()), sky_shares: [] }, links = 0
   while sight.sky_shares.size < count {
     invariant sight.keeps_seals(grid, mesh)
 
@@ -115,8 +115,8 @@ fn Sight.add(edit self, view: View) {
   @sky_shares.push(
     if view.sky == 0 { 0.0 } else { F64(view.sky) / F64(view.seen.size + view.outside) }
   )
-  @outlooks[receiver].outside = view.outside * view.weight
+  @outlooks[receiver].add_outside(view.outside * view.weight)
   for sender in view.seen {
-    @outlooks[sender].links.push(Link { to: u32(receiver), weight: view.weight })
+    @outlooks[sender].add_link(Link { to: u32(receiver), weight: view.weight })
   }
 }
