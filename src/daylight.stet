@@ -4,9 +4,10 @@ import vectors { vec3 }
 import ./design { Design, Sun }
 import ./fan { Fan, lattice_point }
 import ./grid { Grid }
-import ./patch { Patch, divide, face_width }
+import ./patch { Offset, Patch, area_on, divide, face_area, face_width, layers_at, tile }
 import ./ray { Ray, Vector, cast, to_vector }
 import ./sealed { is_sealed }
+import ./space { Face }
 
 // How many times a face may be quartered.
 pub type Splits = Int where 0 <= it <= 4
@@ -16,12 +17,38 @@ const sky_probe = Fan(64, 0)
 
 // Divides the exposed faces into patches, which are smallest along sharp changes in the daylight.
 pub fn make_patches(grid: Grid, design: Design, splits: Splits) -> List<Patch> {
+  claim if succeeds { tile(result, grid) }
+
   finest = face_width >> splits
-  pieces = parallel.map(grid.exposed_faces(), face => {
+  faces = grid.exposed_faces()
+  pieces = parallel.map(faces, face => {
     divide(face, patch => patch.width > finest and changes_sharply(grid, design, patch))
   })
 
-  pieces.flat_map(patches => patches)
+  var patches = List<Patch>()
+  for at, piece in pieces {
+    invariant every patch in patches { grid.shows(patch.face) }
+    invariant every face: Face {
+      area_on(patches, face) == face_area * faces[..at].count_of(face)
+    }
+
+    invariant every face: Face, u: Offset, v: Offset {
+      layers_at(patches, face, u, v) == faces[..at].count_of(face)
+    }
+
+    prove faces.count_of(faces[at]) > 0
+    prove every face: Face {
+      area_on(piece, face) == if face == faces[at] { face_area } else { 0 }
+    }
+
+    prove every face: Face, u: Offset, v: Offset {
+      layers_at(piece, face, u, v) == Int(face == faces[at])
+    }
+
+    patches.extend(piece)
+  }
+
+  patches
 }
 
 // The average lux that the sun casts on a patch.

@@ -65,18 +65,64 @@ pub fn Grid.color_of(self, face: Face) -> Color {
   }
 }
 
-pub fn Grid.exposed_faces(self) -> List<Face> {
-  var faces = List<Face>()
-  @bounds.each_cell(cell => {
-    if not @is_open(cell) { return }
-    for facing in Direction.all {
-      if @is_exposed(Face { cell, facing }) { faces.push(Face { cell, facing }) }
-    }
+// A wall with air in front of it, and stone or water behind.
+pub spec fn Grid.shows(self, face: Face) -> Bool {
+  @bounds.has(face.cell) and @has_air_at(face.cell) and not @has_air_at(face.cell_behind())
+}
 
-    if faces.size > max_faces { fail GridError.too_many_faces }
-  })
+pub fn Grid.exposed_faces(self) -> List<Face> {
+  // No face is missed, made up or listed twice.
+  claim if succeeds {
+    every face: Face { result.count_of(face) == Int(@shows(face)) }
+  }
+
+  Region { low, high } = @bounds
+  var faces = List<Face>()
+  for z in low.z..high.z {
+    invariant @lists_up_to(faces, low.x, low.y, z)
+
+    for y in low.y..high.y {
+      invariant @lists_up_to(faces, low.x, y, z)
+
+      for x in low.x..high.x {
+        invariant @lists_up_to(faces, x, y, z)
+
+        @add_walls(Cell(x, y, z), edit faces)
+        if faces.size > max_faces { fail GridError.too_many_faces }
+      }
+    }
+  }
 
   faces
+}
+
+spec fn Grid.lists_up_to(self, faces: [Face], x: Int, y: Int, z: Int) -> Bool {
+  every face: Face {
+    faces.count_of(face) == Int(
+      @shows(face)
+        and (face.cell.z < z
+          or (face.cell.z == z and (face.cell.y < y or (face.cell.y == y and face.cell.x < x))))
+    )
+  }
+}
+
+fn Grid.add_walls(self, cell: Cell, edit faces: List<Face>) {
+  proved require @bounds.has(cell)
+
+  claim every face: Face {
+    faces.count_of(face) == (old faces).count_of(face) + Int(face.cell == cell and @shows(face))
+  }
+
+  if not @is_open(cell) { return }
+  for at, facing in Direction.all {
+    invariant every face: Face {
+      faces.count_of(face)
+        == (old faces).count_of(face)
+          + Int(face.cell == cell and Int(face.facing) < at and @shows(face))
+    }
+
+    if @is_exposed(Face { cell, facing }) { faces.push(Face { cell, facing }) }
+  }
 }
 
 // The region that holds all the stone, raised to the water level if that is higher.

@@ -1,4 +1,5 @@
 // Square pieces of a face. They're measured in sixteenths of a cell, so their areas are exact.
+import ./grid { Grid }
 import ./ray { Vector, to_vector }
 import ./space { Face }
 
@@ -15,6 +16,25 @@ pub fn Patch.area(self) -> Int { @width * @width }
 
 pub spec fn Patch.covers(self, u: Int, v: Int) -> Bool {
   @u <= u < @u + @width and @v <= v < @v + @width
+}
+
+pub spec fn area_on(patches: [Patch], face: Face) -> Int {
+  patches.sum(patch => if patch.face == face { patch.area() } else { 0 })
+}
+
+// How many of the patches cover a spot on a face.
+pub spec fn layers_at(patches: [Patch], face: Face, u: Int, v: Int) -> Int {
+  patches.count(patch => patch.face == face and patch.covers(u, v))
+}
+
+// The patches lie on the exposed faces, and have just the area of each, with no gap or overlap.
+pub spec fn tile(patches: [Patch], grid: Grid) -> Bool {
+  (every patch in patches { grid.shows(patch.face) }) and every face: Face {
+    if grid.shows(face) {
+      area_on(patches, face) == face_area
+        and every u: Offset, v: Offset { layers_at(patches, face, u, v) == 1 }
+    }
+  }
 }
 
 pub fn Patch.split(self) -> [Patch; 4] {
@@ -44,11 +64,15 @@ pub fn divide(face: Face, should_split: fn(Patch) -> Bool) -> List<Patch> {
   // However often it's split, a face's patches add up to exactly that face.
   claim result.sum(patch => patch.area()) == face_area
   claim every patch in result { patch.face == face }
+  claim every u: Offset, v: Offset { result.count(patch => patch.covers(u, v)) == 1 }
 
   var done = List<Patch>()
   var waiting: List<Patch> = [Patch { face }]
   while waiting.pop() is some(next) {
     invariant done.sum(patch => patch.area()) + waiting.sum(patch => patch.area()) == face_area
+    invariant every u: Offset, v: Offset {
+      done.count(patch => patch.covers(u, v)) + waiting.count(patch => patch.covers(u, v)) == 1
+    }
 
     if next.width > 1 and should_split(next) {
       waiting.extend(next.split())
