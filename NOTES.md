@@ -24,7 +24,7 @@
 - A view shows reflections in the water. They depend on the camera, so they light nothing.
 - A cutaway shows the light of the whole structure: cutting lets none in. Cut stone is slate gray.
 - Each picture chooses its own exposure. To compare two views, give both the same `--exposure`.
-- Light that is lost to rounding, or that no ray carries away from a patch, counts as absorbed.
+- What a patch reflects in a pass is rounded down to a whole unit, and the rest counts as absorbed.
 - The same scene and options always give the same solution.
 - A landing's brightness is the average over its bare, dry stone. Landings that share a name are
   numbered in order. A section marks only those that can be seen in it.

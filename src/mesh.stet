@@ -11,6 +11,8 @@ pub type Mesh { pub readonly patches: List<Patch>, positions: Map<Patch, Size> }
 const widths: [Width; 5] = [16, 8, 4, 2, 1]
 
 pub fn Mesh.new(take patches: List<Patch>) -> Mesh {
+  claim result.patches == patches
+
   var positions = Map<Patch, Size>()
   for position, patch in patches { positions[patch] = position }
   Mesh { patches, positions }

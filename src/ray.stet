@@ -42,6 +42,11 @@ pub fn cast(grid: Grid, start: Cell, ray: Ray) -> Hit? {
   // No ray gets out of a sealed chamber, whatever its origin and direction.
   claim if is_sealed(grid, start) { result is some(hit) and is_sealed(grid, hit.face.cell) }
 
+  // Nor does one get in.
+  claim if grid.has_air_at(start) and result is some(hit) and is_sealed(grid, hit.face.cell) {
+    is_sealed(grid, start)
+  }
+
   offset = ray.origin - to_vector(start)
   var x = crossings(offset.x, ray.direction.x, :west, :east)
   var y = crossings(offset.y, ray.direction.y, :south, :north)
@@ -49,6 +54,9 @@ pub fn cast(grid: Grid, start: Cell, ray: Ray) -> Hit? {
   var cell = start
   loop {
     invariant if is_sealed(grid, start) { is_sealed(grid, cell) }
+    invariant if grid.has_air_at(start) {
+      grid.has_air_at(cell) and is_sealed(grid, cell) == is_sealed(grid, start)
+    }
 
     (distance, facing) = if x.next < y.next and x.next < z.next {
       x.advance()
@@ -61,6 +69,7 @@ pub fn cast(grid: Grid, start: Cell, ray: Ray) -> Hit? {
     face = Face { cell, facing }
     cell = face.cell_behind()
     proof stays_sealed(grid, face.cell, cell)
+    proof stays_sealed(grid, cell, face.cell)
     if not grid.bounds.has(cell) { return none }
     if not grid.is_open(cell) { return Hit { face, point: ray.at(distance) } }
   }

@@ -45,7 +45,14 @@ pub spec fn Sight.keeps_seals(self, grid: Grid, mesh: Mesh) -> Bool {
 }
 
 pub fn survey(grid: Grid, mesh: Mesh, rays: Rays, max_links: Size) -> Sight {
+  proved require every patch in mesh.patches { grid.has_air_at(patch.face.cell) }
+
   claim if succeeds { result.keeps_seals(grid, mesh) }
+
+  // Every patch has somewhere to send its light.
+  claim if succeeds {
+    every outlook in result.outlooks { outlook.weight > 0 }
+  }
 
   count = mesh.patches.size
   var sight = Sight { outlooks: List.filled(count, Outlook()), sky_shares: [] }, links = 0
@@ -67,6 +74,18 @@ pub fn survey(grid: Grid, mesh: Mesh, rays: Rays, max_links: Size) -> Sight {
     }
   }
 
+  // Every ray may have missed a small patch. Its light then leaves along its own rays.
+  for position in 0..sight.outlooks.size {
+    invariant sight.keeps_seals(grid, mesh)
+    invariant every at in 0..position { sight.outlooks[at].weight > 0 }
+
+    if sight.outlooks[position].weight > 0 { continue }
+    view = look_around(grid, mesh, position, rays)
+    links += view.seen.size
+    if links > max_links { fail TooManyLinks {} }
+    sight.outlooks[position] = view.to_outlook()
+  }
+
   sight
 }
 
@@ -85,11 +104,19 @@ spec fn View.keeps_seals(self, grid: Grid, mesh: Mesh, viewer: Int) -> Bool {
 
 fn look_around(grid: Grid, mesh: Mesh, position: Size, rays: Rays) -> View {
   claim result.keeps_seals(grid, mesh, position)
+  claim result.seen.size + result.outside > 0 and result.weight > 0
+  claim if grid.has_air_at(mesh.patches[position].face.cell) {
+    every other in result.seen {
+      if is_shut_in(grid, mesh, other) { is_shut_in(grid, mesh, position) }
+    }
+  }
 
   patch = mesh.patches[position]
   fan = Fan(rays / face_width * patch.width, position)
   var view = View { weight: u8(patch.width) }
   for number in 0..fan.count {
+    invariant view.seen.size + view.outside == number
+
     ray = fan.ray(patch, number)
     if cast(grid, patch.face.cell, ray) is some(hit) {
       view.seen.push(u32(mesh.struck_by(hit)))
@@ -100,6 +127,21 @@ fn look_around(grid: Grid, mesh: Mesh, position: Size, rays: Rays) -> View {
   }
 
   view
+}
+
+fn View.to_outlook(self) -> Outlook {
+  claim result.weight == (@seen.size + @outside) * @weight
+  claim every link in result.links { @seen.has(link.to) }
+
+  var outlook = Outlook()
+  for at, to in @seen {
+    invariant outlook.weight == at * @weight
+
+    outlook.add_link(Link { to, weight: @weight })
+  }
+
+  outlook.add_outside(@outside * @weight)
+  outlook
 }
 
 // Files the view of the next patch.

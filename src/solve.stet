@@ -31,7 +31,25 @@ pub fn solve(design: Design, quality: Quality) -> (Solution, List<Ledger>) {
 
   grid = Grid(design)
   mesh = Mesh(make_patches(grid, design, quality.splits))
-  sight = survey(grid, mesh, quality.rays, max_links)
+  (light, ledgers) = illuminate(design, grid, mesh, survey(grid, mesh, quality.rays, max_links))
+  (Solution { design, grid, mesh, light }, ledgers)
+}
+
+fn illuminate(
+  design: Design,
+  grid: Grid,
+  mesh: Mesh,
+  sight: Sight,
+) -> (List<PatchLight>, List<Ledger>) {
+  proved require sight.keeps_seals(grid, mesh)
+
+  claim result.0.size == mesh.patches.size
+  claim every at in 0..result.0.size {
+    if is_shut_in(grid, mesh, at) {
+      every received in result.0[at] { received == Received {} }
+    }
+  }
+
   sun_lux = parallel.map(mesh.patches, patch => if design.sun is some(sun) {
     sunlight(grid, sun, patch)
   } else {
@@ -43,12 +61,18 @@ pub fn solve(design: Design, quality: Quality) -> (Solution, List<Ledger>) {
     Channel.all,
     channel => solve_channel(channel, grid, mesh, sight, sun_lux, sky_lux),
   )
+  prove every number in 0..3 {
+    channels[number].received.size == mesh.patches.size and every at in 0..mesh.patches.size {
+      if is_shut_in(grid, mesh, at) { channels[number].received[at] == Received {} }
+    }
+  }
+
   light = List.filled_by(mesh.patches.size, at => [
     channels[0].received[at],
     channels[1].received[at],
     channels[2].received[at],
   ])
-  (Solution { design, grid, mesh, light }, channels.map(channel => channel.ledger))
+  (light, channels.map(channel => channel.ledger))
 }
 
 data ChannelLight { received: List<Received>, ledger: Ledger }
@@ -70,6 +94,7 @@ fn solve_channel(
     if is_shut_in(grid, mesh, at) { sky_lux[at] == 0.0 }
   }
 
+  claim result.received.size == mesh.patches.size
   claim every at in 0..result.received.size {
     if is_shut_in(grid, mesh, at) { result.received[at] == Received {} }
   }
