@@ -36,6 +36,7 @@ pub data Ledger {
 pub data Exchange {
   bounced: List<Flux>,  // what each patch received from the others
   given: List<Flux>,    // what each patch gave to the others and to the outside
+  waiting: List<Flux>,  // what reached each patch in the last pass, too late to be given out
   ledger: Ledger,
 }
 
@@ -72,11 +73,20 @@ pub fn settle(outlooks: [Outlook], reflectances: [Reflectance], direct: [Flux]) 
     1000 * result.given[at] <= reflectances[at] * (direct[at] + result.bounced[at])
   }
 
+  // Rounding is all that keeps it from giving that much, and costs it under one unit in each pass.
+  claim result.waiting.size == direct.size and result.waiting.sum() == result.ledger.remaining
+  claim every at in 0..direct.size {
+    outlooks[at].weight == 0
+      or 1000 * (result.given[at] + result.ledger.passes)
+        >= reflectances[at] * (direct[at] + result.bounced[at] - result.waiting[at])
+  }
+
   // What the patches gave is exactly what arrived or escaped, so no other light was handed out.
   claim result.given.sum() == result.bounced.sum() + result.ledger.escaped
 
   // The passes end with little light left, and all that entered is accounted for.
   claim terminates
+  claim result.ledger.passes <= 200
   claim result.ledger.entered == direct.sum()
     and result.ledger.remaining * 1_000_000_000 <= direct.sum()
   claim result.ledger.absorbed + result.ledger.escaped + result.ledger.remaining == direct.sum()
@@ -98,14 +108,22 @@ pub fn settle(outlooks: [Outlook], reflectances: [Reflectance], direct: [Flux]) 
       1000 * given[at] <= reflectances[at] * (direct[at] + bounced[at] - waiting[at])
     }
 
+    invariant every at in 0..count {
+      outlooks[at].weight == 0
+        or 1000 * (given[at] + ledger.passes)
+          >= reflectances[at] * (direct[at] + bounced[at] - waiting[at])
+    }
+
     invariant every dark: List<Bool> {
       if is_cut_off(dark, outlooks, direct) { is_unlit(dark, bounced) and is_unlit(dark, waiting) }
     }
 
     // Each pass absorbs at least a tenth of what remains.
+    invariant has_faded(ledger.entered, ledger.remaining, ledger.passes) and ledger.passes <= 200
     decreases ledger.remaining
 
     pass = pass_once(outlooks, reflectances, waiting)
+    proof fades(ledger.entered, ledger.remaining, pass.arrived.sum(), ledger.passes)
     add_each(edit bounced, pass.arrived)
     add_each(edit given, pass.given)
     ledger.absorbed += ledger.remaining - pass.given.sum()
@@ -115,7 +133,30 @@ pub fn settle(outlooks: [Outlook], reflectances: [Reflectance], direct: [Flux]) 
     waiting = pass.arrived
   }
 
-  Exchange { bounced, given, ledger }
+  Exchange { bounced, given, waiting, ledger }
+}
+
+// The most that can be left of 2^40 parts of light after some passes, rounded up.
+spec fn parts_left(passes: Int) -> Int {
+  if passes <= 0 { 1 << 40 } else { parts_left(passes - 1) * 9 / 10 + 1 }
+}
+
+spec fn has_faded(entered: Int, remaining: Int, passes: Int) -> Bool {
+  opaque
+  remaining * (1 << 40) <= entered * parts_left(passes)
+}
+
+proof fn fades(entered: Int, remaining: Int, next: Int, passes: Int) {
+  require entered >= 0,
+    passes >= 0,
+    has_faded(entered, remaining, passes),
+    10 * next <= 9 * remaining
+
+  claim has_faded(entered, next, passes + 1)
+  claim if passes == 200 { remaining * little <= entered }
+
+  prove 9 * entered * parts_left(passes) <= 10 * entered * parts_left(passes + 1)
+  prove parts_left(200) <= 1000 by { unfold parts_left(200) 201 }
 }
 
 data Pass { arrived: List<Flux>, given: List<Flux>, escaped: Flux }
@@ -125,6 +166,10 @@ fn pass_once(outlooks: [Outlook], reflectances: [Reflectance], waiting: [Flux]) 
 
   claim result.arrived.size == waiting.size and result.given.size == waiting.size
   claim every at in 0..waiting.size { 1000 * result.given[at] <= reflectances[at] * waiting[at] }
+  claim every at in 0..waiting.size {
+    outlooks[at].weight == 0 or 1000 * (result.given[at] + 1) > reflectances[at] * waiting[at]
+  }
+
   claim result.given.sum() == result.arrived.sum() + result.escaped
   claim 10 * result.given.sum() <= 9 * waiting.sum()
   claim every dark: List<Bool> {
@@ -134,6 +179,9 @@ fn pass_once(outlooks: [Outlook], reflectances: [Reflectance], waiting: [Flux]) 
   var arrived = List.filled(waiting.size, Flux(0)), given = List<Flux>(), escaped: Flux = 0
   for sender, light in waiting {
     invariant every at in 0..sender { 1000 * given[at] <= reflectances[at] * waiting[at] }
+    invariant every at in 0..sender {
+      outlooks[at].weight == 0 or 1000 * (given[at] + 1) > reflectances[at] * waiting[at]
+    }
 
     gift = give_out(outlooks[sender], light * reflectances[sender] / 1000, edit arrived)
     given.push(gift.total)

@@ -12,6 +12,7 @@ test "light is shared by weight, and the outside takes its share" {
   expect settle([sender, Outlook(), Outlook()], [500, 500, 500], [2010, 0, 0]) == Exchange {
     bounced: [0, 100, 302],
     given: [1005, 0, 0],
+    waiting: [0, 0, 0],
     ledger: Ledger { entered: 2010, absorbed: 1407, escaped: 603, remaining: 0, passes: 2 },
   }
 }
@@ -40,4 +41,37 @@ test "a wide, bright ground doesn't cut short the passes in a narrow shaft" {
 test "with no light there are no passes" {
   expect settle([looking_at(0)], [900], [0]).ledger == Ledger { entered: 0, remaining: 0 }
   expect settle([], [], []).bounced.is_empty()
+}
+
+type Party = Int where 0 <= it < 4
+type Weight = u8 where 1 <= it <= 16
+
+test "the exchange agrees with a plain one in floats, which never rounds a share" (
+  lines: List<(Party, Party, Weight)>,
+  outsides: [Weight; 4],
+  reflectances: [Reflectance; 4],
+  direct: [u16; 4],
+) {
+  var outlooks = outsides.map(outside => outlook_of([], outside))
+  var weights = outsides.map(outside => F64(outside))
+  for (from, to, weight) in lines {
+    outlooks[from].add_link(Link { to: u32(to), weight })
+    weights[from] += F64(weight)
+  }
+
+  var bounced = [0.0; 4]
+  for _ in 0..400 {
+    var next = [0.0; 4]
+    for (from, to, weight) in lines {
+      given = (F64(direct[from]) + bounced[from]) * F64(reflectances[from]) / 1000.0
+      next[to] += given * F64(weight) / weights[from]
+    }
+
+    bounced = next
+  }
+
+  exchange = settle(outlooks, reflectances, direct.map(light => Flux(Int(light) * 1_000_000)))
+  for at in 0..4 {
+    expect (F64(exchange.bounced[at]) / 1e6 - bounced[at]).abs() < 0.002
+  }
 }
