@@ -53,9 +53,9 @@ fn run(command: Command) {
 fn run_solve(options: SolveOptions) {
   design = read_scene(options.scene).design
   protect(options.scene, options.light)
-  (solution, ledgers) = solve(design, Quality { rays: options.rays, splits: options.splits })
+  (solution, accounts) = solve(design, Quality { rays: options.rays, splits: options.splits })
   io.save(options.light.path(), light_file.encode(solution))
-  io.write_stdout(report.summary(solution, ledgers))
+  io.write_stdout(report.summary(solution, accounts.map(account => account.ledger)))
 }
 
 fn run_landings(options: LandingsOptions) {

@@ -1,18 +1,20 @@
 // Solves the light in a structure, from its blocks to what each patch receives.
 import parallel
+import ./account { Account }
 import ./daylight { Splits, make_patches, sunlight }
 import ./design { Design }
-import ./exchange { Ledger, is_cut_off, is_unlit, settle }
+import ./exchange { is_cut_off, is_unlit, settle }
 import ./grid { Grid }
 import ./light { Channel, Flux, PatchLight, Received, reflectance, to_flux }
 import ./mesh { Mesh }
+import ./patch { Patch, tile }
 import ./sealed { is_sealed }
 import ./sight { Rays, Sight, is_shut_in, survey }
 
 pub data Solution { design: Design, grid: Grid, mesh: Mesh, light: List<PatchLight> }
   where light.size == mesh.patches.size
 
-spec fn Solution.is_black_where_sealed(self) -> Bool {
+pub spec fn Solution.is_black_where_sealed(self) -> Bool {
   every at in 0..@light.size {
     if is_sealed(@grid, @mesh.patches[at].face.cell) {
       every received in @light[at] { received == Received { sun: 0, sky: 0, bounced: 0 } }
@@ -20,19 +22,37 @@ spec fn Solution.is_black_where_sealed(self) -> Bool {
   }
 }
 
+spec fn in_channel(light: [PatchLight], channel: Channel) -> [Received] {
+  light.map(patch => patch[Int(channel)])
+}
+
 pub data Quality { rays: Rays, splits: Splits }
 
 pub const max_links = 400_000_000  // These take a few gigabytes.
 
-// Also returns a ledger for each channel.
-pub fn solve(design: Design, quality: Quality) -> (Solution, List<Ledger>) {
+// Also returns an account for each channel.
+pub fn solve(design: Design, quality: Quality) -> (Solution, List<Account>) {
+  claim if succeeds { result.0.design == design and result.0.grid == Grid(design) }
+
   // A fully sealed chamber stays exactly black.
   claim if succeeds { result.0.is_black_where_sealed() }
 
+  // Splitting has kept each exposed face's area exactly.
+  claim if succeeds { tile(result.0.mesh.patches, result.0.grid) }
+
+  // No patch gives out more light than it receives, and all that came in is accounted for.
+  claim if succeeds {
+    every channel: Channel {
+      (solution, accounts) = result
+      received = in_channel(solution.light, channel)
+      accounts[Int(channel)].explains(solution.grid, solution.mesh, channel, received)
+    }
+  }
+
   grid = Grid(design)
   mesh = Mesh(make_patches(grid, design, quality.splits))
-  (light, ledgers) = illuminate(design, grid, mesh, survey(grid, mesh, quality.rays, max_links))
-  (Solution { design, grid, mesh, light }, ledgers)
+  (light, accounts) = illuminate(design, grid, mesh, survey(grid, mesh, quality.rays, max_links))
+  (Solution { design, grid, mesh, light }, accounts)
 }
 
 fn illuminate(
@@ -40,7 +60,8 @@ fn illuminate(
   grid: Grid,
   mesh: Mesh,
   sight: Sight,
-) -> (List<PatchLight>, List<Ledger>) {
+) -> (List<PatchLight>, List<Account>) {
+  proved require every outlook in sight.outlooks { outlook.weight > 0 }
   proved require sight.keeps_seals(grid, mesh)
 
   claim result.0.size == mesh.patches.size
@@ -48,6 +69,11 @@ fn illuminate(
     if is_shut_in(grid, mesh, at) {
       every received in result.0[at] { received == Received {} }
     }
+  }
+
+  claim result.1.size == 3
+  claim every channel: Channel {
+    result.1[Int(channel)].explains(grid, mesh, channel, in_channel(result.0, channel))
   }
 
   sun_lux = parallel.map(mesh.patches, patch => if design.sun is some(sun) {
@@ -72,10 +98,18 @@ fn illuminate(
     channels[1].received[at],
     channels[2].received[at],
   ])
-  (light, channels.map(channel => channel.ledger))
+  prove every channel: Channel {
+    in_channel(light, channel) == channels[Int(channel)].received
+  }
+
+  prove every channel: Channel {
+    channels[Int(channel)].account.explains(grid, mesh, channel, channels[Int(channel)].received)
+  }
+
+  (light, channels.map(channel => channel.account))
 }
 
-data ChannelLight { received: List<Received>, ledger: Ledger }
+data ChannelLight { received: List<Received>, account: Account }
 
 fn solve_channel(
   channel: Channel,
@@ -85,6 +119,7 @@ fn solve_channel(
   sun_lux: [F64],
   sky_lux: [F64],
 ) -> ChannelLight {
+  proved require every outlook in sight.outlooks { outlook.weight > 0 }
   proved require sight.keeps_seals(grid, mesh)
   proved require every at in 0..sun_lux.size {
     if is_shut_in(grid, mesh, at) { sun_lux[at] == 0.0 }
@@ -95,15 +130,15 @@ fn solve_channel(
   }
 
   claim result.received.size == mesh.patches.size
+  claim result.account.explains(grid, mesh, channel, result.received)
   claim every at in 0..result.received.size {
     if is_shut_in(grid, mesh, at) { result.received[at] == Received {} }
   }
 
-  var received = List.filled_by(mesh.patches.size, at => Received {
-    sun: to_flux(sun_lux[at] * channel.sun_tint, mesh.patches[at].area()),
-    sky: to_flux(sky_lux[at] * channel.sky_tint, mesh.patches[at].area()),
-  })
-
+  var received = List.filled_by(
+    mesh.patches.size,
+    at => daylight_on(mesh.patches[at], channel, sun_lux[at], sky_lux[at]),
+  )
   reflectances = mesh.patches.map(patch => reflectance(grid.color_of(patch.face), channel))
   direct: List<Flux> = received.map(light => light.sun + light.sky)
   spec dark = mesh.patches.map(patch => is_sealed(grid, patch.face.cell))
@@ -114,5 +149,23 @@ fn solve_channel(
   prove is_cut_off(dark, sight.outlooks, direct)
   exchange = settle(sight.outlooks, reflectances, direct)
   for at, bounced in exchange.bounced { received[at].bounced = bounced }
-  ChannelLight { received, ledger: exchange.ledger }
+  prove received.map(light => light.sun + light.sky) == direct
+  prove received.map(light => light.bounced) == exchange.bounced
+  account = Account {
+    ledger: exchange.ledger,
+    given: proof_only(exchange.given),
+    waiting: proof_only(exchange.waiting),
+  }
+
+  prove account.balances(received)
+  ChannelLight { received, account }
+}
+
+fn daylight_on(patch: Patch, channel: Channel, sun_lux: F64, sky_lux: F64) -> Received {
+  claim if sun_lux == 0.0 and sky_lux == 0.0 { result == Received {} }
+
+  Received {
+    sun: to_flux(sun_lux * channel.sun_tint, patch.area()),
+    sky: to_flux(sky_lux * channel.sky_tint, patch.area()),
+  }
 }

@@ -108,12 +108,12 @@ test "colored stone tints the light that it passes on" {
 
 test "a patch that every ray missed still passes its light on" {
   skylit = "block white -3..3 -3..3 -1..4\ncarve -2..2 -2..2 0..3\ncarve 0..1 0..1 3..4\n"
-  (solution, ledgers) =
+  (solution, accounts) =
     solve(design_of(skylit + "sun 200 70 80000\nsky 0"), Quality { rays: 64, splits: 4 })
 
   // White stone absorbs a tenth of all that falls on it.
   received = solution.light.sum(light => light[0].sun + light[0].bounced)
-  expect is_near(F64(ledgers[0].absorbed), F64(received) / 10.0, 1e-6)
+  expect is_near(F64(accounts[0].ledger.absorbed), F64(received) / 10.0, 1e-6)
 }
 
 test "a survey stops before its links fill the memory" {
