@@ -6,7 +6,7 @@ import ./grid { Grid }
 import ./light { PatchLight }
 import ./mesh { Mesh }
 import ./patch { Patch, divide }
-import ./solve { Solution }
+import ./solve { Quality, Solution, solve }
 
 const signature = "stepwell light 1\n"
 
@@ -40,6 +40,12 @@ pub fn decode(file: [u8], design: Design) -> Solution {
     read_saved(file).design == design and result.light == read_saved(file).light
   }
 
+  claim if succeeds {
+    result.design == design
+      and result.grid == Grid(design)
+      and result.mesh.patches == read_saved(file).patches
+  }
+
   saved = read_saved(file)
   if saved.design.blocks != design.blocks { fail Unusable.blocks_changed }
   if saved.design.water != design.water { fail Unusable.water_changed }
@@ -55,6 +61,17 @@ pub proof fn a_change_invalidates(solution: Solution, changed: Design) {
   require changed != solution.design
 
   claim not is_usable(encode(solution), changed)
+}
+
+// What is loaded is what was solved, so all that `solve` claims is still true of it.
+pub proof fn loading_changes_nothing(design: Design, quality: Quality, current: Design) {
+  claim if solve(design, quality) returns (solved, _)
+      and decode(encode(solved), current) returns loaded {
+    loaded.design == solved.design
+      and loaded.grid == solved.grid
+      and loaded.mesh.patches == solved.mesh.patches
+      and loaded.light == solved.light
+  }
 }
 
 fn is_usable(file: [u8], design: Design) -> Bool {

@@ -1,5 +1,6 @@
-import ./samples { design_of, pit }
-import ./solve { Quality, solve }
+import ./daylight { Splits }
+import ./design { Sun }
+import ./samples { Hole, cube_with, design_of, pit }
 
 const sunny_pit = pit + "sun 200 50 1000\n"
 
@@ -11,6 +12,16 @@ test "a solution reads back, whatever happens to the scene's comments and landin
   solution = solved()
   loaded = decode(encode(solution), design_of(sunny_pit + "// new\nlanding floor 0..1 0..1 0"))
   expect loaded.light == solution.light and loaded.mesh.patches == solution.mesh.patches
+}
+
+test "a solution that is up to date is accepted, however its faces were split" (
+  holes: [Hole; 6],
+  sun: Sun,
+  splits: Splits,
+) {
+  design = Design { ..design_of(cube_with(holes) + "sky 0"), sun }
+  (solution, _) = solve(design, Quality { rays: 64, splits })
+  expect decode(encode(solution), design).light == solution.light
 }
 
 test "any change that the light depends on makes it invalid" {
@@ -37,4 +48,9 @@ test "a file whose patches don't cover the faces is refused, even with a good ch
   long = Solution { ..solution, mesh: Mesh(patches + patches), light: light + light }
   expect decode(encode(short), solution.design) fails Unusable.damaged
   expect decode(encode(long), solution.design) fails Unusable.damaged
+}
+
+test "a file that holds no solution is refused, even with a good checksum" {
+  file = concat([signature, crc.crc32(0, "junk").be_bytes(), "junk"])
+  expect decode(file, design_of(sunny_pit)) fails Unusable.damaged
 }

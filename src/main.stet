@@ -3,7 +3,9 @@ import cli
 import io
 import system
 import ./camera { Camera, center_of, cut_away, overlook }
+import ./glow { Glow }
 import ./grid { GridError }
+import ./landings { measure }
 import ./light_file { Unusable }
 import ./options { Command, LandingsOptions, SectionOptions, SolveOptions, ViewOptions }
 import ./picture { Shot }
@@ -42,6 +44,45 @@ fn run(command: Command) {
   claim never uses solve except [run_solve]
   claim never uses files except [files.read, run_solve, save_drawing]
 
+  // A drawing is never saved over the lighting that the command names.
+  claim before save_drawing(_, _, kept, _) { identical(kept, command.light()) }
+
+  // The scene is what the command's scene file holds now.
+  claim before scene.parse(text) {
+    any io.read_text(path, _) returned contents {
+      identical(path, command.scene().path()) and text == contents
+    }
+  }
+
+  // What is saved as lighting is the solution of that scene, just as it was solved.
+  claim before solve(design, _) {
+    last scene.parse returned described and design == described.design
+  }
+
+  claim before io.save(path, contents, _) {
+    identical(path, command.light().path())
+      and last solve returned solved
+      and contents == light_file.encode(solved.0)
+  }
+
+  // Any light that is drawn or measured has come from the command's light file, and has been
+  // checked against that scene.
+  claim before light_file.decode(file, design) {
+    last scene.parse returned described
+      and design == described.design
+      and any io.read(path, _) returned contents {
+        identical(path, command.light().path()) and file == contents
+      }
+  }
+
+  claim before Glow.new(shown) {
+    last light_file.decode returned loaded and identical(shown, loaded)
+  }
+
+  claim before measure(shown, _) {
+    last light_file.decode returned loaded and identical(shown, loaded)
+  }
+
   match command {
     :solve(options) => run_solve(options)
     :landings(options) => run_landings(options)
@@ -51,6 +92,9 @@ fn run(command: Command) {
 }
 
 fn run_solve(options: SolveOptions) {
+  claim never uses files except [files.read, io.save]
+  claim if succeeds { io.save returned _ }
+
   design = read_scene(options.scene).design
   protect(options.scene, options.light)
   (solution, accounts) = solve(design, Quality { rays: options.rays, splits: options.splits })

@@ -16,6 +16,24 @@ pub type Command =
 
 pub Command is cli.Cli
 
+pub spec fn Command.scene(self) -> cli.File {
+  match self {
+    :solve(options) => options.scene
+    :landings(options) => options.scene
+    :view(options) => options.scene
+    :section(options) => options.scene
+  }
+}
+
+pub spec fn Command.light(self) -> cli.File {
+  match self {
+    :solve(options) => options.light
+    :landings(options) => options.light
+    :view(options) => options.light
+    :section(options) => options.light
+  }
+}
+
 pub data SolveOptions {
   scene: cli.File,
   light: cli.File,
