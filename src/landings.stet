@@ -3,6 +3,7 @@ import ./design { Design }
 import ./light { Flux, Received, brightness, to_lux }
 import ./patch { Patch }
 import ./scene { Landing }
+import ./sealed { is_sealed_off }
 import ./solve { Solution }
 
 // Average lux, by how the light came.
@@ -14,12 +15,24 @@ pub type Measurement = dry(Reading) | under_water | no_floor
 
 // Only the landing's bare stone counts, and not what stairs cover or what has been carved away.
 pub fn measure(solution: Solution, landing: Landing) -> Measurement {
+  // A landing in a sealed chamber has exactly no light.
+  claim if solution.is_black_where_sealed()
+      and is_sealed_off(solution.grid, landing.region)
+      and result is :dry(reading) {
+    reading == Reading { sun: 0.0, sky: 0.0, bounced: 0.0 }
+  }
+
   if solution.design.water is some(water) and landing.region.low.z < water.level {
     return :under_water
   }
 
   var floor = List<Size>(), area = 0
   for position, patch in solution.mesh.patches {
+    invariant area >= floor.size
+    invariant every at in floor {
+      at < position and landing.region.has(solution.mesh.patches[at].face.cell)
+    }
+
     if landing.region.has(patch.face.cell) and is_stone_floor(solution, patch) {
       floor.push(position)
       area += patch.area()
@@ -27,6 +40,10 @@ pub fn measure(solution: Solution, landing: Landing) -> Measurement {
   }
 
   if floor.is_empty() { return :no_floor }
+  prove if solution.is_black_where_sealed() and is_sealed_off(solution.grid, landing.region) {
+    every at in floor { solution.is_black_at(at) }
+  }
+
   :dry(Reading {
     sun: average(solution, floor, area, received => received.sun),
     sky: average(solution, floor, area, received => received.sky),
@@ -45,8 +62,15 @@ fn is_stone_floor(solution: Solution, patch: Patch) -> Bool {
 }
 
 fn average(solution: Solution, positions: [Size], area: Int, part: fn(Received) -> Flux) -> F64 {
+  spec is_black = area > 0
+    and part(Received {}) == 0
+    and every at in positions { solution.is_black_at(at) }
+  claim if is_black { result == 0.0 }
+
   var lux = 0.0
   for position in positions {
+    invariant if is_black { lux == 0.0 }
+
     lux += brightness(channel => to_lux(part(solution.light[position][Int(channel)]), area))
   }
 

@@ -24,3 +24,10 @@ test "a landing may be drowned, buried or in the air" {
   expect measured(yard, "0..4 0..4 -1") is :no_floor
   expect measured(yard, "0..4 0..4 5") is :no_floor
 }
+
+test "a chamber is exactly dark while water covers its only door, and lit once it doesn't" {
+  cellar = "block white 0..5 0..3 -1..4\ncarve 1..2 1..2 0..4\ncarve 1..4 1..2 0..1\n"
+    + "block white 5..6 0..3 -1..4\ncarve 3..5 1..2 1..3\n"
+  expect measured(cellar + "water 1", "4..5 1..2 1") is :dry(flooded) and flooded.lux() == 0.0
+  expect measured(cellar + "water 0", "4..5 1..2 1") is :dry(drained) and drained.lux() > 0.0
+}

@@ -13,7 +13,11 @@ pub fn to_flux(lux: F64, area: Int) -> Flux {
   (lux * units_per_lux * F64(area)).round().to_int() else panic("daylight is limited by max_lux")
 }
 
-pub fn to_lux(flux: Flux, area: Int) -> F64 { F64(flux) / units_per_lux / F64(area) }
+pub fn to_lux(flux: Flux, area: Int) -> F64 {
+  claim if flux == 0 and area > 0 { result == 0.0 }
+
+  F64(flux) / units_per_lux / F64(area)
+}
 
 // `weight` is how much a channel adds to brightness. Sunlight is warm and skylight is cool, and
 // with these weights each one's tints average to 1.

@@ -71,6 +71,7 @@ pub proof fn loading_changes_nothing(design: Design, quality: Quality, current: 
       and loaded.grid == solved.grid
       and loaded.mesh.patches == solved.mesh.patches
       and loaded.light == solved.light
+      and loaded.is_black_where_sealed()
   }
 }
 

@@ -1,6 +1,6 @@
 // What it means for a chamber to be sealed. Only claims use this.
 import ./grid { Grid }
-import ./space { Cell }
+import ./space { Cell, Region }
 
 pub spec fn share_a_wall(a: Cell, b: Cell) -> Bool {
   (a.x - b.x).abs() + (a.y - b.y).abs() + (a.z - b.z).abs() == 1
@@ -18,6 +18,13 @@ pub spec fn has_no_way_out(grid: Grid, room: Set<Cell>) -> Bool {
 pub spec fn is_sealed(grid: Grid, cell: Cell) -> Bool {
   opaque
   any room: Set<Cell> { room.has(cell) and has_no_way_out(grid, room) }
+}
+
+// All the air in the region is sealed. It may have stone in it too.
+pub spec fn is_sealed_off(grid: Grid, region: Region) -> Bool {
+  every cell: Cell {
+    if region.has(cell) and grid.has_air_at(cell) { is_sealed(grid, cell) }
+  }
 }
 
 pub proof fn stays_sealed(grid: Grid, cell: Cell, next: Cell) {

@@ -14,12 +14,17 @@ import ./sight { Rays, Sight, is_shut_in, survey }
 pub data Solution { design: Design, grid: Grid, mesh: Mesh, light: List<PatchLight> }
   where light.size == mesh.patches.size
 
+// Every patch faces air, and has no light if that air is sealed.
 pub spec fn Solution.is_black_where_sealed(self) -> Bool {
-  every at in 0..@light.size {
-    if is_sealed(@grid, @mesh.patches[at].face.cell) {
-      every received in @light[at] { received == Received { sun: 0, sky: 0, bounced: 0 } }
-    }
+  every at, patch in @mesh.patches {
+    @grid.has_air_at(patch.face.cell)
+      and (@is_black_at(at) or not is_sealed(@grid, patch.face.cell))
   }
+}
+
+pub spec fn Solution.is_black_at(self, position: Int) -> Bool {
+  0 <= position < @light.size
+    and every received in @light[position] { received == Received { sun: 0, sky: 0, bounced: 0 } }
 }
 
 spec fn in_channel(light: [PatchLight], channel: Channel) -> [Received] {
