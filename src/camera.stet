@@ -2,6 +2,7 @@
 import vectors { vec3 }
 import ./grid { Fill, Grid }
 import ./ray { Hit, Ray, Vector, cast, to_vector }
+import ./sealed { is_sealed }
 import ./space { Cell, Direction, Region }
 
 pub type Camera { pub readonly eye: Vector, forward: Vector, right: Vector, up: Vector }
@@ -75,6 +76,10 @@ pub type Seen =
   | surface(Hit)
   | cut(Fill)  // stone or water that a cutaway has sliced through
   | nothing
+
+pub spec fn Seen.is_sealed_in(self, grid: Grid) -> Bool {
+  self is :surface(hit) and is_sealed(grid, hit.face.cell)
+}
 
 // Follows a ray from anywhere, as if only the `shown` part of the grid's bounds were there.
 pub fn look(grid: Grid, shown: Region, ray: Ray) -> Seen {

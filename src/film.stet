@@ -1,5 +1,5 @@
 // Turns the lux that leaves a surface into a color on the screen.
-import shading { Rgb }
+import shading { Rgb, black }
 import ./design { Color }
 import ./grid { Fill }
 import ./light { Channel, to_linear }
@@ -25,10 +25,14 @@ pub fn meter(glows: [Rgb]) -> F32 {
 
 // Stone under `exposure` lux looks about its own color. Brighter light fades smoothly toward white.
 pub fn develop(glow: Rgb, exposure: F32) -> Rgb {
-  glow.map(lux => 1.0 - shading.exp(-lux / exposure))
+  claim if glow == black { result == black }
+
+  glow.map(lux => if lux == 0.0 { 0.0 } else { 1.0 - shading.exp(-lux / exposure) })
 }
 
 pub fn to_color(developed: Rgb) -> Color {
+  claim if developed == black { result == Color { red: 0, green: 0, blue: 0 } }
+
   encoded = developed.to_srgb()
   Color { red: to_byte(encoded.r), green: to_byte(encoded.g), blue: to_byte(encoded.b) }
 }

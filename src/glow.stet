@@ -1,19 +1,32 @@
 // How each surface looks: the saved light, blended between patches, in the color of its stone.
 import parallel
 import shading { Rgb, black, rgb }
-import ./light { Channel, Flux, Received, reflectance, to_lux }
+import ./light { Channel, Flux, Received, Reflectance, reflectance, to_lux }
 import ./patch { face_width, position_on }
 import ./ray { Hit }
+import ./sealed { is_sealed, stays_sealed }
+import ./sight { is_shut_in }
 import ./solve { Solution }
 import ./space { Face }
 
 // `corners` has the lux that leaves each patch at its four corners, with u changing fastest.
 pub type Glow { pub readonly solution: read Solution, corners: List<[Rgb; 4]> }
+  claim every position in 0..@corners.size {
+    if is_dark(@solution, position) {
+      every corner in @corners[position] { corner == black }
+    }
+  }
+
+spec fn is_dark(solution: Solution, position: Int) -> Bool {
+  solution.is_black_where_sealed() and is_shut_in(solution.grid, solution.mesh, position)
+}
 
 // Sunlight is blended only on patches this narrow, or a shadow's edge would smear over whole faces.
 const sun_blend_width = 2
 
 pub fn Glow.new(solution: Solution) -> Glow {
+  claim identical(result.solution, solution)
+
   corners = parallel.filled_by(solution.light.size, position => {
     var glows = [black; 4]
     for corner in 0..4 { glows[corner] = corner_glow(solution, position, corner) }
@@ -24,6 +37,11 @@ pub fn Glow.new(solution: Solution) -> Glow {
 }
 
 pub fn Glow.at(self, hit: Hit) -> Rgb {
+  // Blending brings no light into a sealed chamber.
+  claim if @solution.is_black_where_sealed() and is_sealed(@solution.grid, hit.face.cell) {
+    result == black
+  }
+
   position = @solution.mesh.struck_by(hit)
   patch = @solution.mesh.patches[position]
   (u, v) = position_on(hit.face, hit.point)
@@ -39,12 +57,16 @@ pub fn by_channel(level: fn(Channel) -> F64) -> Rgb {
 
 // Averages the patches that meet at a corner. A wider one cast more rays, so it counts for more.
 fn corner_glow(solution: Solution, position: Size, corner: Int) -> Rgb {
+  claim if is_dark(solution, position) { result == black }
+
   patch = solution.mesh.patches[position]
   (u, v) = (patch.u + corner % 2 * patch.width, patch.v + corner / 2 * patch.width)
-  var total = black, total_weight = F32(0)
+  var total = black, total_weight = 0
   for side in 0..4 {
+    invariant if is_dark(solution, position) { total == black }
+
     other = patch_near(solution, patch.face, u - side % 2, v - side / 2) else continue
-    weight = F32(solution.mesh.patches[other].width)
+    weight = solution.mesh.patches[other].width
     sun = lux_on(
       solution,
       if patch.width <= sun_blend_width { other } else { position },
@@ -52,29 +74,58 @@ fn corner_glow(solution: Solution, position: Size, corner: Int) -> Rgb {
     )
     soft =
       lux_on(solution, other, light => light.sky) + lux_on(solution, other, light => light.bounced)
-    total += (sun + soft) * weight
+    total += (sun + soft) * F32(weight)
     total_weight += weight
   }
 
   color = solution.grid.color_of(patch.face)
-  total.times(by_channel(channel => F64(reflectance(color, channel)) / 1000.0 / F64(total_weight)))
+  rgb(
+    reflected(total.r, total_weight, reflectance(color, :red)),
+    reflected(total.g, total_weight, reflectance(color, :green)),
+    reflected(total.b, total_weight, reflectance(color, :blue)),
+  )
+}
+
+// What a surface gives back of a weighted total of lux.
+fn reflected(total: F32, weight: Int, thousandths: Reflectance) -> F32 {
+  require 1 <= weight <= 4 * face_width
+
+  claim if total == 0.0 { result == 0.0 }
+
+  share = F32(F64(thousandths) / 1000.0 / F64(weight))
+  prove 0.0 <= share <= 1.0
+  total * share
 }
 
 // Finds the patch at a spot that may be just past the face's edge, if the same surface goes on
 // there.
 fn patch_near(solution: Solution, face: Face, u: Int, v: Int) -> Size? {
+  require -1 <= u <= face_width, -1 <= v <= face_width
+
+  claim if solution.is_black_where_sealed()
+      and is_sealed(solution.grid, face.cell)
+      and result is some(found) {
+    solution.is_black_at(found)
+  }
+
   (step_u, step_v) = (u.floor_div(face_width), v.floor_div(face_width))
 
   // Two faces that touch only at a corner may be in different rooms.
   grid = solution.grid
-  if not grid.is_exposed(face.moved(step_u, 0)) and not grid.is_exposed(face.moved(0, step_v)) {
-    return none
-  }
+  (beside_u, beside_v) = (face.moved(step_u, 0), face.moved(0, step_v))
+  if not grid.is_exposed(beside_u) and not grid.is_exposed(beside_v) { return none }
 
-  solution.mesh.find(face.moved(step_u, step_v), u.floor_mod(face_width), v.floor_mod(face_width))
+  beyond = face.moved(step_u, step_v)
+  proof stays_sealed(grid, face.cell, beside_u.cell)
+  proof stays_sealed(grid, face.cell, beside_v.cell)
+  proof stays_sealed(grid, beside_u.cell, beyond.cell)
+  proof stays_sealed(grid, beside_v.cell, beyond.cell)
+  solution.mesh.find(beyond, u.floor_mod(face_width), v.floor_mod(face_width))
 }
 
 fn lux_on(solution: Solution, position: Size, part: fn(Received) -> Flux) -> Rgb {
+  claim if solution.is_black_at(position) and part(Received {}) == 0 { result == black }
+
   area = solution.mesh.patches[position].area()
   by_channel(channel => to_lux(part(solution.light[position][Int(channel)]), area))
 }

@@ -2,11 +2,13 @@
 import parallel
 import shading { Rgb, black }
 import ./camera { Camera, look }
+import ./design { Color }
 import ./fan { lattice_point }
 import ./film { cut_color, develop, meter, paper, to_color }
 import ./glow { Glow, by_channel }
 import ./patch { position_on }
 import ./ray { Hit, Ray, Vector, cast }
+import ./sealed { is_sealed }
 import ./solve { Solution }
 import ./space { Region }
 
@@ -22,34 +24,95 @@ pub data Shot {
 }
 
 const samples_across = 3  // Each pixel is the average of this many rays, squared.
+const samples_per_pixel = samples_across * samples_across
 const meter_samples_across = 48
 
 pub fn draw(solution: Solution, shot: Shot) -> List<u8> {
+  // The file ends with three bytes for each pixel. They're 0 if it shows only a sealed chamber.
+  claim result.size >= 3 * shot.width * shot.height
+  claim every y in 0..shot.height {
+    start = result.size - 3 * shot.width * (shot.height - y)
+    is_black_where_sealed(result[start..start + 3 * shot.width], solution, shot, y)
+  }
+
   glow = Glow(solution)
   exposure = shot.exposure else metered_exposure(glow, shot)
-  var file = copy "P6\n{shot.width} {shot.height}\n255\n".bytes
-  for row in parallel.filled_by(shot.height, y => draw_row(glow, shot, exposure, y)) {
+  rows = parallel.filled_by(shot.height, y => draw_row(glow, shot, exposure, y))
+  prove every y in 0..shot.height {
+    rows[y].size == 3 * shot.width and is_black_where_sealed(rows[y], solution, shot, y)
+  }
+
+  joined("P6\n{shot.width} {shot.height}\n255\n", rows, 3 * shot.width)
+}
+
+fn joined(header: [u8], rows: [List<u8>], row_size: Size) -> List<u8> {
+  proved require every row in rows { row.size == row_size }
+
+  claim result.size == header.size + row_size * rows.size
+  claim every y in 0..rows.size {
+    start = header.size + row_size * y
+    result[start..start + row_size] == rows[y]
+  }
+
+  var file = copy header
+  file.reserve(row_size * rows.size)
+  for done, row in rows {
+    invariant file.size == header.size + row_size * done
+    invariant every y in 0..done {
+      start = header.size + row_size * y
+      start + row_size <= file.size and file[start..start + row_size] == rows[y]
+    }
+
     file.extend(row)
   }
 
   file
 }
 
+spec fn is_black_where_sealed(row: [u8], solution: Solution, shot: Shot, y: Int) -> Bool {
+  every at in 0..row.size {
+    if shows_only_sealed(solution, shot, at / 3, y) { row[at] == 0 }
+  }
+}
+
+// Each of the pixel's rays ends in a sealed chamber, to which the solution gives no light.
+spec fn shows_only_sealed(solution: Solution, shot: Shot, x: Int, y: Int) -> Bool {
+  opaque
+  0 <= x < shot.width
+    and 0 <= y < shot.height
+    and solution.is_black_where_sealed()
+    and every sample in 0..samples_per_pixel {
+      look(solution.grid, shot.shown, shot.sample_ray(x, y, sample)).is_sealed_in(solution.grid)
+    }
+}
+
 fn draw_row(glow: Glow, shot: Shot, exposure: F32, y: Int) -> List<u8> {
-  samples = samples_across * samples_across
+  claim result.size == 3 * shot.width and is_black_where_sealed(result, glow.solution, shot, y)
+
   var row = List<u8>()
   for x in 0..shot.width {
-    var total = black
-    for sample in 0..samples {
-      (right, down) = lattice_point(sample, samples_across)
-      total += shade(glow, shot, exposure, shot.ray(F64(x) + right, F64(y) + down))
-    }
+    invariant row.size == 3 * x and is_black_where_sealed(row, glow.solution, shot, y)
 
-    color = to_color(total * (1.0 / F32(samples)))
+    color = draw_pixel(glow, shot, exposure, x, y)
     row.extend([color.red, color.green, color.blue])
   }
 
   row
+}
+
+fn draw_pixel(glow: Glow, shot: Shot, exposure: F32, x: Int, y: Int) -> Color {
+  claim if shows_only_sealed(glow.solution, shot, x, y) {
+    result == Color { red: 0, green: 0, blue: 0 }
+  }
+
+  var total = black
+  for sample in 0..samples_per_pixel {
+    invariant if shows_only_sealed(glow.solution, shot, x, y) { total == black }
+
+    total += shade(glow, shot, exposure, shot.sample_ray(x, y, sample))
+  }
+
+  to_color(total * (1.0 / F32(samples_per_pixel)))
 }
 
 fn metered_exposure(glow: Glow, shot: Shot) -> F32 {
@@ -64,6 +127,11 @@ fn metered_exposure(glow: Glow, shot: Shot) -> F32 {
 }
 
 fn shade(glow: Glow, shot: Shot, exposure: F32, ray: Ray) -> Rgb {
+  claim if glow.solution.is_black_where_sealed()
+      and look(glow.solution.grid, shot.shown, ray).is_sealed_in(glow.solution.grid) {
+    result == black
+  }
+
   match look(glow.solution.grid, shot.shown, ray) {
     :surface(hit) => {
       color = develop(with_reflection(glow, hit, ray.direction), exposure)
@@ -79,6 +147,11 @@ fn shade(glow: Glow, shot: Shot, exposure: F32, ray: Ray) -> Rgb {
 
 // Still water mirrors what is above it, the more so at a low angle (Schlick's approximation).
 fn with_reflection(glow: Glow, hit: Hit, direction: Vector) -> Rgb {
+  // Water in a sealed chamber has only the chamber to mirror.
+  claim if glow.solution.is_black_where_sealed() and is_sealed(glow.solution.grid, hit.face.cell) {
+    result == black
+  }
+
   grid = glow.solution.grid
   if hit.face.facing is not :up or grid.fill_at(hit.face.cell_behind()) is not :water(_) {
     return glow.at(hit)
@@ -91,7 +164,7 @@ fn with_reflection(glow: Glow, hit: Hit, direction: Vector) -> Rgb {
     sky_glow(glow.solution)
   }
 
-  glow.at(hit).mix(image, F32(0.02 + 0.98 * (1.0 + direction.z).powi(5)))
+  glow.at(hit).mix(image, shading.saturate(F32(0.02 + 0.98 * (1.0 + direction.z).powi(5))))
 }
 
 fn sky_glow(solution: Solution) -> Rgb {
@@ -102,6 +175,11 @@ fn is_on_outline(solution: Solution, hit: Hit) -> Bool {
   patch = solution.mesh.patches[solution.mesh.struck_by(hit)]
   (u, v) = position_on(hit.face, hit.point)
   min(u - F64(patch.u), v - F64(patch.v)) < 0.4
+}
+
+fn Shot.sample_ray(self, x: Int, y: Int, sample: Int) -> Ray {
+  (right, down) = lattice_point(sample, samples_across)
+  @ray(F64(x) + right, F64(y) + down)
 }
 
 // The ray through a point of the picture, in pixels from its top left corner.

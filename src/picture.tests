@@ -36,6 +36,21 @@ test "a sealed chamber is exactly black from inside, at any exposure" {
   expect file[header.size..].all(level => level == 0)
 }
 
+// Quarters of a cell, so that the camera often stands right on a wall or on the water.
+type Quarters = Int where 0 <= it < 8
+
+test "a flooded, sealed chamber is black from anywhere inside it, whichever way one looks" (
+  place: [Quarters; 3],
+  heading: [i8; 3],
+) {
+  solution =
+    solved("block white -1..3 -1..3 -2..3\ncarve 0..2 0..2 -1..2\nwater 0\nsun 90 45 200000")
+  eye: Vector = vec3(F64(place[0]), F64(place[1]), F64(place[2])).scale(0.25)
+  target = eye + vec3(F64(heading[0]), F64(heading[1]), F64(heading[2]) - 0.5)
+  file = draw(solution, Shot { ..shot_of(solution, eye, target), exposure: 0.001 })
+  expect file[header.size..].all(level => level == 0)
+}
+
 test "a cutaway lets no light into a sealed chamber" {
   solution = solved(cube_with([Hole { x: 2, y: 2, z: 2 }]))
   shown = cut_away(solution.grid.bounds, :up, 3) else panic("three layers are left")

@@ -127,6 +127,11 @@ fn dot_centers(cells: F64, per_cell: F64) -> List<F64> {
 }
 
 fn color_of(seen: Seen, glow: Glow, exposure: F32) -> Color {
+  // A dot that shows a sealed chamber is pure black.
+  claim if glow.solution.is_black_where_sealed() and seen.is_sealed_in(glow.solution.grid) {
+    result == Color { red: 0, green: 0, blue: 0 }
+  }
+
   to_color(match seen {
     :surface(hit) => develop(glow.at(hit), exposure)
     :cut(fill) => cut_color(fill)
