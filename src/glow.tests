@@ -29,3 +29,14 @@ test "blending brings no light into a sealed cell from a lit one that touches it
   expect glow.on(Cell(3, 3, 2), :up, 0.0, 0.0).g > 0.0
   for facing in Direction.all { expect glow.on(Cell(2, 2, 2), facing, 0.5, 0.5) == black }
 }
+
+test "a shadow's edge is blended, but doesn't smear into the shade" {
+  // The wall's shadow ends at y = 2.376.
+  design =
+    design_of("block white 0..1 0..4 -1..0\nblock white 0..1 0..1 0..1\nsky 0\nsun 180 36 1000")
+  (solution, _) = solve(design, Quality { rays: 64, splits: 3 })
+  glow = Glow(solution)
+  levels = [0.2, 0.34, 0.41, 0.8].map(v => glow.on(Cell(0, 2, 0), :up, 0.5, v).g)
+  expect levels[0] < 0.05 * levels[3]
+  expect 0.2 * levels[3] < levels[1] < levels[2] < 0.8 * levels[3]
+}

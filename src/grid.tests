@@ -1,3 +1,4 @@
+import ./design { Block, Water }
 import ./samples { Hole, cube_with, design_of, pit }
 
 const white = Color { red: 255, green: 255, blue: 255 }
@@ -35,6 +36,47 @@ test "each stone cell shows six faces, less one for each stone beside it" (holes
     a => 6 - stones.count(b => (a.0 - b.0).abs() + (a.1 - b.1).abs() + (a.2 - b.2).abs() == 1)
   )
   expect Grid(design_of(cube_with(holes))).exposed_faces().size == expected
+}
+
+type Start = Int where -2 <= it <= 1
+type Length = Int where 1 <= it <= 4
+data Piece { starts: [Start; 3], lengths: [Length; 3], stone: Color? }
+
+// Works out one cell from the rules in README.md and NOTES.md, with no regions and no indexes.
+fn plain_fill(pieces: [Piece], water_level: Int?, place: [Int; 3]) -> Fill {
+  last = pieces.last_where(
+    piece => [0, 1, 2].all(axis => 0 <= place[axis] - piece.starts[axis] < piece.lengths[axis])
+  )
+  if last is some(piece) and piece.stone is some(color) { return :stone(color) }
+
+  stones = pieces.filter(piece => piece.stone is not none)
+  is_in_box = [0, 1, 2].all(axis => stones.any(piece => piece.starts[axis] <= place[axis]))
+    and [0, 1].all(
+      axis => stones.any(piece => place[axis] < piece.starts[axis] + piece.lengths[axis])
+    )
+  if is_in_box and water_level is some(level) and place[2] < level { :water(blue) } else { :air }
+}
+
+// The proofs take the grid as given, so this is what ties them to the blocks.
+test "each cell holds what the last block put there, or else water or air" (
+  first: Piece,
+  later: List<Piece>,
+  water_level: Start?,
+) {
+  pieces = [Piece { ..first, stone: white }] + later
+  blocks = pieces.map(piece => {
+    low = Cell(piece.starts[0], piece.starts[1], piece.starts[2])
+    high = low.plus(Cell(piece.lengths[0], piece.lengths[1], piece.lengths[2]))
+    Block { region: Region { low, high }, stone: piece.stone }
+  })
+
+  grid = Grid(Design { blocks, water: water_level.map(level => Water { level, color: blue }) })
+  for at in 0..1000 {
+    (x, y, z) = (at % 10 - 4, at / 10 % 10 - 4, at / 100 - 4)
+    fill = plain_fill(pieces, water_level, [x, y, z])
+    expect grid.fill_at(Cell(x, y, z)) == fill
+    expect fill is :air or grid.bounds.grown(-1).has(Cell(x, y, z))
+  }
 }
 
 test "refuses a structure that is empty or vast" {

@@ -35,6 +35,12 @@ test "a landing with only sky behind it is marked" {
   expect drawn(:west, 2, "roof 0..4 0..4 4").contains("translate(420 70)")
 }
 
+test "with no landings there is no chart, and no room is left for one" {
+  (solution, _) = solve(design_of(cube_with([])), Quality { rays: 64, splits: 0 })
+  svg = draw(solution, [], solution.grid.bounds, :west)
+  expect svg.contains(`viewBox="0 0 888 888"`) and not svg.contains("<text")
+}
+
 test "a bar stacks the sun, the sky and the bounced light to one scale" {
   pieces = bar(:dry(Reading { sun: 500.0, sky: 0.0, bounced: 250.0 }), 1000.0)
   expect pieces.map(piece => piece.text()) == [

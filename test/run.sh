@@ -25,3 +25,15 @@ grep -Eq '^vault +-10 +0 lux$' out
 
 "$PROGRAM" section shaft.well shaft.light -o shaft.svg --cut south
 grep -q '>vault</text>' shaft.svg
+
+# A drawing can't replace the lighting by another name for it.
+cp shaft.light kept.light
+ln -s shaft.light soft.ppm
+ln shaft.light hard.ppm
+for alias in soft.ppm hard.ppm; do
+  code=0
+  "$PROGRAM" view shaft.well shaft.light -o $alias --width 4 --height 3 2> err || code=$?
+  test "$code" = 1
+  grep -q 'would overwrite shaft.light' err
+done
+cmp shaft.light kept.light
