@@ -144,7 +144,10 @@ fn solve_channel(
     mesh.patches.size,
     at => daylight_on(mesh.patches[at], channel, sun_lux[at], sky_lux[at]),
   )
-  reflectances = mesh.patches.map(patch => reflectance(grid.color_of(patch.face), channel))
+  reflectances = List.filled_by(
+    mesh.patches.size,
+    at => reflectance(grid.color_of(mesh.patches[at].face), channel),
+  )
   direct: List<Flux> = received.map(light => light.sun + light.sky)
   spec dark = mesh.patches.map(patch => is_sealed(grid, patch.face.cell))
   prove every at in 0..received.size {
