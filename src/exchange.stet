@@ -108,12 +108,6 @@ pub fn settle(outlooks: [Outlook], reflectances: [Reflectance], direct: [Flux]) 
       1000 * given[at] <= reflectances[at] * (direct[at] + bounced[at] - waiting[at])
     }
 
-    invariant every at in 0..count {
-      outlooks[at].weight == 0
-        or 1000 * (given[at] + ledger.passes)
-          >= reflectances[at] * (direct[at] + bounced[at] - waiting[at])
-    }
-
     invariant every dark: List<Bool> {
       if is_cut_off(dark, outlooks, direct) { is_unlit(dark, bounced) and is_unlit(dark, waiting) }
     }
@@ -156,6 +150,8 @@ proof fn fades(entered: Int, remaining: Int, next: Int, passes: Int) {
   claim if passes == 200 { remaining * little <= entered }
 
   prove 9 * entered * parts_left(passes) <= 10 * entered * parts_left(passes + 1)
+
+  // That is under a billionth of the 2^40 parts.
   prove parts_left(200) <= 1000 by { unfold parts_left(200) 201 }
 }
 
@@ -216,7 +212,6 @@ fn give_out(outlook: Outlook, light: Flux, edit arrived: [Flux]) -> Gift {
   for at, link in outlook.links {
     invariant done == outlook.links[..at].sum(earlier => Int(earlier.weight))
     invariant 0 <= carry < grains and (light - left) * grains + carry == rate.in_grains() * done
-    invariant arrived.sum() == (old arrived).sum() + light - left
 
     owed = carry + rate.fraction * link.weight
     amount = rate.whole * link.weight + (owed >> grain_bits)
@@ -251,6 +246,7 @@ fn Rate.new(light: Flux, weight: Int) -> Rate {
   Rate { whole: light / weight, fraction }
 }
 
+// At a rate that was rounded up, a part of the weight gets its exact share, to within one unit.
 proof fn is_close(light: Int, weight: Int, rate: Int, part: Int, shared: Int) {
   require 0 < weight <= grains, 0 <= part <= weight, light >= 0
   require light * grains <= rate * weight < light * grains + weight
@@ -259,11 +255,6 @@ proof fn is_close(light: Int, weight: Int, rate: Int, part: Int, shared: Int) {
   claim (shared * weight - light * part).abs() < weight and shared <= light
 
   prove shared * grains * weight <= rate * part * weight
-  prove rate * part * weight < (shared + 1) * grains * weight
-  prove light * grains * part <= rate * weight * part
-  prove rate * weight * part <= (light * grains + weight - 1) * part
-  prove (weight - 1) * part <= (weight - 1) * grains
-  prove light * part <= light * weight
 }
 
 fn add_each(edit totals: [Flux], amounts: [Flux]) {

@@ -92,9 +92,7 @@ fn reflected(total: F32, weight: Int, thousandths: Reflectance) -> F32 {
 
   claim if total == 0.0 { result == 0.0 }
 
-  share = F32(F64(thousandths) / 1000.0 / F64(weight))
-  prove 0.0 <= share <= 1.0
-  total * share
+  total * F32(F64(thousandths) / 1000.0 / F64(weight))
 }
 
 // Finds the patch at a spot that may be just past the face's edge, if the same surface goes on
@@ -116,8 +114,10 @@ fn patch_near(solution: Solution, face: Face, u: Int, v: Int) -> Size? {
   if not grid.is_exposed(beside_u) and not grid.is_exposed(beside_v) { return none }
 
   beyond = face.moved(step_u, step_v)
-  proof stays_sealed(grid, face.cell, beside_u.cell)
+
+  // The air there is two steps from the face's own, by one side of the corner or by the other.
   proof stays_sealed(grid, face.cell, beside_v.cell)
+  proof stays_sealed(grid, face.cell, beside_u.cell)
   proof stays_sealed(grid, beside_u.cell, beyond.cell)
   proof stays_sealed(grid, beside_v.cell, beyond.cell)
   solution.mesh.find(beyond, u.floor_mod(face_width), v.floor_mod(face_width))

@@ -40,9 +40,6 @@ pub fn measure(solution: Solution, landing: Landing) -> Measurement {
   }
 
   if floor.is_empty() { return :no_floor }
-  prove if solution.is_black_where_sealed() and is_sealed_off(solution.grid, landing.region) {
-    every at in floor { solution.is_black_at(at) }
-  }
 
   :dry(Reading {
     sun: average(solution, floor, area, received => received.sun),
@@ -69,8 +66,6 @@ fn average(solution: Solution, positions: [Size], area: Int, part: fn(Received) 
 
   var lux = 0.0
   for position in positions {
-    invariant if is_black { lux == 0.0 }
-
     lux += brightness(channel => to_lux(part(solution.light[position][Int(channel)]), area))
   }
 

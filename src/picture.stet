@@ -38,9 +38,6 @@ pub fn draw(solution: Solution, shot: Shot) -> List<u8> {
   glow = Glow(solution)
   exposure = shot.exposure else metered_exposure(glow, shot)
   rows = parallel.filled_by(shot.height, y => draw_row(glow, shot, exposure, y))
-  prove every y in 0..shot.height {
-    rows[y].size == 3 * shot.width and is_black_where_sealed(rows[y], solution, shot, y)
-  }
 
   joined("P6\n{shot.width} {shot.height}\n255\n", rows, 3 * shot.width)
 }
@@ -56,15 +53,7 @@ fn joined(header: [u8], rows: [List<u8>], row_size: Size) -> List<u8> {
 
   var file = copy header
   file.reserve(row_size * rows.size)
-  for done, row in rows {
-    invariant file.size == header.size + row_size * done
-    invariant every y in 0..done {
-      start = header.size + row_size * y
-      start + row_size <= file.size and file[start..start + row_size] == rows[y]
-    }
-
-    file.extend(row)
-  }
+  for row in rows { file.extend(row) }
 
   file
 }

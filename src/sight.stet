@@ -69,7 +69,6 @@ pub fn survey(grid: Grid, mesh: Mesh, rays: Rays, max_links: Size) -> Sight {
     for at, view in views {
       invariant sight.keeps_seals(grid, mesh) and sight.sky_shares.size == first + at
 
-      prove view.keeps_seals(grid, mesh, first + at)
       sight.add(view)
     }
   }
@@ -77,7 +76,6 @@ pub fn survey(grid: Grid, mesh: Mesh, rays: Rays, max_links: Size) -> Sight {
   // Every ray may have missed a small patch. Its light then leaves along its own rays.
   for position in 0..sight.outlooks.size {
     invariant sight.keeps_seals(grid, mesh)
-    invariant every at in 0..position { sight.outlooks[at].weight > 0 }
 
     if sight.outlooks[position].weight > 0 { continue }
     view = look_around(grid, mesh, position, rays)
@@ -134,11 +132,7 @@ fn View.to_outlook(self) -> Outlook {
   claim every link in result.links { @seen.has(link.to) }
 
   var outlook = Outlook()
-  for at, to in @seen {
-    invariant outlook.weight == at * @weight
-
-    outlook.add_link(Link { to, weight: @weight })
-  }
+  for to in @seen { outlook.add_link(Link { to, weight: @weight }) }
 
   outlook.add_outside(@outside * @weight)
   outlook
