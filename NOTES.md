@@ -14,6 +14,7 @@
 4. Moving the camera never changes the saved lighting.
 5. Once the blocks change, the old solution is refused.
 6. The bouncing ends with little light left, and all the light that came in is accounted for.
+   A patch absorbs what its color says, and at most 0.02 lux more by rounding.
 
 ## Other rules
 - The structure stands alone, like a model, under a sky that is equally bright all over. No light
@@ -24,7 +25,6 @@
 - A view shows reflections in the water. They depend on the camera, so they light nothing.
 - A cutaway shows the light of the whole structure: cutting lets none in. Cut stone is slate gray.
 - Each picture chooses its own exposure. To compare two views, give both the same `--exposure`.
-- What a patch reflects in a pass is rounded down to a whole unit, and the rest counts as absorbed.
 - The same scene and options always give the same solution.
 - A landing's brightness is the average over its bare, dry stone. Landings that share a name are
   numbered in order. A section marks only those that can be seen in it.

@@ -8,7 +8,7 @@ brightness of each landing.
     cd tmp
     well=../examples/baori.well
 
-    ./stepwell solve $well baori.light       # about five seconds on four cores
+    ./stepwell solve $well baori.light       # about six seconds on four cores
     ./stepwell landings $well baori.light
     ./stepwell view $well baori.light -o pool.ppm --from -9,-10,-40 --to 6,10,-36 --angle 75
     ./stepwell view $well baori.light -o gallery.ppm --from -12,19,-25 --to 4,11,-28 --patches
@@ -60,18 +60,40 @@ and blue light are then passed along those rays, in whole units. The rays are a 
 
 ## What's proved, and what's only tested
 
-These are proved, for runs that don't crash:
-- Every patch in a sealed chamber is solved to exactly no light. That pictures then show it as pure
-  black is only tested.
-- As light is passed, no patch gives out more than it receives. The passes end with at most a
-  billionth of the light left, and the rest is absorbed or has escaped.
-- A split patch's quarters cover it exactly, and a face's patches add up to its area.
-- Only `solve` solves or saves lighting, and a drawing is saved only after a check that its file
-  isn't the lighting that it shows.
-- The reader of saved solutions refuses one whose blocks, colors, water, sun or sky differ from those
-  it's given. That each command gives it the current scene's, and that it accepts a solution that is
-  up to date, is only tested.
+The proofs cover runs that don't crash. They start from the grid of cells, so reading a scene and
+laying its blocks in that grid are only tested.
 
-The rest is only tested: reading scenes, laying blocks, where patches are split, the landings'
-figures and the drawings. The amounts of light are tested against the textbook solution for a pit,
-and against a separate count of photons. Damage to a saved file is checked for each time it's read.
+**Solving.** These are proved of the solution that `solve` saves:
+- Every patch in a sealed chamber has exactly no light.
+- The patches cover each exposed face once, with no gap or overlap, and add up to exactly its area.
+  The same is true of a patch and its quarters.
+- No patch gives out more light than it receives, or more than its stone reflects.
+- Each patch does give out what its stone reflects, apart from the light that reached it in the last
+  pass, and up to 200 units that are lost to rounding. That is 0.02 lux on the smallest patch, and
+  under 0.0001 lux on a whole face, whatever `--rays` is.
+- What the patches give is exactly what arrives at patches or escapes. The passes end with at most a
+  billionth of the light left, and the rest is absorbed or has escaped.
+
+How much daylight falls on a patch, what a color reflects, which patches get the light that one gives
+and where patches are split are only tested. The amounts are compared with the textbook solution for
+a pit, a separate count of photons, and a plain exchange in floats.
+
+**Saving and loading.** These are proved:
+- Only `solve` solves or saves lighting. What it saves as LIGHT is the solution of the scene that it
+  read from SCENE.
+- A drawing is saved only after a check that its file isn't the command's LIGHT.
+- The other commands draw and measure only light that they've read from LIGHT, and that was saved
+  with the same blocks, colors, water, sun and sky as they've just read from SCENE.
+- If a file that `solve` saved is accepted, it gives the very patches and light that were solved.
+
+That a solution which is up to date is accepted is only tested. Damage to the file is checked for
+each time it's read, by a checksum. Light that was altered and given a new checksum would be believed.
+
+**What you see of a sealed chamber.** These are proved, for a file that `solve` saved:
+- If all the air on a landing is sealed, any brightness that's measured for it is exactly 0.
+- In a view or a cutaway, a pixel whose rays all end on a sealed chamber's surfaces is pure black, at
+  any exposure. Neither blending nor a reflection in the water brings light in.
+- In a section, a dot that shows such a surface is given the color black.
+
+Which surface a camera's ray meets, writing the dots as SVG, wording a figure as "0 lux" and writing
+the output are only tested. So are the figures and the drawings of all that isn't sealed.
