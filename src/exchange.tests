@@ -46,12 +46,13 @@ test "with no light there are no passes" {
 type Party = Int where 0 <= it < 4
 type Weight = u8 where 1 <= it <= 16
 
-test "the exchange agrees with a plain one in floats, which never rounds a share" (
-  lines: List<(Party, Party, Weight)>,
+// Compares `settle` with a plain exchange in floats, which never rounds a share.
+fn agrees_with_floats(
+  lines: [(Party, Party, Weight)],
   outsides: [Weight; 4],
   reflectances: [Reflectance; 4],
   direct: [u16; 4],
-) {
+) -> Bool {
   var outlooks = outsides.map(outside => outlook_of([], outside))
   var weights = outsides.map(outside => F64(outside))
   for (from, to, weight) in lines {
@@ -70,8 +71,25 @@ test "the exchange agrees with a plain one in floats, which never rounds a share
     bounced = next
   }
 
-  exchange = settle(outlooks, reflectances, direct.map(light => Flux(Int(light) * 1_000_000)))
-  for at in 0..4 {
-    expect (F64(exchange.bounced[at]) / 1e6 - bounced[at]).abs() < 0.002
-  }
+  // The units are so fine that their rounding can't be seen. The light that is left at the end
+  // could still have arrived nine times over.
+  scaled = direct.map(light => Flux(Int(light) * 10_000_000_000))
+  exchange = settle(outlooks, reflectances, scaled)
+  unspent = 9.0 * F64(exchange.ledger.remaining) / 1e10
+  [0, 1, 2, 3].all(at => -1e-5 < bounced[at] - F64(exchange.bounced[at]) / 1e10 < unspent + 1e-5)
+}
+
+test "the exchange agrees with a plain one" (
+  lines: List<(Party, Party, Weight)>,
+  outsides: [Weight; 4],
+  reflectances: [Reflectance; 4],
+  direct: [u16; 4],
+) {
+  expect agrees_with_floats(lines, outsides, reflectances, direct)
+}
+
+test "it agrees in a nearly closed white room, where every error is bounced many times" {
+  var lines: List<(Party, Party, Weight)> = [(3, 3, 3)]
+  for _ in 0..30 { lines.push((3, 3, 5)) }
+  expect agrees_with_floats(lines, [1, 1, 1, 1], [0, 0, 0, 891], [0, 0, 0, 64_337])
 }
