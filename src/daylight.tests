@@ -40,3 +40,22 @@ test "with no sun, faces are split where the sky is cut off" {
   expect not split.is_empty()
   expect split.all(patch => is_floor(patch) and patch.face.cell.y >= 0)
 }
+
+// The share of the sunlight entering a shaft, one cell wide, that reaches the hall's floor below.
+fn share_down_a_shaft(depth: Int, sun: Sun, splits: Splits) -> F64 {
+  hall = "block white -3..4 -3..4 -1..{4 + depth}\ncarve -2..3 -2..3 0..4\n"
+  design = Design { ..design_of(hall + "carve 0..1 0..1 4..{4 + depth}\nsky 0"), sun }
+  grid = Grid(design)
+  var total = 0.0
+  for patch in make_patches(grid, design, splits).filter(is_floor) {
+    total += sunlight(grid, sun, patch) * F64(patch.area()) / F64(face_area)
+  }
+
+  total / (F64(sun.lux) * F64(sun.elevation).to_radians().sin())
+}
+
+test "a thin sunbeam reaches the bottom of a deep shaft" {
+  // The shaft's side shades all but 0.054 of its width.
+  share = share_down_a_shaft(9, Sun { bearing: 180, elevation: 84, lux: 80_000 }, 3)
+  expect 0.05 < share < 0.058
+}
