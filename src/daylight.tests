@@ -1,3 +1,4 @@
+import ./design { Bearing }
 import ./samples { design_of }
 
 // A wall one cell high stands across a yard, between y = 0 and y = 1.
@@ -58,4 +59,20 @@ test "a thin sunbeam reaches the bottom of a deep shaft" {
   // The shaft's side shades all but 0.054 of its width.
   share = share_down_a_shaft(9, Sun { bearing: 180, elevation: 84, lux: 80_000 }, 3)
   expect 0.05 < share < 0.058
+}
+
+type Depth = Int where 1 <= it <= 12
+type High = Int where 70 <= it <= 90
+
+test "a sunbeam is as wide as trigonometry says, to a thirtieth of a cell" (
+  depth: Depth,
+  bearing: Bearing,
+  elevation: High,
+  splits: Splits,
+) {
+  drift = F64(depth) / F64(elevation).to_radians().tan()
+  (east, north) = (F64(bearing).to_radians().sin(), F64(bearing).to_radians().cos())
+  expected = max(1.0 - drift * east.abs(), 0.0) * max(1.0 - drift * north.abs(), 0.0)
+  share = share_down_a_shaft(depth, Sun { bearing, elevation, lux: 80_000 }, splits)
+  expect (share - expected).abs() < 1.0 / 30.0
 }
