@@ -19,6 +19,7 @@
 ## Other rules
 - The structure stands alone, like a model, under a sky that is equally bright all over. No light
   comes from below the horizon. Sunlight is slightly warm, and skylight is blue.
+- Sunlight is sampled, whatever `--rays` is. A beam under a ninetieth of a cell wide may be missed.
 - Every surface is matte, and reflects nine tenths of its color, so white stone reflects 90%.
 - Stones that meet along an edge let no light through, and water seals an opening as stone does.
 - Water stays within the sides of the box that holds all the blocks.

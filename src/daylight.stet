@@ -2,7 +2,7 @@
 import parallel
 import vectors { vec3 }
 import ./design { Design, Sun }
-import ./fan { Fan, lattice_point }
+import ./fan { Fan }
 import ./grid { Grid }
 import ./patch { Offset, Patch, area_on, divide, face_area, face_width, layers_at, tile }
 import ./ray { Ray, Vector, cast, to_vector }
@@ -14,6 +14,11 @@ pub type Splits = Int where 0 <= it <= 4
 
 // Every probe of the sky uses the same rays, so a difference between two points isn't noise.
 const sky_probe = Fan(64, 0)
+
+// The sun is tried from a Fibonacci lattice of points on each patch. No two share a row, a column
+// or a diagonal, so a thin beam can't slip between them as it would between the rows of a grid.
+const sun_samples = 89
+const sun_stride = 55
 
 // Divides the exposed faces into patches, which are smallest along sharp changes in the daylight.
 pub fn make_patches(grid: Grid, design: Design, splits: Splits) -> List<Patch> {
@@ -55,14 +60,17 @@ pub fn make_patches(grid: Grid, design: Design, splits: Splits) -> List<Patch> {
 pub fn sunlight(grid: Grid, sun: Sun, patch: Patch) -> F64 {
   claim if is_sealed(grid, patch.face.cell) { result == 0.0 }
 
-  (lit, samples) = count_sunlit(grid, sun, patch)
-  if lit == 0 { 0.0 } else { F64(sun.lux) * slant(sun, patch) * F64(lit) / F64(samples) }
+  lit = count_sunlit(grid, sun, patch)
+  if lit == 0 {
+    0.0
+  } else {
+    F64(sun.lux) * slant(sun, patch) * F64(lit) / F64(sun_samples)
+  }
 }
 
 fn changes_sharply(grid: Grid, design: Design, patch: Patch) -> Bool {
-  if design.sun is some(sun) and sun.lux > 0 {
-    (lit, samples) = count_sunlit(grid, sun, patch)
-    if 0 < lit < samples { return true }
+  if design.sun is some(sun) and sun.lux > 0 and 0 < count_sunlit(grid, sun, patch) < sun_samples {
+    return true
   }
 
   design.sky > 0 and has_sky_edge(grid, patch)
@@ -87,22 +95,22 @@ fn has_sky_edge(grid: Grid, patch: Patch) -> Bool {
   2 * most >= 3 * least and 10 * (most - least) >= sky_probe.count
 }
 
-// Tries a lattice of points on the patch. Returns how many see the sun, and how many there are.
-fn count_sunlit(grid: Grid, sun: Sun, patch: Patch) -> (Int, Int) {
-  claim if is_sealed(grid, patch.face.cell) { result.0 == 0 }
+// How many of the patch's samples see the sun.
+fn count_sunlit(grid: Grid, sun: Sun, patch: Patch) -> Int {
+  claim if is_sealed(grid, patch.face.cell) { result == 0 }
 
-  across = max(patch.width / 2, 2)
-  if slant(sun, patch) <= 0.0 { return (0, across * across) }
+  if slant(sun, patch) <= 0.0 { return 0 }
 
   direction = toward(sun)
   var lit = 0
-  for at in 0..across * across {
-    (along_u, along_v) = lattice_point(at, across)
-    origin = patch.point(along_u, along_v)
+  for column in 0..sun_samples {
+    row = column * sun_stride % sun_samples
+    origin =
+      patch.point((F64(column) + 0.5) / F64(sun_samples), (F64(row) + 0.5) / F64(sun_samples))
     if cast(grid, patch.face.cell, Ray { origin, direction }) is none { lit += 1 }
   }
 
-  (lit, across * across)
+  lit
 }
 
 // The cosine of the sun's angle from the patch's normal.
