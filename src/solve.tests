@@ -116,6 +116,14 @@ test "a patch that every ray missed still passes its light on" {
   expect is_near(F64(accounts[0].ledger.absorbed), F64(received) / 10.0, 1e-6)
 }
 
+test "with few rays, a sunlit pit is no darker for having small patches" {
+  design = design_of(pit + "sky 0\nsun 160 40 2000")
+  (few, _) = solve(design, Quality { rays: 64, splits: 4 })
+  (many, _) = solve(design, Quality { rays: 1024, splits: 4 })
+  bounced = [few, many].map(solution => F64(solution.light.sum(light => light[0].bounced)))
+  expect 0.95 < bounced[0] / bounced[1] < 1.05
+}
+
 test "a survey stops before its links fill the memory" {
   design = design_of(pit)
   grid = Grid(design)
