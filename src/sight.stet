@@ -8,7 +8,7 @@ import ./exchange { Link, Outlook }
 import ./fan { Fan }
 import ./grid { Grid }
 import ./mesh { Mesh }
-import ./patch { face_width }
+import ./patch { Patch, face_area, face_width }
 import ./ray { cast }
 import ./sealed { is_sealed }
 
@@ -73,19 +73,27 @@ pub fn survey(grid: Grid, mesh: Mesh, rays: Rays, max_links: Size) -> Sight {
     }
   }
 
-  // Every ray may have missed a small patch. Its light then leaves along its own rays.
-  for position in 0..sight.outlooks.size {
+  // A patch that few rays can meet, or that all of them missed, sends its light along its own.
+  own_views = parallel.filled_by(sight.outlooks.size, position => {
+    is_sampled = sight.outlooks[position].weight > 0 and is_met_often(mesh.patches[position], rays)
+    if is_sampled { none } else { some(look_around(grid, mesh, position, rays)) }
+  })
+
+  for position, own_view in own_views {
     invariant sight.keeps_seals(grid, mesh)
 
-    if sight.outlooks[position].weight > 0 { continue }
-    view = look_around(grid, mesh, position, rays)
-    links += view.seen.size
+    view = own_view else continue
+    links += view.seen.size - sight.outlooks[position].links.size
     if links > max_links { fail TooManyLinks {} }
     sight.outlooks[position] = view.to_outlook()
   }
 
   sight
 }
+
+// The rays that meet a patch are weighed against those of its own that leave the structure. On
+// average that sends too much light outside, but by under half a percent if 64 can be expected.
+fn is_met_often(patch: Patch, rays: Rays) -> Bool { rays * patch.area() / face_area >= 64 }
 
 // Where one patch's rays ended.
 data View {

@@ -116,12 +116,20 @@ test "a patch that every ray missed still passes its light on" {
   expect is_near(F64(accounts[0].ledger.absorbed), F64(received) / 10.0, 1e-6)
 }
 
+// One solution with so few rays is out by several percent either way, so this adds up twelve.
+fn bounced_in_a_day(rays: Rays) -> F64 {
+  var total = 0
+  for bearing in 100..280 by 15 {
+    (solution, _) =
+      solve(design_of(pit + "sky 0\nsun {bearing} 40 2000"), Quality { rays, splits: 4 })
+    total += solution.light.sum(light => light[0].bounced)
+  }
+
+  F64(total)
+}
+
 test "with few rays, a sunlit pit is no darker for having small patches" {
-  design = design_of(pit + "sky 0\nsun 160 40 2000")
-  (few, _) = solve(design, Quality { rays: 64, splits: 4 })
-  (many, _) = solve(design, Quality { rays: 1024, splits: 4 })
-  bounced = [few, many].map(solution => F64(solution.light.sum(light => light[0].bounced)))
-  expect 0.95 < bounced[0] / bounced[1] < 1.05
+  expect 0.95 < bounced_in_a_day(64) / bounced_in_a_day(1024) < 1.05
 }
 
 test "a survey stops before its links fill the memory" {
