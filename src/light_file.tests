@@ -54,3 +54,8 @@ test "a file that holds no solution is refused, even with a good checksum" {
   file = concat([signature, crc.crc32(0, "junk").be_bytes(), "junk"])
   expect decode(file, design_of(sunny_pit)) fails Unusable.damaged
 }
+
+test "a file from the first solver, whose light was too dim, is refused" {
+  file = concat(["stepwell light 1\n", encode(solved())[signature.size..]])
+  expect not is_usable(file, design_of(sunny_pit))
+}
