@@ -59,3 +59,21 @@ test "a file from the first solver, whose light was too dim, is refused" {
   file = concat(["stepwell light 1\n", encode(solved())[signature.size..]])
   expect not is_usable(file, design_of(sunny_pit))
 }
+
+// What each solver makes of one scene, oldest first. A change to the solver that alters the light
+// needs a new entry here and the next number in `signature`, so that older files are refused.
+const checksums: List<u32> = [0x1dca258f]
+
+test "the signature's number goes up whenever the solver's answers change" {
+  design = design_of("""
+    stone sand #d9b382
+    block sand -3..3 -3..3 -4..0
+    carve -1..2 -1..1 -3..0
+    block white -1..0 -1..1 -1..0
+    water -2
+    sun 200 50 80000
+    """)
+  file = encode(solve(design, Quality { rays: 256, splits: 3 }).0)
+  expect file.starts_with("stepwell light {checksums.size}\n")
+  expect file.be32(signature.size) == checksums.last()
+}
