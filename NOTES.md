@@ -26,7 +26,8 @@
 - A view shows reflections in the water. They depend on the camera, so they light nothing.
 - A cutaway shows the light of the whole structure: cutting lets none in. Cut stone is slate gray.
 - Each picture chooses its own exposure. To compare two views, give both the same `--exposure`.
-- The same scene and options always give the same solution.
+- The same scene and options always give the same solution. One that was saved by a version with a
+  different solver is refused.
 - A landing's brightness is the average over its bare, dry stone. Landings that share a name are
   numbered in order. A section marks only those that can be seen in it.
 - Memory and whole-number arithmetic set the limits: coordinates within ±1,000,000, groups that make

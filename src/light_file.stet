@@ -8,7 +8,9 @@ import ./mesh { Mesh }
 import ./patch { Patch, divide }
 import ./solve { Quality, Solution, solve }
 
-const signature = "stepwell light 1\n"
+// The number is the solver's, and goes up whenever its answers change.
+const signature = "stepwell light 2\n"
+const any_signature = "stepwell light "
 
 // The whole design is kept, and not a hash of it, so no change to it can go unnoticed.
 data Saved { design: Design, patches: List<Patch>, light: List<PatchLight> }
@@ -18,6 +20,7 @@ Saved is Bytes { is_saved = true }
 
 pub table Unusable | message: Str {
   not_light        | "isn't a saved solution"
+  other_version    | "was saved by another version of stepwell: solve the scene again"
   damaged          | "is damaged: solve the scene again"
   blocks_changed   | "is out of date, because the blocks or their colors have changed: solve the scene again"
   water_changed    | "is out of date, because the water has changed: solve the scene again"
@@ -81,7 +84,8 @@ fn is_usable(file: [u8], design: Design) -> Bool {
 }
 
 fn read_saved(file: [u8]) -> Saved {
-  rest = file.strip_prefix(signature) else fail Unusable.not_light
+  if not file.starts_with(any_signature) { fail Unusable.not_light }
+  rest = file.strip_prefix(signature) else fail Unusable.other_version
   checksum = rest.be32(0) else fail Unusable.damaged
   if crc.crc32(0, rest[4..]) != checksum { fail Unusable.damaged }
   bytes.try_decode<Saved>(rest[4..]) else fail Unusable.damaged

@@ -57,12 +57,12 @@ test "a file that holds no solution is refused, even with a good checksum" {
 
 test "a file from the first solver, whose light was too dim, is refused" {
   file = concat(["stepwell light 1\n", encode(solved())[signature.size..]])
-  expect not is_usable(file, design_of(sunny_pit))
+  expect decode(file, design_of(sunny_pit)) fails Unusable.other_version
 }
 
 // What each solver makes of one scene, oldest first. A change to the solver that alters the light
 // needs a new entry here and the next number in `signature`, so that older files are refused.
-const checksums: List<u32> = [0x1dca258f]
+const checksums: List<u32> = [0x1dca258f, 0x4c4909c1]
 
 test "the signature's number goes up whenever the solver's answers change" {
   design = design_of("""
