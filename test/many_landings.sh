@@ -15,3 +15,13 @@ SCENE
 "$PROGRAM" solve yard.well yard.light --rays 64 --splits 0 > out
 timeout 60 "$PROGRAM" landings yard.well yard.light > out
 test "$(grep -c ' 10,000 lux' out)" -eq 250000
+
+timeout 60 "$PROGRAM" section yard.well yard.light -o yard.svg --cut up --at 1
+test "$(grep -o '>10,000 lux<' yard.svg | wc -l)" -eq 250000
+
+# Nor should a landing cost more for reaching far beyond the stone.
+head -n 2 yard.well > wide.well
+echo 'landing all -1000000..1000000 -1000000..1000000 0' >> wide.well
+timeout 60 "$PROGRAM" landings wide.well yard.light > out
+grep -q ' 10,000 lux' out
+timeout 60 "$PROGRAM" section wide.well yard.light -o wide.svg --cut up --at 1
