@@ -1,10 +1,11 @@
 // Measures the brightness of each landing from a solution.
 import ./design { Design }
+import ./grid { Grid }
 import ./light { Flux, Received, brightness, to_lux }
-import ./patch { Patch }
 import ./scene { Landing }
 import ./sealed { is_sealed_off }
 import ./solve { Solution }
+import ./space { Cell, Face, Region }
 
 // Average lux, by how the light came.
 pub data Reading { sun: F64, sky: F64, bounced: F64 }
@@ -13,7 +14,6 @@ pub fn Reading.lux(self) -> F64 { @sun + @sky + @bounced }
 
 pub type Measurement = dry(Reading) | under_water | no_floor
 
-// Only the landing's bare stone counts, and not what stairs cover or what has been carved away.
 pub fn measure(solution: Solution, landing: Landing) -> Measurement {
   // A landing in a sealed chamber has exactly no light.
   claim if solution.is_black_where_sealed()
@@ -27,15 +27,15 @@ pub fn measure(solution: Solution, landing: Landing) -> Measurement {
   }
 
   var floor = List<Size>(), area = 0
-  for position, patch in solution.mesh.patches {
+  for cell in floor_cells(solution.grid, landing.region) {
     invariant area >= floor.size
     invariant every at in floor {
-      at < position and landing.region.has(solution.mesh.patches[at].face.cell)
+      at < solution.mesh.patches.size and landing.region.has(solution.mesh.patches[at].face.cell)
     }
 
-    if landing.region.has(patch.face.cell) and is_stone_floor(solution, patch) {
+    for position in solution.mesh.on_face(Face { cell, facing: :up }) {
       floor.push(position)
-      area += patch.area()
+      area += solution.mesh.patches[position].area()
     }
   }
 
@@ -48,14 +48,23 @@ pub fn measure(solution: Solution, landing: Landing) -> Measurement {
   })
 }
 
+// The open cells that rest on bare, dry stone, and not what stairs cover or what is carved away.
+pub fn floor_cells(grid: Grid, region: Region) -> List<Cell> {
+  claim every cell in result { region.has(cell) }
+
+  var cells = List<Cell>()
+  region.overlap(grid.bounds).each_cell(cell => {
+    below = grid.fill_at(Cell { ..cell, z: cell.z - 1 })
+    if grid.is_open(cell) and below is :stone(_) { cells.push(cell) }
+  })
+
+  cells
+}
+
 // The lux on level ground with nothing around it.
 pub fn open_ground_lux(design: Design) -> F64 {
   sun = design.sun else return F64(design.sky)
   F64(design.sky) + F64(sun.lux) * F64(sun.elevation).to_radians().sin()
-}
-
-fn is_stone_floor(solution: Solution, patch: Patch) -> Bool {
-  patch.face.facing is :up and solution.grid.fill_at(patch.face.cell_behind()) is :stone(_)
 }
 
 fn average(solution: Solution, positions: [Size], area: Int, part: fn(Received) -> Flux) -> F64 {

@@ -1,5 +1,5 @@
 // All of a structure's patches. Elsewhere a patch is known by its position in this list.
-import ./patch { Offset, Patch, Width, face_width, position_on }
+import ./patch { Offset, Patch, Width, divide, face_width, position_on }
 import ./ray { Hit }
 import ./space { Face }
 
@@ -28,6 +28,18 @@ pub fn Mesh.find(self, face: Face, u: Offset, v: Offset) -> Size? {
   }
 
   none
+}
+
+// All the patches on an exposed face.
+pub fn Mesh.on_face(self, face: Face) -> List<Size> {
+  claim every found in result { found < @patches.size and @patches[found].face == face }
+
+  var found = List<Size>()
+  for piece in divide(face, patch => not @positions.has(patch)) {
+    found.push(@positions.get(piece) else panic("patches cover every exposed face"))
+  }
+
+  found
 }
 
 pub fn Mesh.struck_by(self, hit: Hit) -> Size {

@@ -70,6 +70,8 @@ pub fn divide(face: Face, should_split: fn(Patch) -> Bool) -> List<Patch> {
   var waiting: List<Patch> = [Patch { face }]
   while waiting.pop() is some(next) {
     invariant done.sum(patch => patch.area()) + waiting.sum(patch => patch.area()) == face_area
+    invariant every patch in done { patch.face == face }
+    invariant every patch in waiting { patch.face == face }
     invariant every u: Offset, v: Offset {
       done.count(patch => patch.covers(u, v)) + waiting.count(patch => patch.covers(u, v)) == 1
     }
