@@ -55,3 +55,22 @@ test letters {
   26  => "AA"
   702 => "AAA"
 }
+
+test "in a plan, terraces that ring a pit are each marked on their own floor" {
+  described = scene.parse("""
+    stone white #ffffff
+    block white -4..5 -4..5 -4..0
+    carve -2..3 -2..3 -1..0
+    carve -1..2 -1..2 -3..0
+    block white 0..1 0..1 -3..-2
+    landing terrace -2..3 -2..3 -1
+    landing around_the_pillar -1..2 -1..2 -3
+    """)
+  grid = Grid(described.design)
+  sheet = Sheet(grid.bounds, :up)
+  for landing in described.landings {
+    (x, y) = sheet.locate(grid, landing.region) else panic("{landing.name} isn't marked")
+    expect look(grid, grid.bounds, sheet.ray(x, y)) is :surface(hit)
+      and landing.region.has(hit.face.cell)
+  }
+}
