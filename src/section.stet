@@ -1,16 +1,16 @@
 // Draws a cutaway to scale as an SVG file, with a chart of the landings beside it.
 import markup
-import ./camera { Seen, center_of, distance_to, look }
+import ./camera { Seen, center_of, look }
 import ./design { Color }
 import ./film { cut_color, develop, meter, paper, to_color }
 import ./glow { Glow }
 import ./grid { Grid }
-import ./landings { Measurement, measure }
+import ./landings { Measurement, floor_cells, measure }
 import ./ray { Ray, Vector, to_vector }
 import ./report { describe }
 import ./scene { Landing }
 import ./solve { Solution }
-import ./space { Direction, Region }
+import ./space { Cell, Direction, Region }
 
 // These are in the page's pixels.
 const margin = 24.0
@@ -74,21 +74,19 @@ fn Sheet.ray(self, x: F64, y: F64) -> Ray {
   Ray { origin: middle - direction.times(to_vector(@shown.extent())), direction }
 }
 
-// Where the middle of a region is on the sheet, unless it's cut away or hidden.
+// Where to mark a landing: on the cell of its floor that is nearest its middle, of those in view.
 fn Sheet.locate(self, grid: Grid, region: Region) -> (F64, F64)? {
   left = region.overlap(@shown)
-  if left.is_empty() { return none }
+  toward_viewer = @right.cross(@up)
+  spots = floor_cells(grid, left)
+    .map(cell => center_of(Region { low: cell, high: cell.plus(Cell(1, 1, 1)) }))
+    .sorted_by(spot => (spot - center_of(left)).length())
+  spot = try spots.first_where(
+    origin => look(grid, @shown, Ray { origin, direction: toward_viewer }) is :nothing
+  )
 
-  offset = center_of(left) - center_of(@shown)
-  (x, y) = (@width / 2.0 + offset.dot(@right), @height / 2.0 - offset.dot(@up))
-  ray = @ray(x, y)
-  is_in_view = match look(grid, @shown, ray) {
-    :surface(hit) => (try distance_to(left, ray)) < (hit.point - ray.origin).length()
-    :cut(_) => false
-    :nothing => true
-  }
-
-  if is_in_view { (x, y) } else { none }
+  offset = spot - center_of(@shown)
+  (@width / 2.0 + offset.dot(@right), @height / 2.0 - offset.dot(@up))
 }
 
 // Makes one path for each color, with a rectangle for each run of dots in that color. Strokes would

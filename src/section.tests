@@ -1,9 +1,8 @@
-import ./camera { cut_away }
+import ./camera { cut_away, distance_to }
 import ./landings { Reading }
 import ./samples { Hole, Place, cube_with, design_of }
 import ./scene
 import ./solve { Quality, solve }
-import ./space { Cell }
 
 // The sheet is six cells each way, so a cell is 140 pixels and 16 dots.
 fn drawn(side: Direction, at: Int, landing: Str = "<vault> 2..3 2..3 2") -> Text {
@@ -33,7 +32,7 @@ test "a landing that is hidden or cut away is in the chart, but isn't marked" {
 }
 
 test "a landing with only sky behind it is marked" {
-  expect drawn(:west, 2, "roof 0..4 0..4 4").contains("translate(420 70)")
+  expect drawn(:west, 2, "roof 0..4 0..4 4").contains("translate(490 70)")
 }
 
 test "with no landings there is no chart, and no room is left for one" {
