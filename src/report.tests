@@ -18,3 +18,15 @@ test describe {
   :dry(Reading { sun: 1000.0, sky: 200.0, bounced: 33.6 }) => "1,234 lux"
   :no_floor => "no open floor"
 }
+
+const walled_yard = "block white 0..2 0..1 -1..0\nblock white 0..1 0..1 0..1\n"
+
+fn yard_row(daylight: Str) -> Text {
+  (solution, _) = solve(design_of(walled_yard + daylight), Quality { rays: 64, splits: 0 })
+  landings_table(solution, scene.parse("landing yard 1..2 0..1 0").landings).lines()[1]
+}
+
+test "at sunrise, with no sky, a yard has light though open ground has none" {
+  expect yard_row("sun 90 0 1000\nsky 0").words().list()[3..]
+    == ["lux", "-", "0.0%", "0.0%", "100.0%"]
+}
