@@ -58,4 +58,8 @@ pub fn describe(measurement: Measurement) -> Text {
   }
 }
 
-fn share_of(part: F64, whole: F64) -> Text { "{(100.0 * part / whole).to_fixed(1)}%" }
+fn share_of(part: F64, whole: F64) -> Text {
+  require whole > 0.0
+
+  "{(100.0 * part / whole).to_fixed(1)}%"
+}

@@ -30,3 +30,10 @@ test "at sunrise, with no sky, a yard has light though open ground has none" {
   expect yard_row("sun 90 0 1000\nsky 0").words().list()[3..]
     == ["lux", "-", "0.0%", "0.0%", "100.0%"]
 }
+
+test "every figure is a number, in any daylight" {
+  sun = each("", "sun {each(90, 270)} {each(0, 1, 90)} {each(0, 1, 200_000)}")
+  for word in yard_row("{sun}\nsky {each(0, 1, 200_000)}").words().list()[1..] {
+    expect word is "lux" | "-" or word.trim_prefix("<")[0].is_digit()
+  }
+}
