@@ -30,6 +30,7 @@
   different solver is refused.
 - A landing's brightness is the average over its bare, dry stone. Landings that share a name are
   numbered in order. A section marks each one whose bare, dry floor it shows, on that floor.
+- With no sky and the sun on the horizon, open ground is dark, so a landing's share of it is "-".
 - Memory and whole-number arithmetic set the limits: coordinates within ±1,000,000, groups that make
   up to 1,000,000 blocks and landings, 250,000,000 cells, 4,000,000 exposed faces, 400,000,000 rays
   that meet a surface, and 200,000 lux each for the sun and the sky.

@@ -29,6 +29,7 @@ fn percent(ledgers: [Ledger], part: fn(Ledger) -> Flux) -> Text {
 }
 
 pub fn landings_table(solution: Solution, landings: [Landing]) -> Text {
+  open_ground = open_ground_lux(solution.design)
   var rows: List<List<Text>> = [
     ["landing", "height", "brightness", "of open ground", "sun", "sky", "bounced"],
   ]
@@ -36,7 +37,7 @@ pub fn landings_table(solution: Solution, landings: [Landing]) -> Text {
     measurement = measure(solution, landing)
     var row: List<Text> = [landing.name, "{landing.region.low.z}", describe(measurement)]
     if measurement is :dry(reading) and reading.lux() > 0.0 {
-      row.push(share_of(reading.lux(), open_ground_lux(solution.design)))
+      row.push(if open_ground > 0.0 { share_of(reading.lux(), open_ground) } else { "-" })
       for part in [reading.sun, reading.sky, reading.bounced] {
         row.push(share_of(part, reading.lux()))
       }
