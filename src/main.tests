@@ -144,3 +144,11 @@ test "once the blocks change, nothing is shown until they're solved again" with 
     expect run_command(command).exit_code == 0
   })
 }
+
+test "a cut at the very bottom leaves nothing to draw" with scenarios {
+  with_tool(() => {
+    expect run_command(solve_well).exit_code == 0
+    expect run_command("section well light -o out --cut up --at -2")
+      == refusal("that cut takes the whole structure away")
+  })
+}
