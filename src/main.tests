@@ -2,6 +2,7 @@
 import server/scenarios {
   CommandResult, check_all_or_nothing, read_file, read_file_bytes, run_command, write_file,
 }
+import ./grid { Grid }
 
 const well = """
   stone sand #d9b382
@@ -151,4 +152,21 @@ test "a cut at the very bottom leaves nothing to draw" with scenarios {
     expect run_command("section well light -o out --cut up --at -2")
       == refusal("that cut takes the whole structure away")
   })
+}
+
+test "from any side, a cut is refused just when it leaves no stone" {
+  grid = Grid(scene.parse(well).design)
+  (side, at) = (each(Direction.all), each(-4..=4))
+  var has_stone = false
+  if cut_away(grid.bounds, side, at) is some(left) {
+    left.each_cell(cell => {
+      if grid.fill_at(cell) is :stone(_) { has_stone = true }
+    })
+  }
+
+  if has_stone {
+    expect cut(grid.bounds, side, at) == cut_away(grid.bounds, side, at)
+  } else {
+    expect cut(grid.bounds, side, at) fails Refusal { .. }
+  }
 }
