@@ -140,9 +140,14 @@ fn run_section(options: SectionOptions) {
 }
 
 fn cut(bounds: Region, side: Direction, at: Int?) -> Region {
-  middle = bounds.low.plus(bounds.high).on(side.axis).floor_div(2)
-  cut_away(bounds, side, at else middle)
-    else fail Refusal("that cut takes the whole structure away")
+  plane = at else bounds.low.plus(bounds.high).on(side.axis).floor_div(2)
+
+  // The bounds have a cell of air all around the structure.
+  if cut_away(bounds.grown(-1), side, plane) is none {
+    fail Refusal("that cut takes the whole structure away")
+  }
+
+  cut_away(bounds, side, plane) else panic("some of the structure is left")
 }
 
 fn save_drawing(out: cli.File, scene_file: cli.File, light: cli.File, drawing: [u8]) {
