@@ -2,7 +2,10 @@
 
 ## Open questions
 - SPEC.md doesn't say what water does to light. Here its surface is opaque: it scatters light by
-  its color, as stone does, and nothing below it is lit.
+  its color, as stone does, and nothing below it is lit. So a flooded bottom has no brightness.
+- Should a sealed chamber below the water level stay dry? Here it floods, so a cutaway shows it in
+  the water's color and not black, and its landing is "under water". The water could instead fill
+  only what it can reach from the open air, but then a sealed cistern would be empty.
 - SPEC.md names only the blocks as making a solution invalid. Here the stone colors, the water, the
   sun and the sky do too, since the saved light would be wrong for them.
 - SPEC.md mentions sound as WAV, but describes nothing to hear, so the program makes no sound.

@@ -8,7 +8,7 @@ brightness of each landing.
     cd tmp
     well=../examples/baori.well
 
-    ./stepwell solve $well baori.light       # about six seconds on four cores
+    ./stepwell solve $well baori.light       # about ten seconds on four cores
     ./stepwell landings $well baori.light
     ./stepwell view $well baori.light -o pool.ppm --from -9,-10,-40 --to 6,10,-36 --angle 75
     ./stepwell view $well baori.light -o gallery.ppm --from -12,19,-25 --to 4,11,-28 --patches
@@ -20,9 +20,9 @@ makes it a plan. Each command has `--help`. `landings` says how the light got to
 
     landing    height  brightness  of open ground    sun    sky  bounced
     ground          0  75,160 lux          100.0%  73.4%  26.6%     0.1%
-    terrace 1      -7  15,619 lux           20.8%   0.0%  78.2%    21.8%
+    terrace 1      -7  15,636 lux           20.8%   0.0%  78.1%    21.9%
     ...
-    terrace 6     -42  10,646 lux           14.2%   0.0%  44.8%    55.2%
+    terrace 6     -42  10,617 lux           14.1%   0.0%  44.8%    55.2%
     ...
     vault         -28       0 lux
 
@@ -74,9 +74,10 @@ laying its blocks in that grid are only tested.
 - What the patches give is exactly what arrives at patches or escapes. The passes end with at most a
   billionth of the light left, and the rest is absorbed or has escaped.
 
-How much daylight falls on a patch, what a color reflects, which patches get the light that one gives
-and where patches are split are only tested. The amounts are compared with the textbook solution for
-a pit, a separate count of photons, and a plain exchange in floats.
+How much daylight falls on a patch, what a color reflects, how much of what a patch gives escapes,
+which patches get the rest, and where patches are split are only tested. The amounts are compared
+with trigonometry, the textbook solution for a pit, a separate count of photons, and a plain exchange
+in floats.
 
 **Saving and loading.** These are proved:
 - Only `solve` solves or saves lighting. What it saves as LIGHT is the solution of the scene that it
@@ -86,8 +87,9 @@ a pit, a separate count of photons, and a plain exchange in floats.
   with the same blocks, colors, water, sun and sky as they've just read from SCENE.
 - If a file that `solve` saved is accepted, it gives the very patches and light that were solved.
 
-That a solution which is up to date is accepted is only tested. Damage to the file is checked for
-each time it's read, by a checksum. Light that was altered and given a new checksum would be believed.
+That a solution which is up to date is accepted, that one from another version is refused, and that
+nothing is saved over SCENE are only tested. Damage to the file is checked for each time it's read,
+by a checksum. Light that was altered and given a new checksum would be believed.
 
 **What you see of a sealed chamber.** These are proved, for a file that `solve` saved:
 - If all the air on a landing is sealed, any brightness that's measured for it is exactly 0.
@@ -96,4 +98,5 @@ each time it's read, by a checksum. Light that was altered and given a new check
 - In a section, a dot that shows such a surface is given the color black.
 
 Which surface a camera's ray meets, writing the dots as SVG, wording a figure as "0 lux" and writing
-the output are only tested. So are the figures and the drawings of all that isn't sealed.
+the output are only tested. So are the figures and the drawings of all that isn't sealed. Whatever
+part of a chamber is below the water level is water, and a cut through it shows the water's color.
