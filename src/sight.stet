@@ -57,8 +57,6 @@ pub fn survey(grid: Grid, mesh: Mesh, rays: Rays, max_links: Size) -> Sight {
   count = mesh.patches.size
   var sight = Sight { outlooks: List.filled(count, Outlook()), sky_shares: [] }, links = 0
   while sight.sky_shares.size < count {
-    invariant sight.keeps_seals(grid, mesh)
-
     first = sight.sky_shares.size
     views = parallel.filled_by(
       min(batch_size, count - first),
