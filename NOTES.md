@@ -1,21 +1,16 @@
 # Notes
 
 ## Open questions
-- SPEC.md doesn't say what water does to light. Here its surface is opaque: it scatters light by
-  its color, as stone does, and nothing below it is lit. So a flooded bottom has no brightness.
 - Should a sealed chamber below the water level stay dry? Here it floods, so a cutaway shows it in
   the water's color and not black, and its landing is "under water". The water could instead fill
   only what it can reach from the open air, but then a sealed cistern would be empty.
-- SPEC.md names only the blocks as making a solution invalid. Here the stone colors, the water, the
-  sun and the sky do too, since the saved light would be wrong for them.
-- SPEC.md mentions sound as WAV, but describes nothing to hear, so the program makes no sound.
 
 ## Rules that must always hold
 1. A fully sealed chamber stays exactly black.
 2. No patch gives out more light than it receives.
 3. Splitting a patch preserves its area exactly.
 4. Moving the camera never changes the saved lighting.
-5. Once the blocks change, the old solution is refused.
+5. Once the blocks, their colors, the water, the sun or the sky change, the old solution is refused.
 6. The bouncing ends with little light left, and all the light that came in is accounted for.
    A patch absorbs what its color says, and at most 0.02 lux more by rounding.
 
@@ -25,12 +20,15 @@
 - Sunlight is sampled, whatever `--rays` is. A beam under a ninetieth of a cell wide may be missed.
 - Every surface is matte, and reflects nine tenths of its color, so white stone reflects 90%.
 - Stones that meet along an edge let no light through, and water seals an opening as stone does.
+- Water is opaque. Its surface scatters light by its color, as stone does, and nothing in it is lit.
 - Water stays within the sides of the box that holds all the blocks.
 - A view shows reflections in the water. They depend on the camera, so they light nothing.
 - A cutaway shows the light of the whole structure: cutting lets none in. Cut stone is slate gray.
 - Each picture chooses its own exposure. To compare two views, give both the same `--exposure`.
 - The same scene and options always give the same solution. One that was saved by a version with a
   different solver is refused.
+- A light file that was altered on purpose and given a new checksum needn't be detected.
+- There's no sound.
 - A landing's brightness is the average over its bare, dry stone. Landings that share a name are
   numbered in order. A section marks each one whose bare, dry floor it shows, on that floor.
 - With no sky and the sun on the horizon, open ground is dark, so a landing's share of it is "-".
