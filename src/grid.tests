@@ -1,5 +1,6 @@
+import random
 import ./design { Block, Water }
-import ./samples { Hole, cube_with, design_of, pit }
+import ./samples { Hole, cube_with, design_of, is_walled_in, pit }
 
 const white = Color { red: 255, green: 255, blue: 255 }
 const blue = Color { red: 0, green: 0, blue: 255 }
@@ -42,19 +43,30 @@ type Start = Int where -2 <= it <= 1
 type Length = Int where 1 <= it <= 4
 data Piece { starts: [Start; 3], lengths: [Length; 3], stone: Color? }
 
-// Works out one cell from the rules in README.md and NOTES.md, with no regions and no indexes.
-fn plain_fill(pieces: [Piece], water_level: Int?, place: [Int; 3]) -> Fill {
-  last = pieces.last_where(
+fn plain_stone(pieces: [Piece], place: [Int; 3]) -> Color? {
+  last = try pieces.last_where(
     piece => [0, 1, 2].all(axis => 0 <= place[axis] - piece.starts[axis] < piece.lengths[axis])
   )
-  if last is some(piece) and piece.stone is some(color) { return :stone(color) }
+  last.stone
+}
+
+// Works out one cell from the rules in README.md and NOTES.md, with no regions and no indexes.
+fn plain_fill(pieces: [Piece], water_level: Int?, place: [Int; 3]) -> Fill {
+  if plain_stone(pieces, place) is some(color) { return :stone(color) }
 
   stones = pieces.filter(piece => piece.stone is not none)
   is_in_box = [0, 1, 2].all(axis => stones.any(piece => piece.starts[axis] <= place[axis]))
     and [0, 1].all(
       axis => stones.any(piece => place[axis] < piece.starts[axis] + piece.lengths[axis])
     )
-  if is_in_box and water_level is some(level) and place[2] < level { :water(blue) } else { :air }
+  is_wet = is_in_box
+    and water_level is some(level)
+    and place[2] < level
+    and not is_walled_in(
+      Cell(place[0], place[1], place[2]),
+      cell => plain_stone(pieces, [cell.x, cell.y, cell.z]) is not none,
+    )
+  if is_wet { :water(blue) } else { :air }
 }
 
 // The proofs take the grid as given, so this is what ties them to the blocks.
@@ -77,6 +89,54 @@ test "each cell holds what the last block put there, or else water or air" (
     expect grid.fill_at(Cell(x, y, z)) == fill
     expect fill is :air or grid.bounds.grown(-1).has(Cell(x, y, z))
   }
+}
+
+type Side = Int where 3 <= it <= 7
+type Level = Int where -1 <= it <= 8
+
+// With a third of the cells carved, winding passages and sealed chambers are both common.
+test "below its level, water fills all of a maze but its sealed chambers" (
+  sides: [Side; 3],
+  level: Level,
+  seed: u32,
+) {
+  box = Region { low: Cell(0, 0, 0), high: Cell(sides[0], sides[1], sides[2]) }
+  var rng = random.new(seed), stones = Set<Cell>()
+  var blocks: List<Block> = [Block { region: box, stone: white }]
+  box.each_cell(cell => {
+    if rng.chance(0.33) {
+      blocks.push(Block {
+        region: Region { low: cell, high: cell.plus(Cell(1, 1, 1)) },
+        stone: none,
+      })
+    } else {
+      stones.add(cell)
+    }
+  })
+
+  grid = Grid(Design { blocks, water: Water { level, color: blue } })
+  box.grown(2).each_cell(cell => {
+    expected: Fill = if stones.has(cell) {
+      :stone(white)
+    } else if box.has(cell) and cell.z < level and not is_walled_in(cell, at => stones.has(at)) {
+      :water(blue)
+    } else {
+      :air
+    }
+
+    expect grid.fill_at(cell) == expected
+  })
+}
+
+test "one opening lets the water in, whichever side it's in" {
+  door = Cell(1, 1, 1).plus(each(Direction.all).normal)
+  grid = Grid(design_of("""
+    block white 0..3 0..3 0..3
+    carve 1..2 1..2 1..2
+    carve {door.x}..{door.x + 1} {door.y}..{door.y + 1} {door.z}..{door.z + 1}
+    water 2 #0000ff
+    """))
+  expect grid.fill_at(Cell(1, 1, 1)) == :water(blue)
 }
 
 test "refuses a structure that is empty or vast" {

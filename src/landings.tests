@@ -1,4 +1,4 @@
-import ./samples { design_of }
+import ./samples { Cave, cube_with, design_of, is_walled_in }
 import ./scene
 import ./solve { Quality, solve }
 
@@ -30,4 +30,36 @@ test "a chamber is exactly dark while water covers its only door, and lit once i
     + "block white 5..6 0..3 -1..4\ncarve 3..5 1..2 1..3\n"
   expect measured(cellar + "water 1", "4..5 1..2 1") is :dry(flooded) and flooded.lux() == 0.0
   expect measured(cellar + "water 0", "4..5 1..2 1") is :dry(drained) and drained.lux() > 0.0
+}
+
+type Level = Int where 2 <= it <= 5
+
+const spans = [(1, 2), (2, 3), (1, 3), (0, 4), (-1, 3), (1, 9), (4, 5)]
+
+test "below the level, a landing is dry just if it has a floor and is all sealed or stone" (
+  cave: Cave,
+  level: Level,
+) {
+  (solution, _) =
+    solve(design_of(cube_with(cave.holes()) + "water {level}"), Quality { rays: 64, splits: 0 })
+  for z in -1..level {
+    for (west, east) in spans {
+      for (south, north) in spans {
+        region = Region { low: Cell(west, south, z), high: Cell(east, north, z + 1) }
+        expect measure(solution, Landing { name: "floor", region })
+          == plain_measure_below_level(solution.grid, region)
+      }
+    }
+  }
+}
+
+fn plain_measure_below_level(grid: Grid, region: Region) -> Measurement {
+  var open = List<Cell>()
+  region.each_cell(cell => {
+    if grid.fill_at(cell) is not :stone(_) { open.push(cell) }
+  })
+
+  is_dry = open.any(cell => grid.fill_at(cell.minus(Cell(0, 0, 1))) is :stone(_))
+    and open.all(cell => is_walled_in(cell, at => grid.fill_at(at) is :stone(_)))
+  if is_dry { :dry(Reading { sun: 0.0, sky: 0.0, bounced: 0.0 }) } else { :under_water }
 }

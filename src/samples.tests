@@ -1,6 +1,7 @@
 // Small structures that the tests of several modules share.
 import ./design { Design }
 import ./scene
+import ./space { Cell, Direction }
 
 pub fn design_of(text: Str) -> Design { scene.parse("stone white #ffffff\n{text}").design }
 
@@ -18,4 +19,33 @@ pub fn cube_with(holes: [Hole]) -> Text {
   }
 
   text
+}
+
+// Holes for that cube, which often leave a sealed chamber: any of its eight inner cells, and
+// others.
+pub data Cave { inner: [Bool; 8], others: List<Hole> }
+
+pub fn Cave.holes(self) -> List<Hole> {
+  var holes = @others
+  for at, is_carved in @inner {
+    if is_carved {
+      holes.push(Hole { x: 1 + at % 2, y: 1 + at / 2 % 2, z: 1 + at / 4 })
+    }
+  }
+
+  holes
+}
+
+// Whether stone alone shuts a cell in, found by walking from it. No sample is 9 cells from the
+// origin.
+pub fn is_walled_in(start: Cell, is_stone: fn(Cell) -> Bool) -> Bool {
+  var seen = Set<Cell>(), waiting: List<Cell> = [start]
+  while waiting.pop() is some(cell) {
+    if seen.has(cell) or is_stone(cell) { continue }
+    if [cell.x, cell.y, cell.z].any(place => place.abs() >= 9) { return false }
+    seen.add(cell)
+    for side in Direction.all { waiting.push(cell.plus(side.normal)) }
+  }
+
+  true
 }
