@@ -1,25 +1,29 @@
 # Notes
 
 ## Open questions
-- Should a sealed chamber below the water level stay dry? Here it floods, so a cutaway shows it in
-  the water's color and not black, and its landing is "under water". The water could instead fill
-  only what it can reach from the open air, but then a sealed cistern would be empty.
+None.
 
 ## Rules that must always hold
-1. A fully sealed chamber stays exactly black.
+1. A fully sealed chamber stays exactly black. One that stone alone seals is also dry, wherever the
+   water level is.
 2. No patch gives out more light than it receives.
 3. Splitting a patch preserves its area exactly.
 4. Moving the camera never changes the saved lighting.
 5. Once the blocks, their colors, the water, the sun or the sky change, the old solution is refused.
 6. The bouncing ends with little light left, and all the light that came in is accounted for.
    A patch absorbs what its color says, and at most 0.02 lux more by rounding.
+7. Below its level, water fills every open cell in the box that holds all the blocks, apart from the
+   chambers that stone alone seals.
 
 ## Other rules
 - The structure stands alone, like a model, under a sky that is equally bright all over. No light
   comes from below the horizon. Sunlight is slightly warm, and skylight is blue.
 - Sunlight is sampled, whatever `--rays` is. A beam under a ninetieth of a cell wide may be missed.
 - Every surface is matte, and reflects nine tenths of its color, so white stone reflects 90%.
-- Stones that meet along an edge let no light through, and water seals an opening as stone does.
+- Stones that meet along an edge let no light or water through.
+- An opening in the top, a side or the underside lets water in, even one above the water level.
+- Water shuts out light as stone does. A room whose only door is under water fills to the level, and
+  the air above that is black.
 - Water is opaque. Its surface scatters light by its color, as stone does, and nothing in it is lit.
 - Water stays within the sides of the box that holds all the blocks.
 - A view shows reflections in the water. They depend on the camera, so they light nothing.
@@ -30,7 +34,10 @@
 - A light file that was altered on purpose and given a new checksum needn't be detected.
 - There's no sound.
 - A landing's brightness is the average over its bare, dry stone. Landings that share a name are
-  numbered in order. A section marks each one whose bare, dry floor it shows, on that floor.
+  numbered in order. A section marks each one whose bare, dry floor it shows, on that floor, unless
+  the landing is "under water".
+- A landing below the water level has "0 lux" if it has some bare floor, and all of it that isn't
+  stone is in dry chambers. Any other is "under water", as is one that reaches outside the structure.
 - With no sky and the sun on the horizon, open ground is dark, so a landing's share of it is "-".
 - Memory and whole-number arithmetic set the limits: coordinates within ±1,000,000, groups that make
   up to 1,000,000 blocks and landings, 250,000,000 cells, 4,000,000 exposed faces, 400,000,000 rays

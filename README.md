@@ -34,7 +34,7 @@ Space is made of cubic cells, so let one cell be one step. x runs east, y north 
     stone sand #d9b382                 // a name and a color
     sun 200 55 80000                   // degrees from north, degrees high, and lux; none if left out
     sky 15000                          // lux on open ground; 10000 if left out
-    water -10 #2f6b5e                  // fills the open cells below this height; the color is optional
+    water -10 #2f6b5e                  // a level, and a color that may be left out
 
     block sand -12..12 -12..12 -14..0  // ranges of x, y and z
     carve -6..6 -6..6 -12..0
@@ -47,6 +47,8 @@ Space is made of cubic cells, so let one cell be one step. x runs east, y north 
     around 4                           // up to 4 copies, each a quarter turn clockwise about 0,0
       block sand 7..8 7..8 0..5
     end
+
+Water fills the open cells below its level, except in a chamber that stone alone seals.
 
 Changing the blocks, their colors, the water, the sun or the sky makes a saved solution invalid.
 Landings and comments can change freely.
@@ -98,5 +100,4 @@ by a checksum. Light that was altered and given a new checksum would be believed
 - In a section, a dot that shows such a surface is given the color black.
 
 Which surface a camera's ray meets, writing the dots as SVG, wording a figure as "0 lux" and writing
-the output are only tested. So are the figures and the drawings of all that isn't sealed. Whatever
-part of a chamber is below the water level is water, and a cut through it shows the water's color.
+the output are only tested. So are the figures and the drawings of all that isn't sealed.

@@ -1,5 +1,6 @@
 // The built structure: what fills each cell once all the blocks have been laid and carved.
 import ./design { Color, Design }
+import ./maze { Strides, find_sealed }
 import ./space { Cell, Direction, Face, Region }
 
 pub type Fill = air | stone(Color) | water(Color)
@@ -27,13 +28,23 @@ pub fn Grid.new(design: Design) -> Grid {
   }
 
   if design.water is some(water) {
-    Region { ..site, high: Cell { ..site.high, z: water.level } }.each_cell(cell => {
-      edit fill = grid.fills[index_in(bounds, cell)]
-      if fill is :air { fill = :water(water.color) }
-    })
+    grid.flood(Region { ..site, high: Cell { ..site.high, z: water.level } }, water.color)
   }
 
   grid
+}
+
+// Fills a region with water, apart from its stone and the chambers that stone seals.
+fn Grid.flood(edit self, pool: Region, color: Color) {
+  if pool.is_empty() { return }
+
+  extent = @bounds.extent()
+  strides = Strides { row: extent.x, layer: extent.x * extent.y }
+  is_sealed = find_sealed(@fills.map(fill => fill is :air), strides)
+  pool.each_cell(cell => {
+    at = index_in(@bounds, cell)
+    if @fills[at] is :air and not is_sealed[at] { @fills[at] = :water(color) }
+  })
 }
 
 pub fn Grid.fill_at(self, cell: Cell) -> Fill {

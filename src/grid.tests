@@ -115,10 +115,11 @@ test "below its level, water fills all of a maze but its sealed chambers" (
   })
 
   grid = Grid(Design { blocks, water: Water { level, color: blue } })
+  pool = Region { ..box, high: Cell { ..box.high, z: level } }
   box.grown(2).each_cell(cell => {
     expected: Fill = if stones.has(cell) {
       :stone(white)
-    } else if box.has(cell) and cell.z < level and not is_walled_in(cell, at => stones.has(at)) {
+    } else if pool.has(cell) and not is_walled_in(cell, at => stones.has(at)) {
       :water(blue)
     } else {
       :air

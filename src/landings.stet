@@ -22,9 +22,7 @@ pub fn measure(solution: Solution, landing: Landing) -> Measurement {
     reading == Reading { sun: 0.0, sky: 0.0, bounced: 0.0 }
   }
 
-  if solution.design.water is some(water) and landing.region.low.z < water.level {
-    return :under_water
-  }
+  if is_under_water(solution, landing.region) { return :under_water }
 
   var floor = List<Size>(), area = 0
   for cell in floor_cells(solution.grid, landing.region) {
@@ -46,6 +44,19 @@ pub fn measure(solution: Solution, landing: Landing) -> Measurement {
     sky: average(solution, floor, area, received => received.sky),
     bounced: average(solution, floor, area, received => received.bounced),
   })
+}
+
+// A landing below the water level is dry only if it has some floor, and lies wholly in stone and
+// sealed chambers.
+pub fn is_under_water(solution: Solution, region: Region) -> Bool {
+  water = solution.design.water else return false
+  if region.low.z >= water.level { return false }
+
+  // Below the level, all air is sealed but that around the structure.
+  grid = solution.grid
+  region.overlap(grid.bounds.grown(-1)) != region
+    or region.find_cell(cell => grid.fill_at(cell) is :water(_)) is not none
+    or floor_cells(grid, region).is_empty()
 }
 
 // The open cells that rest on bare, dry stone, and not what stairs cover or what is carved away.

@@ -9,7 +9,7 @@ import ./patch { Patch, divide }
 import ./solve { Quality, Solution, solve }
 
 // The number is the solver's, and goes up whenever its answers change.
-const signature = "stepwell light 2\n"
+const signature = "stepwell light 3\n"
 const any_signature = "stepwell light "
 
 // The whole design is kept, and not a hash of it, so no change to it can go unnoticed.

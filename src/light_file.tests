@@ -55,14 +55,14 @@ test "a file that holds no solution is refused, even with a good checksum" {
   expect decode(file, design_of(sunny_pit)) fails Unusable.damaged
 }
 
-test "a file from the first solver, whose light was too dim, is refused" {
-  file = concat(["stepwell light 1\n", encode(solved())[signature.size..]])
+test "a file from an earlier solver is refused" {
+  file = concat(["stepwell light {each(1, 2)}\n", encode(solved())[signature.size..]])
   expect decode(file, design_of(sunny_pit)) fails Unusable.other_version
 }
 
 // What each solver makes of one scene, oldest first. A change to the solver that alters the light
 // needs a new entry here and the next number in `signature`, so that older files are refused.
-const checksums: List<u32> = [0x1dca258f, 0x4c4909c1]
+const checksums: List<u32> = [0xd57db7a1, 0x2cabf2da, 0xebd302a1]
 
 test "the signature's number goes up whenever the solver's answers change" {
   design = design_of("""
@@ -70,6 +70,8 @@ test "the signature's number goes up whenever the solver's answers change" {
     block sand -3..3 -3..3 -4..0
     carve -1..2 -1..1 -3..0
     block white -1..0 -1..1 -1..0
+    block sand 3..6 -1..2 -4..0
+    carve 4..5 0..1 -3..-1
     water -2
     sun 200 50 80000
     """)

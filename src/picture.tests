@@ -39,12 +39,18 @@ test "a sealed chamber is exactly black from inside, at any exposure" {
 // Quarters of a cell, so that the camera often stands right on a wall or on the water.
 type Quarters = Int where 0 <= it < 8
 
-test "a flooded, sealed chamber is black from anywhere inside it, whichever way one looks" (
+test "a chamber that stone or water seals is black from anywhere in it, whichever way one looks" (
   place: [Quarters; 3],
   heading: [i8; 3],
 ) {
-  solution =
-    solved("block white -1..3 -1..3 -2..3\ncarve 0..2 0..2 -1..2\nwater 0\nsun 90 45 200000")
+  drowned_door = each("", "carve -1..0 0..1 -1..0")
+  solution = solved("""
+    block white -1..3 -1..3 -2..3
+    carve 0..2 0..2 -1..2
+    {drowned_door}
+    water 0
+    sun 90 45 200000
+    """)
   eye: Vector = vec3(F64(place[0]), F64(place[1]), F64(place[2])).scale(0.25)
   target = eye + vec3(F64(heading[0]), F64(heading[1]), F64(heading[2]) - 0.5)
   file = draw(solution, Shot { ..shot_of(solution, eye, target), exposure: 0.001 })

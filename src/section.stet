@@ -5,7 +5,7 @@ import ./design { Color }
 import ./film { cut_color, develop, meter, paper, to_color }
 import ./glow { Glow }
 import ./grid { Grid }
-import ./landings { Measurement, floor_cells, measure }
+import ./landings { Measurement, floor_cells, is_under_water, measure }
 import ./ray { Ray, Vector, to_vector }
 import ./report { describe }
 import ./scene { Landing }
@@ -28,6 +28,7 @@ pub fn draw(solution: Solution, landings: [Landing], shown: Region, side: Direct
   zoom = drawing_size / max(sheet.width, sheet.height)
   var marks = List<Html>()
   for position, landing in landings {
+    if is_under_water(solution, landing.region) { continue }
     (x, y) = sheet.locate(solution.grid, landing.region) else continue
     marks.push(marker(position, x * zoom, y * zoom))
   }

@@ -35,6 +35,15 @@ test "a landing with only sky behind it is marked" {
   expect drawn(:west, 2, "roof 0..4 0..4 4").contains("translate(490 70)")
 }
 
+test "a landing under water isn't marked, even where it runs through a dry vault" {
+  cube = cube_with([Hole { x: 2, y: 2, z: 2 }, Hole { x: 2, y: 0, z: 2 }])
+  (solution, _) = solve(design_of(cube + "water 4"), Quality { rays: 64, splits: 0 })
+  shown = cut_away(solution.grid.bounds, :west, 2) else panic("some is left")
+  (span, circles) = each(("1..4", 2), ("0..4", 1))
+  landings = scene.parse("landing floor 2..3 {span} 2").landings
+  expect draw(solution, landings, shown, :west).count("<circle") == circles
+}
+
 test "with no landings there is no chart, and no room is left for one" {
   (solution, _) = solve(design_of(cube_with([])), Quality { rays: 64, splits: 0 })
   svg = draw(solution, [], solution.grid.bounds, :west)

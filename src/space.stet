@@ -60,6 +60,18 @@ pub fn Region.each_cell<E>(self, visit: fn(Cell) fails E) {
   }
 }
 
+pub fn Region.find_cell(self, is_wanted: fn(Cell) -> Bool) -> Cell? {
+  for z in @low.z..@high.z {
+    for y in @low.y..@high.y {
+      for x in @low.x..@high.x {
+        if is_wanted(Cell(x, y, z)) { return Cell(x, y, z) }
+      }
+    }
+  }
+
+  none
+}
+
 // The smallest region that holds both.
 pub fn Region.joined(self, other: Region) -> Region {
   Region {
