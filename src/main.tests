@@ -278,3 +278,23 @@ test "water rises behind a drowned door, but not in a vault at the same height" 
     expect is_black(pixels("--from 5.5,1.5,1.5 --to 7,1.5,1.5"))
   })
 }
+
+test "a camera may back up against any wall of a room" with scenarios {
+  eye = each("1,3.5,3.5", "5,3.5,3.5", "3.5,1,3.5", "3.5,5,3.5", "3.5,3.5,1", "3.5,3.5,5")
+  with_tool(() => {
+    write_file("well", "stone white #ffffff\nblock white 0..6 0..6 0..6\ncarve 1..5 1..5 1..5")
+    expect run_command(solve_well).exit_code == 0
+    expect is_black(pixels("--from {eye} --to 3,3,3"))
+  })
+}
+
+test "a camera may stand in a corner or on an outer wall, but not a drowned one" with scenarios {
+  with_tool(() => {
+    write_file("well", cistern)
+    expect run_command(solve_well).exit_code == 0
+    expect is_black(pixels("--from 7,2,4 --to 5,1,1"))
+    expect not is_black(pixels("--from 0,1.5,3.5 --to -5,1.5,3.5"))
+    expect run_command("{view_well} -o out --from 3,1.5,1.5 --to 1,1.5,1.5")
+      == refusal("the camera is inside stone or water")
+  })
+}
