@@ -1,8 +1,14 @@
 // These tests run the real main on a simulated machine.
+import random
 import server/scenarios {
   CommandResult, check_all_or_nothing, read_file, read_file_bytes, run_command, write_file,
 }
+import vectors { vec3 }
 import ./grid { Grid }
+import ./options { Point }
+import ./ray { Vector, to_vector }
+import ./samples { Cave, cube_with }
+import ./space { Cell }
 
 const well = """
   stone sand #d9b382
@@ -297,4 +303,64 @@ test "a camera may stand in a corner or on an outer wall, but not a drowned one"
     expect run_command("{view_well} -o out --from 3,1.5,1.5 --to 1,1.5,1.5")
       == refusal("the camera is inside stone or water")
   })
+}
+
+type Level = Int where 0 <= it <= 4
+
+test "a camera sees what it would from some air that it touches, and is refused if there's none" (
+  cave: Cave,
+  level: Level,
+  cut_side: Direction?,
+  seed: u32,
+) with scenarios {
+  text = "stone white #ffffff\n{cube_with(cave.holes())}water {level}"
+  grid = Grid(scene.parse(text).design)
+  (shown, cutaway) = if cut_side is some(side) {
+    (cut(grid.bounds, side, 2), "--cut {side.name} --at 2")
+  } else {
+    (grid.bounds, "")
+  }
+
+  with_tool(() => {
+    write_file("well", text)
+    expect run_command(solve_well).exit_code == 0
+    var rng = random.new(seed)
+    for facing in Direction.all {
+      // By half cells, most places are on a face, an edge or a corner. The heading is askew, since
+      // a ray along an edge could pass either side of it.
+      eye = to_vector(Cell(rng.below(9), rng.below(9), rng.below(9))).scale(0.5)
+      heading = to_vector(facing.normal) + vec3(0.13, 0.29, 0.07)
+      in_air =
+        a_hair_from(eye).filter(near => grid.is_open(cell_at(near)) or not shown.has(cell_at(near)))
+      if in_air.is_empty() {
+        expect run_command("{view_well} -o out {cutaway} {aim(eye, heading)}")
+          == refusal("the camera is inside stone or water")
+      } else {
+        seen = pixels("{cutaway} {aim(eye, heading)}")
+        expect in_air.any(
+          near => differ_by_rounding(seen, pixels("{cutaway} {aim(near, heading)}"))
+        )
+      }
+    }
+  })
+}
+
+fn a_hair_from(point: Vector) -> List<Vector> {
+  List.filled_by(
+    8,
+    at => point + to_vector(Cell(at % 2, at / 2 % 2, at / 4)).map(bit => (bit - 0.5) * 1e-7),
+  )
+}
+
+fn cell_at(point: Vector) -> Cell {
+  corner = point.map(place => place.floor())
+  Cell(corner.x.to_int_clamped(), corner.y.to_int_clamped(), corner.z.to_int_clamped())
+}
+
+fn aim(eye: Vector, heading: Vector) -> Text {
+  "--from {Point { position: eye }} --to {Point { position: eye + heading }} --angle 120 --exposure 5000"
+}
+
+fn differ_by_rounding(a: [u8], b: [u8]) -> Bool {
+  List.filled_by(a.size, at => Int(a[at]) - b[at]).all(difference => difference.abs() <= 1)
 }
