@@ -14,6 +14,7 @@ None.
    A patch absorbs what its color says, and at most 0.02 lux more by rounding.
 7. Below its level, water fills every open cell in the box that holds all the blocks, apart from the
    chambers that stone alone seals.
+8. Whether a camera may stand on a surface doesn't depend on which way that surface faces.
 
 ## Other rules
 - The structure stands alone, like a model, under a sky that is equally bright all over. No light
@@ -26,6 +27,9 @@ None.
   the air above that is black.
 - Water is opaque. Its surface scatters light by its color, as stone does, and nothing in it is lit.
 - Water stays within the sides of the box that holds all the blocks.
+- A camera that touches air, even at a corner, sees what it would from a hair's breadth inside that
+  air. If it touches two spaces, either will do. One with stone or water all around it is refused.
+- For a camera, what a cutaway has taken away is air, so it may stand on cut stone or cut water.
 - A view shows reflections in the water. They depend on the camera, so they light nothing.
 - A cutaway shows the light of the whole structure: cutting lets none in. Cut stone is slate gray.
 - Each picture chooses its own exposure. To compare two views, give both the same `--exposure`.

@@ -24,9 +24,47 @@ pub fn Camera.ray(self, right: F64, up: F64) -> Ray {
   }
 }
 
-pub fn Camera.is_buried(self, grid: Grid, shown: Region) -> Bool {
-  ahead = @ray(0.0, 0.0)
-  distance_to(shown, ahead) == 0.0 and look(grid, shown, ahead) is :cut(_)
+// In cells. It's too little to see, but isn't lost to rounding at the far end of any structure.
+const hair = 1e-6
+
+// Moves a camera that touches stone or water a hair's breadth into the air, without turning it.
+// There's none if it touches no air. All that isn't `shown` counts as air.
+pub fn Camera.in_open_air(self, grid: Grid, shown: Region) -> Camera? {
+  touched = cells_touching(@eye)
+  solid = touched.filter(cell => shown.has(cell) and not grid.is_open(cell))
+  if solid.is_empty() { return self }
+
+  // On the edge of a step, the cell farthest from the stone has a view of both tread and riser.
+  air = touched.filter(cell => not solid.has(cell))
+  clearest = try air.max_by(
+    cell => (
+      shown.has(cell),
+      solid.sum(other => steps_between(cell, other)),
+      to_vector(cell).dot(@forward),
+    )
+  )
+  corner = to_vector(clearest)
+  eye = @eye.max(corner.map(low => low + hair)).min(corner.map(low => low + 1.0 - hair))
+  Camera { ..self, eye }
+}
+
+// A point is inside one cell, or else on a wall of two, an edge of four or a corner of eight.
+fn cells_touching(point: Vector) -> List<Cell> {
+  low = to_cell(point.map(place => place.ceil() - 1.0))
+  high = to_cell(point.map(place => place.floor() + 1.0))
+  var cells = List<Cell>()
+  Region { low, high }.each_cell(cell => cells.push(cell))
+  cells
+}
+
+fn to_cell(corner: Vector) -> Cell {
+  whole =
+    [corner.x, corner.y, corner.z].map(place => place.to_int() else panic("no camera is that far"))
+  Cell(whole[0], whole[1], whole[2])
+}
+
+fn steps_between(a: Cell, b: Cell) -> Int {
+  (a.x - b.x).abs() + (a.y - b.y).abs() + (a.z - b.z).abs()
 }
 
 pub fn center_of(region: Region) -> Vector { to_vector(region.low.plus(region.high)).scale(0.5) }

@@ -41,3 +41,45 @@ test "a cutaway keeps the cells on the other side of its plane" (
 
   expect (cut_away(region, side, at)?.has(cell) else false) == (region.has(cell) and is_kept)
 }
+
+fn stood(grid: Grid, shown: Region, eye: Vector, target: Vector) -> Camera? {
+  (try Camera.aimed(eye, target, 90.0)).in_open_air(grid, shown)
+}
+
+test "a camera on a corner stands in any one of the eight cells there that is open" {
+  hole = Hole { x: each(1, 2), y: each(1, 2), z: each(1, 2) }
+  grid = Grid(design_of(cube_with([hole])))
+  expect stood(grid, grid.bounds, vec3(2.0, 2.0, 2.0), vec3(0.0, 1.0, 5.0)) is some(camera)
+    and look(grid, grid.bounds, camera.ray(0.0, 0.0)) is :surface(hit)
+    and hit.face.cell == Cell(hole.x, hole.y, hole.z)
+}
+
+test "a camera on any edge of a roof sees both the roof and the wall" {
+  grid = Grid(design_of(cube_with([])))
+  side: Direction = each(:east, :west, :north, :south)
+  middle: Vector = vec3(2.0, 2.0, 2.0)
+  eye = vec3(2.0, 2.0, 4.0) + to_vector(side.normal.times(2))
+  camera = stood(grid, grid.bounds, eye, middle) else panic("it touches air")
+  expect look(grid, grid.bounds, camera.ray(0.0, 0.5)) is :surface(roof) and roof.face.facing is :up
+  expect look(grid, grid.bounds, camera.ray(0.0, -0.5)) is :surface(wall)
+    and wall.face.facing == side
+}
+
+test "a camera isn't turned by standing on a wall, or moved if it stands clear" {
+  grid = Grid(design_of(cube_with([])))
+  x = each(-1.0, 0.0, 4.0, 1e9)
+  aimed = Camera.aimed(vec3(x, 2.0, 2.0), vec3(x, 2.0, 0.0), 90.0) else panic("the points differ")
+  camera = aimed.in_open_air(grid, grid.bounds) else panic("it touches air")
+  expect Camera { ..camera, eye: aimed.eye } == aimed
+  expect (camera.eye == aimed.eye) == (x < 0.0 or x > 4.0)
+}
+
+test "a camera may stand on cut stone, but not just inside it" {
+  grid = Grid(design_of(cube_with([])))
+  side = each(Direction.all)
+  shown = cut_away(grid.bounds, side, 2) else panic("half is left")
+  middle: Vector = vec3(2.0, 2.0, 2.0)
+  target = middle + to_vector(side.normal.times(each(-1, 1)))
+  expect stood(grid, shown, middle, target) is not none
+  expect stood(grid, shown, middle - to_vector(side.normal).scale(1e-9), target) is none
+}

@@ -115,9 +115,10 @@ fn run_view(options: ViewOptions) {
   shown = if options.cut is some(side) { cut(bounds, side, options.at) } else { bounds }
   angle = F64(options.angle)
   eye = options.eye?.position else overlook(shown, options.cut else :up, angle)
-  camera = Camera.aimed(eye, options.target?.position else center_of(shown), angle)
+  aimed = Camera.aimed(eye, options.target?.position else center_of(shown), angle)
     else fail Refusal("the camera stands on the point that it should look at")
-  if camera.is_buried(solution.grid, shown) { fail Refusal("the camera is inside stone or water") }
+  camera =
+    aimed.in_open_air(solution.grid, shown) else fail Refusal("the camera is inside stone or water")
 
   shot = Shot {
     camera,
