@@ -15,8 +15,9 @@ brightness of each landing.
     ./stepwell view $well baori.light -o cutaway.ppm --cut west
     ./stepwell section $well baori.light -o section.svg --cut west --at 2
 
-`view` draws in perspective. `section` draws to scale, with a chart of the landings, and `--cut up`
-makes it a plan. Each command has `--help`. `landings` says how the light got to each one:
+`view` draws in perspective, and its camera may stand right on a wall or in a corner. `section` draws
+to scale, with a chart of the landings, and `--cut up` makes it a plan. Each command has `--help`.
+`landings` says how the light got to each one:
 
     landing    height  brightness  of open ground    sun    sky  bounced
     ground          0  75,160 lux          100.0%  73.4%  26.6%     0.1%
@@ -63,7 +64,12 @@ and blue light are then passed along those rays, in whole units. The rays are a 
 ## What's proved, and what's only tested
 
 The proofs cover runs that don't crash. They start from the grid of cells, so reading a scene and
-laying its blocks in that grid are only tested.
+laying its blocks in that grid, with air around them, are only tested.
+
+**Water.** These are proved, wherever the water level is:
+- A chamber that stone alone seals has no water in it, and counts as sealed in all that follows.
+- Below the level, water fills each cell of the structure's box that can be reached from the air
+  around it without passing through stone.
 
 **Solving.** These are proved of the solution that `solve` saves:
 - Every patch in a sealed chamber has exactly no light.
@@ -99,5 +105,6 @@ by a checksum. Light that was altered and given a new checksum would be believed
   any exposure. Neither blending nor a reflection in the water brings light in.
 - In a section, a dot that shows such a surface is given the color black.
 
-Which surface a camera's ray meets, writing the dots as SVG, wording a figure as "0 lux" and writing
-the output are only tested. So are the figures and the drawings of all that isn't sealed.
+Where a camera may stand, which surface its ray meets, whether a landing counts as under water,
+writing the dots as SVG, wording a figure as "0 lux" and writing the output are only tested. So are
+the figures and the drawings of all that isn't sealed.

@@ -1,6 +1,9 @@
 // The built structure: what fills each cell once all the blocks have been laid and carved.
+part flood, proofs/indexes
+
 import ./design { Color, Design }
-import ./maze { Strides, find_sealed }
+import ./maze { Strides, find_sealed, is_pocket, is_within }
+import ./sealed { is_stone, is_vault, is_way_in, share_a_wall }
 import ./space { Cell, Direction, Face, Region }
 
 pub type Fill = air | stone(Color) | water(Color)
@@ -18,33 +21,38 @@ const max_cells = 250_000_000  // These take a gigabyte.
 const max_faces = 4_000_000    // The light on this many adds up to less than an Int can hold.
 
 pub fn Grid.new(design: Design) -> Grid {
+  // A chamber that stone seals is dry, wherever the water level is.
+  claim if succeeds { result.has_dry_vaults() }
+
+  // Below its level, water fills each cell of the structure that there's a way to from outside.
+  claim if succeeds and design.water is some(water) {
+    every way: [Cell] {
+      if is_way_in(result, way)
+          and way.last() is some(cell)
+          and result.surrounds(cell)
+          and cell.z < water.level {
+        result.held_at(cell) == :water(water.color)
+      }
+    }
+  }
+
   site = site_of(design) else fail GridError.no_blocks
   bounds = site.grown(1)
   cells = cell_count(bounds) else fail GridError.too_many_cells
   var grid = Grid { bounds, fills: List.filled(cells, Fill.air) }
   for block in design.blocks {
+    invariant every laid in grid.fills { laid is not :water(_) }
+
     fill: Fill = if block.stone is some(color) { :stone(color) } else { :air }
     block.region.overlap(site).each_cell(cell => { grid.fills[index_in(bounds, cell)] = fill })
   }
 
+  proof no_water_is_dry(grid)
   if design.water is some(water) {
     grid.flood(Region { ..site, high: Cell { ..site.high, z: water.level } }, water.color)
   }
 
   grid
-}
-
-// Fills a region with water, apart from its stone and the chambers that stone seals.
-fn Grid.flood(edit self, pool: Region, color: Color) {
-  if pool.is_empty() { return }
-
-  extent = @bounds.extent()
-  strides = Strides { row: extent.x, layer: extent.x * extent.y }
-  is_sealed = find_sealed(@fills.map(fill => fill is :air), strides)
-  pool.each_cell(cell => {
-    at = index_in(@bounds, cell)
-    if @fills[at] is :air and not is_sealed[at] { @fills[at] = :water(color) }
-  })
 }
 
 pub fn Grid.fill_at(self, cell: Cell) -> Fill {
@@ -60,9 +68,25 @@ pub fn Grid.is_open(self, cell: Cell) -> Bool {
 // What `is_open` means, in a form that claims can ask of any cell.
 pub spec fn Grid.has_air_at(self, cell: Cell) -> Bool {
   opaque
-  Region { low, high } = @bounds
+  not @bounds.has(cell) or @fills.get(index_of(@bounds, cell)) is some(:air)
+}
+
+// What is stored for a cell, if anything.
+pub spec fn Grid.held_at(self, cell: Cell) -> Fill? {
+  if @bounds.has(cell) { @fills.get(index_of(@bounds, cell)) } else { none }
+}
+
+spec fn index_of(bounds: Region, cell: Cell) -> Int {
+  opaque
+  Region { low, high } = bounds
   row = (cell.z - low.z) * (high.y - low.y) + cell.y - low.y
-  not @bounds.has(cell) or @fills.get(row * (high.x - low.x) + cell.x - low.x) is some(:air)
+  row * (high.x - low.x) + cell.x - low.x
+}
+
+// The cell is in the structure's box, and not in the air around it.
+pub spec fn Grid.surrounds(self, cell: Cell) -> Bool {
+  Region { low, high } = @bounds
+  low.x < cell.x < high.x - 1 and low.y < cell.y < high.y - 1 and low.z < cell.z < high.z - 1
 }
 
 pub fn Grid.is_exposed(self, face: Face) -> Bool {
@@ -155,6 +179,8 @@ fn cell_count(region: Region) -> Size? {
 }
 
 fn index_in(bounds: Region, cell: Cell) -> Int {
+  claim result == index_of(bounds, cell)
+
   extent = bounds.extent()
   ((cell.z - bounds.low.z) * extent.y + cell.y - bounds.low.y) * extent.x + cell.x - bounds.low.x
 }

@@ -27,6 +27,26 @@ pub spec fn is_sealed_off(grid: Grid, region: Region) -> Bool {
   }
 }
 
+// A room that stone alone seals.
+pub spec fn is_vault(grid: Grid, room: Set<Cell>) -> Bool {
+  every cell in room {
+    grid.surrounds(cell) and not is_stone(grid, cell) and every next: Cell {
+      if share_a_wall(cell, next) { room.has(next) or is_stone(grid, next) }
+    }
+  }
+}
+
+// A walk that starts in a corner of the air around the structure, and passes through no stone.
+pub spec fn is_way_in(grid: Grid, way: [Cell]) -> Bool {
+  every at in 0..way.size {
+    grid.bounds.has(way[at])
+      and not is_stone(grid, way[at])
+      and if at == 0 { way[at] == grid.bounds.low } else { share_a_wall(way[at - 1], way[at]) }
+  }
+}
+
+pub spec fn is_stone(grid: Grid, cell: Cell) -> Bool { grid.held_at(cell) is some(:stone(_)) }
+
 pub proof fn stays_sealed(grid: Grid, cell: Cell, next: Cell) {
   claim if is_sealed(grid, cell) and share_a_wall(cell, next) and grid.has_air_at(next) {
     is_sealed(grid, next) and grid.bounds.has(next)

@@ -8,8 +8,9 @@ import ./grid { Grid }
 import ./light { Channel, Flux, PatchLight, Received, reflectance, to_flux }
 import ./mesh { Mesh }
 import ./patch { Patch, tile }
-import ./sealed { is_sealed }
+import ./sealed { is_sealed, is_vault }
 import ./sight { Rays, Sight, is_shut_in, survey }
+import ./space { Cell }
 
 pub data Solution { design: Design, grid: Grid, mesh: Mesh, light: List<PatchLight> }
   where light.size == mesh.patches.size
@@ -58,6 +59,19 @@ pub fn solve(design: Design, quality: Quality) -> (Solution, List<Account>) {
   mesh = Mesh(make_patches(grid, design, quality.splits))
   (light, accounts) = illuminate(design, grid, mesh, survey(grid, mesh, quality.rays, max_links))
   (Solution { design, grid, mesh, light }, accounts)
+}
+
+// Wherever the water level is, a chamber that stone seals is full of sealed air, and has no light.
+pub proof fn a_vault_is_dry_and_black(design: Design, quality: Quality, room: Set<Cell>) {
+  claim if solve(design, quality) returns (solved, _) and is_vault(solved.grid, room) {
+    is_dry = every cell in room {
+      solved.grid.has_air_at(cell) and is_sealed(solved.grid, cell)
+    }
+
+    is_dry and every at, patch in solved.mesh.patches {
+      if room.has(patch.face.cell) { solved.is_black_at(at) }
+    }
+  }
 }
 
 fn illuminate(

@@ -1,0 +1,108 @@
+// Pours the water in, once the blocks have been laid.
+part of grid
+
+// Fills a region with water, apart from its stone and the chambers that stone seals.
+fn Grid.flood(edit self, pool: Region, color: Color) {
+  proved require @is_unflooded()
+
+  claim @bounds == old @bounds
+  claim @has_dry_vaults()
+  claim every way: [Cell] {
+    if is_way_in(self, way) and way.last() is some(cell) and pool.has(cell) {
+      @held_at(cell) == :water(color)
+    }
+  }
+
+  proof no_water_is_dry(self)
+  if pool.is_empty() { return }
+
+  spec before = self
+  extent = @bounds.extent()
+  strides = Strides { row: extent.x, layer: extent.x * extent.y }
+  is_sealed = find_sealed(@fills.map(fill => fill is :air), strides)
+  prove is_pocket(is_sealed, before.openings(), strides)
+  @pour(pool, color, is_sealed)
+
+  prove every cell: Cell { is_stone(self, cell) == is_stone(before, cell) }
+  prove every room: Set<Cell>, cell: Cell {
+    if is_vault(self, room) and room.has(cell) { @has_air_at(cell) }
+  } by {
+    a_vault_is_a_pocket(before, strides, room)
+    prove is_within(before.indexes_in(room), is_sealed)
+    index_is_in_range(@bounds, cell)
+    prove before.indexes_in(room)[index_of(@bounds, cell)]
+    prove is_sealed[index_of(@bounds, cell)]
+  }
+
+  prove every way: [Cell] {
+    if is_way_in(self, way) and way.last() is some(cell) and pool.has(cell) {
+      @held_at(cell) == :water(color)
+    }
+  } by {
+    prove is_way_in(before, way)
+    no_way_into_a_pocket(before, strides, is_sealed, way, way.size - 1)
+  }
+}
+
+fn Grid.pour(edit self, pool: Region, color: Color, is_sealed: [Bool]) {
+  proved require is_sealed.size == @fills.size
+
+  claim @bounds == old @bounds and is_poured_from(@fills, old @fills, color, is_sealed)
+  claim every cell: Cell {
+    if pool.has(cell) { is_settled(@fills, is_sealed, index_of(@bounds, cell)) }
+  }
+
+  Region { low, high } = pool
+  for z in low.z..high.z {
+    invariant is_poured_from(@fills, old @fills, color, is_sealed)
+    invariant @is_settled_up_to(pool, is_sealed, low.x, low.y, z)
+
+    for y in low.y..high.y {
+      invariant is_poured_from(@fills, old @fills, color, is_sealed)
+      invariant @is_settled_up_to(pool, is_sealed, low.x, y, z)
+
+      for x in low.x..high.x {
+        invariant is_poured_from(@fills, old @fills, color, is_sealed)
+        invariant @is_settled_up_to(pool, is_sealed, x, y, z)
+
+        at = index_in(@bounds, Cell(x, y, z))
+        if @fills[at] is :air and not is_sealed[at] { @fills[at] = :water(color) }
+      }
+    }
+  }
+}
+
+spec fn Grid.is_settled_up_to(
+  self,
+  pool: Region,
+  is_sealed: [Bool],
+  x: Int,
+  y: Int,
+  z: Int,
+) -> Bool {
+  every cell: Cell {
+    if pool.has(cell)
+        and (cell.z < z or (cell.z == z and (cell.y < y or (cell.y == y and cell.x < x)))) {
+      is_settled(@fills, is_sealed, index_of(@bounds, cell))
+    }
+  }
+}
+
+// All that has changed is that some unsealed air has become water.
+spec fn is_poured_from(fills: [Fill], before: [Fill], color: Color, is_sealed: [Bool]) -> Bool {
+  fills.size == before.size and fills.size == is_sealed.size and every at in 0..fills.size {
+    fills[at] == before[at]
+      or (before[at] is :air and not is_sealed[at] and fills[at] == :water(color))
+  }
+}
+
+// The cell has no air left, unless it's sealed.
+spec fn is_settled(fills: [Fill], is_sealed: [Bool], at: Int) -> Bool {
+  fills.get(at) is not some(:air) or is_sealed.get(at) is some(true)
+}
+
+pub spec fn Grid.has_dry_vaults(self) -> Bool {
+  every room: Set<Cell>, cell: Cell {
+    if is_vault(self, room) and room.has(cell) { @has_air_at(cell) }
+  }
+}

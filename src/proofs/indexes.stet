@@ -1,0 +1,123 @@
+// Ties the pockets that maze.stet finds among indexes to the vaults and the ways among cells.
+part of grid
+
+// Each cell of the bounds holds stone or air.
+spec fn Grid.is_unflooded(self) -> Bool {
+  @fills.size == volume_of(@bounds) and every fill in @fills { fill is not :water(_) }
+}
+
+spec fn volume_of(bounds: Region) -> Int {
+  opaque
+  Region { low, high } = bounds
+  (high.x - low.x) * (high.y - low.y) * (high.z - low.z)
+}
+
+spec fn are_strides_of(bounds: Region, strides: Strides) -> Bool {
+  opaque
+  strides.row == bounds.high.x - bounds.low.x
+    and strides.layer == strides.row * (bounds.high.y - bounds.low.y)
+}
+
+spec fn Grid.openings(self) -> [Bool] { @fills.map(fill => fill is :air) }
+
+spec fn Grid.indexes_in(self, room: Set<Cell>) -> [Bool] {
+  range_list(0, @fills.size).map(at => has_index(@bounds, room, at))
+}
+
+spec fn has_index(bounds: Region, room: Set<Cell>, at: Int) -> Bool {
+  any cell in room { index_of(bounds, cell) == at }
+}
+
+proof fn index_is_in_range(bounds: Region, cell: Cell) {
+  require bounds.has(cell)
+
+  claim 0 <= index_of(bounds, cell) < volume_of(bounds)
+  claim (index_of(bounds, cell) == 0) == (cell == bounds.low)
+}
+
+proof fn neighbors_are_joined(bounds: Region, strides: Strides, a: Cell, b: Cell) {
+  require are_strides_of(bounds, strides), share_a_wall(a, b)
+
+  claim strides.join(index_of(bounds, a), index_of(bounds, b))
+}
+
+// The cell whose index is `step` more, if that is one of the strides.
+spec fn neighbor(cell: Cell, strides: Strides, step: Int) -> Cell {
+  require Int.min_value() < min(cell.x, min(cell.y, cell.z)),
+    max(cell.x, max(cell.y, cell.z)) < Int.max_value()
+
+  if step.abs() == 1 { return Cell { ..cell, x: cell.x + step } }
+  sign = if step < 0 { -1 } else { 1 }
+  if step.abs() == strides.row {
+    Cell { ..cell, y: cell.y + sign }
+  } else {
+    Cell { ..cell, z: cell.z + sign }
+  }
+}
+
+proof fn only_neighbors_are_joined(grid: Grid, strides: Strides, cell: Cell, at: Int) {
+  require are_strides_of(grid.bounds, strides), grid.surrounds(cell)
+  require strides.join(index_of(grid.bounds, cell), at)
+
+  claim any next: Cell {
+    share_a_wall(cell, next) and grid.bounds.has(next) and index_of(grid.bounds, next) == at
+  }
+
+  found = neighbor(cell, strides, at - index_of(grid.bounds, cell))
+  prove share_a_wall(cell, found) and index_of(grid.bounds, found) == at
+}
+
+proof fn no_water_is_dry(grid: Grid) {
+  require grid.is_unflooded()
+
+  claim grid.has_dry_vaults()
+
+  prove every cell: Cell {
+    if grid.bounds.has(cell) { grid.has_air_at(cell) or is_stone(grid, cell) }
+  } by {
+    index_is_in_range(grid.bounds, cell)
+  }
+}
+
+proof fn a_vault_is_a_pocket(grid: Grid, strides: Strides, room: Set<Cell>) {
+  require grid.is_unflooded(), are_strides_of(grid.bounds, strides), is_vault(grid, room)
+
+  claim is_pocket(grid.indexes_in(room), grid.openings(), strides)
+
+  prove every cell in room {
+    0 < index_of(grid.bounds, cell) < grid.fills.size
+      and grid.openings()[index_of(grid.bounds, cell)]
+  } by {
+    index_is_in_range(grid.bounds, cell)
+  }
+
+  prove every cell: Cell, at: Int {
+    if room.has(cell)
+        and 0 <= at < grid.fills.size
+        and strides.join(index_of(grid.bounds, cell), at)
+        and grid.openings()[at] {
+      has_index(grid.bounds, room, at)
+    }
+  } by {
+    only_neighbors_are_joined(grid, strides, cell, at)
+  }
+}
+
+proof fn no_way_into_a_pocket(
+  grid: Grid,
+  strides: Strides,
+  pocket: [Bool],
+  way: [Cell],
+  steps: Int,
+) {
+  require grid.is_unflooded(), are_strides_of(grid.bounds, strides)
+  require is_pocket(pocket, grid.openings(), strides), is_way_in(grid, way), 0 <= steps < way.size
+
+  claim grid.held_at(way[steps]) is some(:air) and not pocket[index_of(grid.bounds, way[steps])]
+
+  index_is_in_range(grid.bounds, way[steps])
+  if steps > 0 {
+    no_way_into_a_pocket(grid, strides, pocket, way, steps - 1)
+    neighbors_are_joined(grid.bounds, strides, way[steps], way[steps - 1])
+  }
+}
