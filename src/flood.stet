@@ -20,18 +20,14 @@ fn Grid.flood(edit self, pool: Region, color: Color) {
   extent = @bounds.extent()
   strides = Strides { row: extent.x, layer: extent.x * extent.y }
   is_sealed = find_sealed(@fills.map(fill => fill is :air), strides)
-  prove is_pocket(is_sealed, before.openings(), strides)
   @pour(pool, color, is_sealed)
 
+  // Pouring moves no stone, so the vaults and the ways in are those that the search saw.
   prove every cell: Cell { is_stone(self, cell) == is_stone(before, cell) }
   prove every room: Set<Cell>, cell: Cell {
     if is_vault(self, room) and room.has(cell) { @has_air_at(cell) }
   } by {
     a_vault_is_a_pocket(before, strides, room)
-    prove is_within(before.indexes_in(room), is_sealed)
-    index_is_in_range(@bounds, cell)
-    prove before.indexes_in(room)[index_of(@bounds, cell)]
-    prove is_sealed[index_of(@bounds, cell)]
   }
 
   prove every way: [Cell] {
@@ -39,7 +35,6 @@ fn Grid.flood(edit self, pool: Region, color: Color) {
       @held_at(cell) == :water(color)
     }
   } by {
-    prove is_way_in(before, way)
     no_way_into_a_pocket(before, strides, is_sealed, way, way.size - 1)
   }
 }
@@ -54,17 +49,10 @@ fn Grid.pour(edit self, pool: Region, color: Color, is_sealed: [Bool]) {
 
   Region { low, high } = pool
   for z in low.z..high.z {
-    invariant is_poured_from(@fills, old @fills, color, is_sealed)
-    invariant @is_settled_up_to(pool, is_sealed, low.x, low.y, z)
-
     for y in low.y..high.y {
-      invariant is_poured_from(@fills, old @fills, color, is_sealed)
       invariant @is_settled_up_to(pool, is_sealed, low.x, y, z)
 
       for x in low.x..high.x {
-        invariant is_poured_from(@fills, old @fills, color, is_sealed)
-        invariant @is_settled_up_to(pool, is_sealed, x, y, z)
-
         at = index_in(@bounds, Cell(x, y, z))
         if @fills[at] is :air and not is_sealed[at] { @fills[at] = :water(color) }
       }

@@ -2,7 +2,7 @@
 part flood, proofs/indexes
 
 import ./design { Color, Design }
-import ./maze { Strides, find_sealed, is_pocket, is_within }
+import ./maze { Strides, find_sealed, is_pocket }
 import ./sealed { is_stone, is_vault, is_way_in, share_a_wall }
 import ./space { Cell, Direction, Face, Region }
 

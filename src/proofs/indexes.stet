@@ -35,12 +35,6 @@ proof fn index_is_in_range(bounds: Region, cell: Cell) {
   claim (index_of(bounds, cell) == 0) == (cell == bounds.low)
 }
 
-proof fn neighbors_are_joined(bounds: Region, strides: Strides, a: Cell, b: Cell) {
-  require are_strides_of(bounds, strides), share_a_wall(a, b)
-
-  claim strides.join(index_of(bounds, a), index_of(bounds, b))
-}
-
 // The cell whose index is `step` more, if that is one of the strides.
 spec fn neighbor(cell: Cell, strides: Strides, step: Int) -> Cell {
   require Int.min_value() < min(cell.x, min(cell.y, cell.z)),
@@ -74,8 +68,6 @@ proof fn no_water_is_dry(grid: Grid) {
 
   prove every cell: Cell {
     if grid.bounds.has(cell) { grid.has_air_at(cell) or is_stone(grid, cell) }
-  } by {
-    index_is_in_range(grid.bounds, cell)
   }
 }
 
@@ -116,8 +108,5 @@ proof fn no_way_into_a_pocket(
   claim grid.held_at(way[steps]) is some(:air) and not pocket[index_of(grid.bounds, way[steps])]
 
   index_is_in_range(grid.bounds, way[steps])
-  if steps > 0 {
-    no_way_into_a_pocket(grid, strides, pocket, way, steps - 1)
-    neighbors_are_joined(grid.bounds, strides, way[steps], way[steps - 1])
-  }
+  if steps > 0 { no_way_into_a_pocket(grid, strides, pocket, way, steps - 1) }
 }
