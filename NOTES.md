@@ -5,16 +5,20 @@ None.
 
 ## Rules that must always hold
 1. A fully sealed chamber stays exactly black. One that stone alone seals is also dry, wherever the
-   water level is.
+   water level is. It's black at every hour of a day.
 2. No patch gives out more light than it receives.
 3. Splitting a patch preserves its area exactly.
-4. Moving the camera never changes the saved lighting.
+4. Moving the camera never changes the saved lighting. Choosing an hour, or asking for the day's
+   table, solves nothing and never changes it either.
 5. Once the blocks, their colors, the water, the sun or the sky change, the old solution is refused.
+   Any of those, or any value in `day`, makes every hour of a day out of date.
 6. The bouncing ends with little light left, and all the light that came in is accounted for.
    A patch absorbs what its color says, and at most 0.02 lux more by rounding.
 7. Below its level, water fills every open cell in the box that holds all the blocks, apart from the
    chambers that stone alone seals.
 8. Whether a camera may stand on a surface doesn't depend on which way that surface faces.
+9. Each hour's light is exactly what solving the scene with that hour's printed `sun` and `sky`
+   gives, with the same options.
 
 ## Other rules
 - The structure stands alone, like a model, under a sky that is equally bright all over. No light
@@ -32,19 +36,30 @@ None.
 - For a camera, what a cutaway has taken away is air, so it may stand on cut stone or cut water.
 - A view shows reflections in the water. They depend on the camera, so they light nothing.
 - A cutaway shows the light of the whole structure: cutting lets none in. Cut stone is slate gray.
-- Each picture chooses its own exposure. To compare two views, give both the same `--exposure`.
+- Each picture chooses its own exposure. To compare two views or sections, give both the same
+  `--exposure`. A section's bars are always scaled to its own brightest landing.
 - The same scene and options always give the same solution. One that was saved by a version with a
   different solver is refused.
 - A light file that was altered on purpose and given a new checksum needn't be detected.
 - There's no sound.
-- A landing's brightness is the average over its bare, dry stone. Landings that share a name are
-  numbered in order. A section marks each one whose bare, dry floor it shows, on that floor, unless
-  the landing is "under water".
+- A landing's brightness is the average over its floor: its bare, dry stone and, exactly at the water
+  level, any water with air on it, even trapped air. Landings that share a name are numbered in
+  order. A section marks each one whose floor it shows, on that floor, unless it's "under water".
 - A landing below the water level has "0 lux" if it has some bare floor, and all of it that isn't
   stone is in dry chambers. Any other is "under water", as is one that reaches outside the structure.
 - With no sky and the sun on the horizon, open ground is dark, so a landing's share of it is "-".
+- A date has two digits each for its month and its day, and 02-29 is refused. Of `day` and `sun`,
+  the later line is the one refused.
+- The sun's bearing is 0 whenever its elevation rounds to 90.
+- `solve` prints each hour once it's solved, but LIGHT is replaced only when all of them are. If one
+  hour is refused, none is saved. The day is saved even if what's printed is lost.
+- Damage to any hour in a light file makes every hour unusable.
+- A sun of 0 lux makes no landing sunlit.
+- A day's chart is 1280 by 720, and grows if its landings or hours need more room. Its scale runs
+  between the powers of ten around its own figures. All light of 1 lux or less has the same shade,
+  which isn't black. A landing that's "under water" or has "no open floor" says so across its row.
 - Memory and whole-number arithmetic set the limits: coordinates within ±1,000,000, groups that make
   up to 1,000,000 blocks and landings, 250,000,000 cells, 4,000,000 exposed faces, 400,000,000 rays
-  that meet a surface, and 200,000 lux each for the sun and the sky.
-- The exit code is 1 for a scene, solution, camera or output name that is refused, and 2 for a wrong
-  command line or a file that can't be read or saved.
+  that meet a surface, and 200,000 lux each for the sun and the sky. They apply to each hour alone.
+- The exit code is 1 for a scene, solution, hour, camera or output name that is refused, and 2 for a
+  wrong command line, such as an `--hour` outside 0 to 23, or a file that can't be read or saved.
