@@ -59,14 +59,14 @@ pub fn is_under_water(solution: Solution, region: Region) -> Bool {
     or floor_cells(grid, region).is_empty()
 }
 
-// The open cells that rest on bare, dry stone, and not what stairs cover or what is carved away.
+// The open cells that rest on bare stone or on water, and not what stairs cover or what is carved
+// away. Air rests on water only at the water level.
 pub fn floor_cells(grid: Grid, region: Region) -> List<Cell> {
   claim every cell in result { region.has(cell) }
 
   var cells = List<Cell>()
   region.overlap(grid.bounds).each_cell(cell => {
-    below = grid.fill_at(Cell { ..cell, z: cell.z - 1 })
-    if grid.is_open(cell) and below is :stone(_) { cells.push(cell) }
+    if grid.is_exposed(Face { cell, facing: :up }) { cells.push(cell) }
   })
 
   cells

@@ -20,15 +20,33 @@ test "a landing is averaged by area, however its patches were split" {
 test "a landing may be drowned, buried or in the air" {
   expect measured(yard + "water 1", "0..4 0..4 0") is :under_water
   expect measured(yard + "water 0", "0..4 0..4 0") is :dry(_)
-  expect measured(yard + "carve 0..1 0..1 -1..0\nwater 0", "0..1 0..1 0") is :no_floor
+  expect measured(yard + "carve 0..1 0..1 -1..0\nwater 0", "0..1 0..1 0") is :dry(_)
+  expect measured(yard + "carve 0..1 0..1 -1..0\nwater -1", "0..1 0..1 0") is :no_floor
   expect measured(yard, "0..4 0..4 -1") is :no_floor
   expect measured(yard, "0..4 0..4 5") is :no_floor
+}
+
+test "at the water level, a landing averages its water and its bare stone" {
+  // The wall's shadow covers the one row of stone, and none of the two rows of water.
+  tank = yard + "block white 0..4 0..1 0..1\ncarve 0..4 2..4 -1..0\nwater 0\nsun 180 45 1000"
+  (rows, sunlit_share) = each(("0..2", 0.0), ("2..4", 1.0), ("0..4", 2.0 / 3.0), ("3..9", 1.0))
+  expect measured(tank, "0..4 {rows} 0") is :dry(reading)
+    and (reading.sun - 707.107 * sunlit_share).abs() < 0.01
+}
+
+test "water that covers the whole structure is a floor only at its level, and within its sides" {
+  flooded = yard + "water 2"
+  expect measured(flooded, "0..4 0..4 2") is :dry(top) and (top.lux() - 10_000.0).abs() < 0.01
+  expect measured(flooded, "0..4 0..4 1") is :under_water
+  expect measured(flooded, "0..4 0..4 3") is :no_floor
+  expect measured(flooded, "4..9 0..4 2") is :no_floor
 }
 
 test "a chamber is exactly dark while water covers its only door, and lit once it doesn't" {
   cellar = "block white 0..5 0..3 -1..4\ncarve 1..2 1..2 0..4\ncarve 1..4 1..2 0..1\n"
     + "block white 5..6 0..3 -1..4\ncarve 3..5 1..2 1..3\n"
   expect measured(cellar + "water 1", "4..5 1..2 1") is :dry(flooded) and flooded.lux() == 0.0
+  expect measured(cellar + "water 1", "3..4 1..2 1") is :dry(surface) and surface.lux() == 0.0
   expect measured(cellar + "water 0", "4..5 1..2 1") is :dry(drained) and drained.lux() > 0.0
 }
 

@@ -44,6 +44,14 @@ test "a landing under water isn't marked, even where it runs through a dry vault
   expect draw(solution, landings, shown, :west).count("<circle") == circles
 }
 
+test "a landing on a pool is marked just above the water" {
+  cube = cube_with([Hole { x: 2, y: 2, z: 3 }, Hole { x: 2, y: 2, z: 2 }])
+  (solution, _) = solve(design_of(cube + "water 3"), Quality { rays: 64, splits: 0 })
+  shown = cut_away(solution.grid.bounds, :west, 2) else panic("some is left")
+  landings = scene.parse("landing pool 2..3 2..3 3").landings
+  expect draw(solution, landings, shown, :west).contains("translate(350 210)")
+}
+
 test "with no landings there is no chart, and no room is left for one" {
   (solution, _) = solve(design_of(cube_with([])), Quality { rays: 64, splits: 0 })
   svg = draw(solution, [], solution.grid.bounds, :west)
