@@ -136,7 +136,8 @@ fn run_section(options: SectionOptions) {
   described = read_scene(options.scene)
   solution = load(options.light, described)
   shown = cut(solution.grid.bounds, options.cut, options.at)
-  drawing = section.draw(solution, described.landings, shown, options.cut)
+  exposure = options.exposure.map(lux => F32(lux))
+  drawing = section.draw(solution, described.landings, shown, options.cut, exposure)
   save_drawing(options.out, options.scene, options.light, drawing)
 }
 

@@ -152,6 +152,27 @@ test "once the blocks change, nothing is shown until they're solved again" with 
   })
 }
 
+// What a command that succeeds in silence saves as `out`.
+fn drawn_by(command: Str) -> List<u8> {
+  expect run_command("{command} -o out") == CommandResult {}
+  read_file_bytes("out") else panic("no drawing was saved")
+}
+
+test "two sections show which has more light only if they're given one exposure" with scenarios {
+  (sky, options, color) = each(
+    (1000, "", "#7a8da4"),
+    (4000, "", "#7a8da4"),
+    (1000, "--exposure 4000", "#6c7d94"),
+    (4000, "--exposure 4000", "#b8cce1"),
+  )
+  with_tool(() => {
+    write_file("well", "stone white #ffffff\nblock white 0..1 0..1 0..1\nsky {sky}")
+    expect run_command(solve_well).exit_code == 0
+    expect drawn_by("section well light --cut up --at 2 {options}").contains(color)
+    expect run_command("section well light -o out --exposure 0").exit_code == 2
+  })
+}
+
 test "a cut at the very bottom leaves nothing to draw" with scenarios {
   with_tool(() => {
     expect run_command(solve_well).exit_code == 0

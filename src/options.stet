@@ -78,10 +78,15 @@ pub data SectionOptions {
   out: cli.File,           // where to save the drawing
   cut: Direction = :west,  // cut away this side of the structure
   at: Int?,                // where to cut (default: the middle)
+  exposure: Exposure?,     // the lux that should look well lit (default: measured from the drawing)
 }
 
 pub SectionOptions is cli.Cli {
-  scene as "SCENE", light as "LIGHT", out as "-o --out FILE", cut as "--cut"
+  scene as "SCENE"
+  light as "LIGHT"
+  out as "-o --out FILE"
+  cut as "--cut"
+  exposure as "--exposure LUX"
 }
 
 pub type Angle = Int where 1 <= it <= 179

@@ -23,7 +23,13 @@ const indent = 28.0
 const dots = 900.0
 
 // `side` has been cut away to leave `shown`, and is where the viewer stands.
-pub fn draw(solution: Solution, landings: [Landing], shown: Region, side: Direction) -> Text {
+pub fn draw(
+  solution: Solution,
+  landings: [Landing],
+  shown: Region,
+  side: Direction,
+  exposure: F32? = none,
+) -> Text {
   sheet = Sheet(shown, side)
   zoom = drawing_size / max(sheet.width, sheet.height)
   var marks = List<Html>()
@@ -41,7 +47,7 @@ pub fn draw(solution: Solution, landings: [Landing], shown: Region, side: Direct
     <svg xmlns="http://www.w3.org/2000/svg" width="{width}" height="{height}" viewBox="0 0 {width} {height}" font-family="sans-serif" font-size="13">
     <rect width="{width}" height="{height}" fill="{hex(to_color(paper))}"/>
     <g transform="translate({margin} {margin})">
-    <g transform="scale({zoom / sheet.dots_per_cell})" shape-rendering="crispEdges">{paint(solution, sheet)}</g>
+    <g transform="scale({zoom / sheet.dots_per_cell})" shape-rendering="crispEdges">{paint(solution, sheet, exposure)}</g>
     {marks}
     <g transform="translate({chart_left} 0)">{chart(solution, landings)}</g>
     </g>
@@ -92,19 +98,14 @@ fn Sheet.locate(self, grid: Grid, region: Region) -> (F64, F64)? {
 
 // Makes one path for each color, with a rectangle for each run of dots in that color. Strokes would
 // be shorter, but a browser draws thin ones as translucent, and black would turn gray.
-fn paint(solution: Solution, sheet: Sheet) -> List<Html> {
+fn paint(solution: Solution, sheet: Sheet, chosen_exposure: F32?) -> List<Html> {
   glow = Glow(solution)
   rows = dot_centers(sheet.height, sheet.dots_per_cell).map(y => {
     dot_centers(sheet.width, sheet.dots_per_cell)
       .map(x => look(solution.grid, sheet.shown, sheet.ray(x, y)))
   })
 
-  exposure = meter(rows.flat_map(row => row.filter_map(seen => if seen is :surface(hit) {
-    some(glow.at(hit))
-  } else {
-    none
-  })))
-
+  exposure = chosen_exposure else metered_exposure(glow, rows)
   var outlines = Map<Color, Text>()
   for y, row in rows {
     var x = 0
@@ -118,6 +119,14 @@ fn paint(solution: Solution, sheet: Sheet) -> List<Html> {
   var paths = List<Html>()
   for color, path in outlines { paths.push("<path fill=\"{hex(color)}\" d=\"{path}\"/>\n") }
   paths
+}
+
+fn metered_exposure(glow: Glow, rows: [List<Seen>]) -> F32 {
+  meter(rows.flat_map(row => row.filter_map(seen => if seen is :surface(hit) {
+    some(glow.at(hit))
+  } else {
+    none
+  })))
 }
 
 fn dot_centers(cells: F64, per_cell: F64) -> List<F64> {
