@@ -1,4 +1,5 @@
 // Reads the text that describes a structure. README.md has the format.
+import ./day { Date, Day, max_latitude }
 import ./design { Block, Color, Design, Sun, Water, max_lux }
 import ./pattern { Pattern }
 import ./space { Axis, Cell, Region }
@@ -7,7 +8,8 @@ import ./words { Mistake, Words }
 // A named piece of floor. Its region is the layer of cells that rests on that floor.
 pub data Landing { name: Text, region: Region }
 
-pub data Scene { design: Design = Design {}, landings: List<Landing> = [] }
+// With a day, the design has no sun, and its sky is as bright as it would be with the sun overhead.
+pub data Scene { design: Design = Design {}, day: Day? = none, landings: List<Landing> = [] }
 
 pub data SceneError { line_number: Int, message: Text }
 
@@ -78,6 +80,10 @@ fn Reader.read_line(edit self, line: Str, line_number: Int) {
       @set_once(keyword)
       @scene.design.sun = read_sun(edit words)
     }
+    "day" => {
+      @set_once(keyword)
+      @scene.day = read_day(edit words)
+    }
     "sky" => {
       @set_once(keyword)
       @scene.design.sky = words.number("the sky's lux", 0, max_lux)
@@ -91,6 +97,9 @@ fn Reader.read_line(edit self, line: Str, line_number: Int) {
 fn Reader.set_once(edit self, keyword: Str) {
   if @settings.has(keyword) { fail Mistake("the {keyword} is already set") }
   @settings.add(keyword)
+  if @settings.has("sun") and @settings.has("day") {
+    fail Mistake("a scene can't have both a sun and a day")
+  }
 }
 
 fn Reader.open_group(edit self, pattern: Pattern, line_number: Int) {
@@ -168,4 +177,10 @@ fn read_sun(edit words: Words) -> Sun {
   bearing = words.number("the sun's bearing", 0, 360)
   elevation = words.number("the sun's elevation", 0, 90)
   Sun { bearing, elevation, lux: words.number("the sun's lux", 0, max_lux) }
+}
+
+fn read_day(edit words: Words) -> Day {
+  latitude = words.number("the latitude", -max_latitude, max_latitude)
+  date = words.value("a date in a year of 365 days, such as 06-21", word => Date.parse(word))
+  Day { latitude, date, lux: words.number("the sun's lux", 0, max_lux) }
 }

@@ -31,6 +31,12 @@ test "reads every kind of line" {
     == [Landing { name: "rim", region: Region { low: Cell(-2, 0, 0), high: Cell(2, 1, 1) } }]
 }
 
+test "a day takes the place of the sun" {
+  scene = parse("day -35 06-05 90000")
+  expect scene.day == Day { latitude: -35, date: Date { month: 6, day: 5 }, lux: 90_000 }
+  expect scene.design == Design {}
+}
+
 test "reads a file from a Windows editor" { expect parse("\u{feff}sky 5\r\n").design.sky == 5 }
 
 fn low_corners(text: Str) -> List<Cell> { parse(text).design.blocks.map(block => block.region.low) }
@@ -89,4 +95,10 @@ test mistake_in {
   "sun 0 91 5"                       => "1: expected the sun's elevation, a whole number from 0 to 90, but found 91"
   "sky 1 2"                          => "1: expected the line to end, but found 2"
   "water 1\nwater 2"                 => "2: the water is already set"
+  "day 67 06-21 1"                   => "1: expected the latitude, a whole number from -66 to 66, but found 67"
+  "day 0 02-29 1"                    => "1: expected a date in a year of 365 days, such as 06-21, but found 02-29"
+  "day 0 06-21 200001"               => "1: expected the sun's lux, a whole number from 0 to 200000, but found 200001"
+  "day 0 06-21 1\nday 0 06-21 1"     => "2: the day is already set"
+  "day 0 06-21 1\nsun 0 9 1"         => "2: a scene can't have both a sun and a day"
+  "sun 0 9 1\n\nday 0 06-21 1"       => "3: a scene can't have both a sun and a day"
 }
