@@ -12,6 +12,9 @@ import ./solve { Quality, Solution, solve }
 const signature = "stepwell light 3\n"
 const any_signature = "stepwell light "
 
+// A whole day's file starts with this instead. See day_file.stet.
+pub const day_signature = "stepwell light by the hour\n"
+
 // The whole design is kept, and not a hash of it, so no change to it can go unnoticed.
 data Saved { design: Design, patches: List<Patch>, light: List<PatchLight> }
   where patches.size == light.size
@@ -28,12 +31,14 @@ pub table Unusable | message: Str {
 }
 
 pub fn encode(solution: Solution) -> List<u8> {
-  body = bytes.encode(Saved {
+  with_checksum(bytes.encode(Saved {
     design: solution.design,
     patches: solution.mesh.patches,
     light: solution.light,
-  })
+  }))
+}
 
+pub fn with_checksum(body: [u8]) -> List<u8> {
   concat([signature, crc.crc32(0, body).be_bytes(), body])
 }
 

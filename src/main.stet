@@ -1,8 +1,11 @@
-// The commands, and all of the reading and saving of files.
+// The commands, and the reading and saving of every file but a whole day's light.
 import cli
 import io
 import system
 import ./camera { Camera, center_of, cut_away, overlook }
+import ./day { Day }
+import ./day_file
+import ./design { Design }
 import ./glow { Glow }
 import ./grid { GridError }
 import ./landings { measure }
@@ -92,14 +95,33 @@ fn run(command: Command) {
 }
 
 fn run_solve(options: SolveOptions) {
-  claim never uses files except [files.read, io.save]
-  claim if succeeds { io.save returned _ }
+  claim never uses files except [files.read, io.save, io.save_with]
+  claim if succeeds { io.save returned _ or io.save_with returned _ }
 
-  design = read_scene(options.scene).design
+  described = read_scene(options.scene)
   protect(options.scene, options.light)
-  (solution, accounts) = solve(design, Quality { rays: options.rays, splits: options.splits })
+  quality = Quality { rays: options.rays, splits: options.splits }
+  if described.day is some(day) {
+    return solve_day(options.light, described.design, day, quality)
+  }
+
+  (solution, accounts) = solve(described.design, quality)
   io.save(options.light.path(), light_file.encode(solution))
   io.write_stdout(report.summary(solution, accounts.map(account => account.ledger)))
+}
+
+// A day can take minutes, so each hour is reported as it's solved. If the output is lost, as it is
+// after `| head`, the day is still saved.
+fn solve_day(light: cli.File, design: Design, day: Day, quality: Quality) {
+  var lost_output: io.Error? = none
+  day_file.save(light.path(), design, day, (hour, lit) => {
+    (solution, accounts) = solve(lit, quality)
+    summary = report.summary(solution, accounts.map(account => account.ledger))
+    io.write_stdout(report.daylight(hour, lit) + summary) catch e { lost_output = e }
+    solution
+  })
+
+  if lost_output is some(problem) { fail problem }
 }
 
 fn run_landings(options: LandingsOptions) {

@@ -1,7 +1,8 @@
 // These tests run the real main on a simulated machine.
 import random
 import server/scenarios {
-  CommandResult, check_all_or_nothing, read_file, read_file_bytes, run_command, write_file,
+  CommandResult, check_all_or_nothing, read_file, read_file_bytes, run_command, start_command,
+  write_file,
 }
 import vectors { vec3 }
 import ./grid { Grid }
@@ -384,4 +385,127 @@ fn aim(eye: Vector, heading: Vector) -> Text {
 
 fn differ_by_rounding(a: [u8], b: [u8]) -> Bool {
   List.filled_by(a.size, at => Int(a[at]) - b[at]).all(difference => difference.abs() <= 1)
+}
+
+const midwinter = """
+  stone white #ffffff
+  day 60 12-21 80000
+  sky 20000
+  water 0 #ffffff
+  block white 0..9 0..4 -4..0
+  carve 1..3 1..3 -3..0   // a pool, full to the brim
+  carve 6..8 1..3 -3..-1  // a vault with no door
+  landing top 0..9 0..4 0
+  landing pool 1..3 1..3 0
+  landing bed 1..3 1..3 -3
+  landing vault 6..8 1..3 -3
+  landing air 0..9 0..4 2
+
+  """
+
+const bridged_tank = """
+  stone black #000000
+  day -35 06-05 90000
+  sky 0
+  water -2 #000000
+  block black -7..7 -4..4 -5..0
+  carve -6..6 -3..3 -4..0        // a tank
+  block black 4..6 -3..3 -4..-2  // a step at its east end, level with the water
+  block black -2..2 -4..4 -1..0  // a bridge
+  landing rim 6..7 -4..4 0
+  landing step 4..6 -1..1 -2
+  landing pool 2..4 -1..1 -2
+  landing both 2..6 -1..1 -2
+  landing arch -1..1 -1..1 -2
+
+  """
+
+test "solve prints the sun, the sky and a summary for each hour of a day" with scenarios {
+  with_tool(() => {
+    write_file("well", midwinter)
+    expect run_command("solve well light").stdout == """
+      Hour 10: sun 153 3 18302, sky 4575
+      Divided 200 faces into 200 patches.
+      After 1 pass, 10.000% of the light is absorbed, 90.000% has escaped and 0.000% remains.
+      Hour 11: sun 166 6 25865, sky 6466
+      Divided 200 faces into 200 patches.
+      After 1 pass, 10.000% of the light is absorbed, 90.000% has escaped and 0.000% remains.
+      Hour 12: sun 180 7 27928, sky 6982
+      Divided 200 faces into 200 patches.
+      After 1 pass, 10.000% of the light is absorbed, 90.000% has escaped and 0.000% remains.
+      Hour 13: sun 194 6 25865, sky 6466
+      Divided 200 faces into 200 patches.
+      After 1 pass, 10.000% of the light is absorbed, 90.000% has escaped and 0.000% remains.
+      Hour 14: sun 207 3 18302, sky 4575
+      Divided 200 faces into 200 patches.
+      After 1 pass, 10.000% of the light is absorbed, 90.000% has escaped and 0.000% remains.
+
+      """
+  })
+}
+
+test "south of the tropics the sun goes by the north, and each hour has its own patches"
+    with scenarios {
+  with_tool(() => {
+    write_file("well", bridged_tank)
+    expect run_command("solve well light").stdout == """
+      Hour 8: sun 54 9 35597, sky 0
+      Divided 568 faces into 1,006 patches.
+      After 1 pass, 100.000% of the light is absorbed, 0.000% has escaped and 0.000% remains.
+      Hour 9: sun 43 18 50030, sky 0
+      Divided 568 faces into 1,108 patches.
+      After 1 pass, 100.000% of the light is absorbed, 0.000% has escaped and 0.000% remains.
+      Hour 10: sun 31 26 59589, sky 0
+      Divided 568 faces into 1,111 patches.
+      After 1 pass, 100.000% of the light is absorbed, 0.000% has escaped and 0.000% remains.
+      Hour 11: sun 16 31 64590, sky 0
+      Divided 568 faces into 1,150 patches.
+      After 1 pass, 100.000% of the light is absorbed, 0.000% has escaped and 0.000% remains.
+      Hour 12: sun 0 32 65516, sky 0
+      Divided 568 faces into 736 patches.
+      After 1 pass, 100.000% of the light is absorbed, 0.000% has escaped and 0.000% remains.
+      Hour 13: sun 344 31 64590, sky 0
+      Divided 568 faces into 1,150 patches.
+      After 1 pass, 100.000% of the light is absorbed, 0.000% has escaped and 0.000% remains.
+      Hour 14: sun 329 26 59589, sky 0
+      Divided 568 faces into 1,183 patches.
+      After 1 pass, 100.000% of the light is absorbed, 0.000% has escaped and 0.000% remains.
+      Hour 15: sun 317 18 50030, sky 0
+      Divided 568 faces into 1,162 patches.
+      After 1 pass, 100.000% of the light is absorbed, 0.000% has escaped and 0.000% remains.
+      Hour 16: sun 306 9 35597, sky 0
+      Divided 568 faces into 1,030 patches.
+      After 1 pass, 100.000% of the light is absorbed, 0.000% has escaped and 0.000% remains.
+
+      """
+  })
+}
+
+const short_day = "stone white #ffffff\nblock white 0..1 0..1 0..1\nday 65 12-21 80000\n"
+
+test "whatever fails, a day is saved whole or not at all" with scenarios {
+  scenarios.run(main, autostart: false, files: [("well", short_day)], () => {
+    check_all_or_nothing(solve_well)
+  })
+}
+
+test "a day that can't be solved leaves the old light as it was" with scenarios {
+  with_tool(() => {
+    write_file("light", "old")
+    write_file("well", "day 27 06-21 80000")
+    expect run_command(solve_well) == refusal("the scene has no blocks")
+    expect run_command("solve well ./well") == refusal("saving ./well would overwrite well")
+    expect read_file("light") == "old"
+  })
+}
+
+test "a day is saved even if nobody reads what is printed" with scenarios {
+  with_tool(() => {
+    write_file("well", short_day)
+    expect run_command("solve well light").exit_code == 0
+    unread = start_command("solve well unread", has_piped_output: true)
+    unread.close_output()
+    expect unread.wait_for_exit(1m) == 2
+    expect read_file_bytes("unread") == read_file_bytes("light")
+  })
 }

@@ -1,11 +1,19 @@
 // The text that the commands print.
 import unicode
+import ./day { Hour }
+import ./design { Design }
 import ./exchange { Ledger }
 import ./landings { Measurement, measure, open_ground_lux }
 import ./light { Flux, brightness }
 import ./patch { face_area }
 import ./scene { Landing }
 import ./solve { Solution }
+
+// The sun and the sky are written as a scene would have them.
+pub fn daylight(hour: Hour, design: Design) -> Text {
+  sun = design.sun else panic("each of a day's hours has a sun")
+  "Hour {hour}: sun {sun.bearing} {sun.elevation} {sun.lux}, sky {design.sky}\n"
+}
 
 pub fn summary(solution: Solution, ledgers: [Ledger]) -> Text {
   patches = solution.mesh.patches
