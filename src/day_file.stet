@@ -4,7 +4,9 @@ import bytes { Bytes }
 import io
 import ./day { Day, Hour }
 import ./design { Design }
-import ./light_file { day_signature, with_checksum }
+import ./light_file {
+  Unusable, check_unchanged, checked_body, day_signature, with_checksum, wrong_signature,
+}
 import ./solve { Solution }
 
 // Two days can round to the same sun and sky at some hour, so the hours alone wouldn't show every
@@ -33,4 +35,59 @@ pub fn save<E>(
 fn add_piece(piece: [u8], add: fn([u8]) fails io.Error) {
   add(u64(piece.size).be_bytes())
   add(piece)
+}
+
+// Returns the light file of one of the day's hours.
+pub fn read_hour(path: Path, design: Design, day: Day, wanted: Hour) -> List<u8> {
+  var found: List<u8>? = none
+  each_hour(path, design, day, (hour, _, piece) => {
+    if hour == wanted { found = piece }
+  })
+
+  found else panic("the wanted hour is one of the day's")
+}
+
+// Passes on each hour in turn, with its design and its light file. It fails if any hour is damaged.
+pub fn each_hour<E>(path: Path, design: Design, day: Day, visit: fn(Hour, Design, [u8]) fails E) {
+  var reader = Reader { file: io.open(path) }
+  start = reader.read(day_signature.size) else fail Unusable.not_light
+  if start != day_signature.bytes { fail wrong_signature(start) }
+  check_heading(reader.read_piece(), design, day)
+
+  for hour in 0..24 {
+    lit = day.design_at(design, hour) else continue
+    piece = reader.read_piece()
+    _ = checked_body(piece)
+    visit(hour, lit, piece)
+  }
+
+  if reader.read(1) is not none { fail Unusable.damaged }
+}
+
+fn check_heading(piece: [u8], design: Design, day: Day) {
+  saved = bytes.try_decode<Heading>(checked_body(piece)) else fail Unusable.damaged
+  check_unchanged(saved.design, design)
+  if saved.day != day { fail Unusable.day_changed }
+}
+
+type Reader { file: io.File, at: Size = 0 }
+
+fn Reader.read_piece(edit self) -> List<u8> {
+  prefix = @read(8) else fail Unusable.damaged
+  size = Size.of(prefix.be64(0) else panic("eight bytes were read")) else fail Unusable.damaged
+  @read(size) else fail Unusable.damaged
+}
+
+// A pipe gives no more than this at once. It also keeps a damaged size from filling the memory.
+const max_chunk = 1 << 20
+
+// Returns the next bytes, or none if the file ends first.
+fn Reader.read(edit self, size: Size) -> List<u8>? {
+  var contents = List<u8>()
+  while contents.size < size {
+    contents.append(try @file.read_exact(@at + contents.size, min(size - contents.size, max_chunk)))
+  }
+
+  @at += size
+  contents
 }

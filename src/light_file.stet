@@ -28,6 +28,7 @@ pub table Unusable | message: Str {
   blocks_changed   | "is out of date, because the blocks or their colors have changed: solve the scene again"
   water_changed    | "is out of date, because the water has changed: solve the scene again"
   daylight_changed | "is out of date, because the sun or the sky has changed: solve the scene again"
+  day_changed      | "is out of date, because the day has changed: solve the scene again"
 }
 
 pub fn encode(solution: Solution) -> List<u8> {
@@ -55,13 +56,17 @@ pub fn decode(file: [u8], design: Design) -> Solution {
   }
 
   saved = read_saved(file)
-  if saved.design.blocks != design.blocks { fail Unusable.blocks_changed }
-  if saved.design.water != design.water { fail Unusable.water_changed }
-  if saved.design != design { fail Unusable.daylight_changed }
+  check_unchanged(saved.design, design)
 
   grid = Grid(design)
   if not covers_exactly(saved.patches, grid) { fail Unusable.damaged }
   Solution { design, grid, mesh: Mesh(saved.patches), light: saved.light }
+}
+
+pub fn check_unchanged(saved: Design, current: Design) {
+  if saved.blocks != current.blocks { fail Unusable.blocks_changed }
+  if saved.water != current.water { fail Unusable.water_changed }
+  if saved != current { fail Unusable.daylight_changed }
 }
 
 // Changing the blocks, the water or the daylight makes a saved solution invalid.
@@ -89,11 +94,21 @@ fn is_usable(file: [u8], design: Design) -> Bool {
 }
 
 fn read_saved(file: [u8]) -> Saved {
-  if not file.starts_with(any_signature) { fail Unusable.not_light }
-  rest = file.strip_prefix(signature) else fail Unusable.other_version
+  bytes.try_decode<Saved>(checked_body(file)) else fail Unusable.damaged
+}
+
+// Undoes `with_checksum`.
+pub fn checked_body(file: [u8]) -> [u8] {
+  rest = file.strip_prefix(signature) else fail wrong_signature(file)
   checksum = rest.be32(0) else fail Unusable.damaged
   if crc.crc32(0, rest[4..]) != checksum { fail Unusable.damaged }
-  bytes.try_decode<Saved>(rest[4..]) else fail Unusable.damaged
+  rest[4..]
+}
+
+// Why a file can't be used, if it doesn't have the signature that its scene calls for.
+pub fn wrong_signature(file: [u8]) -> Unusable {
+  if file.starts_with(signature) or file.starts_with(day_signature) { return :day_changed }
+  if file.starts_with(any_signature) { :other_version } else { :not_light }
 }
 
 // True if the patches are what dividing each exposed face in turn could have made.

@@ -3,7 +3,7 @@ import cli
 import io
 import system
 import ./camera { Camera, center_of, cut_away, overlook }
-import ./day { Day }
+import ./day { Day, Hour, noon }
 import ./day_file
 import ./design { Design }
 import ./glow { Glow }
@@ -126,13 +126,13 @@ fn solve_day(light: cli.File, design: Design, day: Day, quality: Quality) {
 
 fn run_landings(options: LandingsOptions) {
   described = read_scene(options.scene)
-  solution = load(options.light, described)
+  solution = load(options.light, described, options.hour)
   if described.landings.is_empty() { fail Refusal("{options.scene.text()} names no landings") }
   io.write_stdout(report.landings_table(solution, described.landings))
 }
 
 fn run_view(options: ViewOptions) {
-  solution = load(options.light, read_scene(options.scene))
+  solution = load(options.light, read_scene(options.scene), options.hour)
   bounds = solution.grid.bounds
   shown = if options.cut is some(side) { cut(bounds, side, options.at) } else { bounds }
   angle = F64(options.angle)
@@ -156,7 +156,7 @@ fn run_view(options: ViewOptions) {
 
 fn run_section(options: SectionOptions) {
   described = read_scene(options.scene)
-  solution = load(options.light, described)
+  solution = load(options.light, described, options.hour)
   shown = cut(solution.grid.bounds, options.cut, options.at)
   exposure = options.exposure.map(lux => F32(lux))
   drawing = section.draw(solution, described.landings, shown, options.cut, exposure)
@@ -189,10 +189,23 @@ fn save_drawing(out: cli.File, scene_file: cli.File, light: cli.File, drawing: [
   io.save_or_print(out.path(), add => add(drawing))
 }
 
-fn load(file: cli.File, described: Scene) -> Solution {
-  light_file.decode(io.read(file.path()), described.design) catch Unusable(reason) {
+fn load(file: cli.File, described: Scene, hour: Hour?) -> Solution {
+  read_light(file.path(), described, hour) catch Unusable(reason) {
     fail Refusal("{file.text()} {reason.message}")
   }
+}
+
+fn read_light(path: Path, described: Scene, chosen: Hour?) -> Solution {
+  day = described.day else {
+    if chosen is not none { fail Refusal("--hour needs a scene with a day line") }
+    return light_file.decode(io.read(path), described.design)
+  }
+
+  hour = chosen else noon
+  lit = day.design_at(described.design, hour) else fail Refusal(
+    "the sun isn't up at hour {hour}: the day's hours are {report.runs_of(day.hours())}"
+  )
+  light_file.decode(day_file.read_hour(path, described.design, day, hour), lit)
 }
 
 fn read_scene(file: cli.File) -> Scene {

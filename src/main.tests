@@ -5,6 +5,7 @@ import server/scenarios {
   write_file,
 }
 import vectors { vec3 }
+import ./design { Lux }
 import ./grid { Grid }
 import ./options { Point }
 import ./ray { Vector, to_vector }
@@ -507,5 +508,152 @@ test "a day is saved even if nobody reads what is printed" with scenarios {
     unread.close_output()
     expect unread.wait_for_exit(1m) == 2
     expect read_file_bytes("unread") == read_file_bytes("light")
+  })
+}
+
+test "any of a day's hours can be shown, and no other" with scenarios {
+  with_tool(() => {
+    write_file("well", midwinter)
+    expect run_command("solve well light").exit_code == 0
+    light = read_file_bytes("light")
+    expect run_command("landings well light --hour 10").stdout == """
+      landing  height     brightness  of open ground    sun    sky  bounced
+      top           0      5,533 lux          100.0%  17.3%  82.7%     0.0%
+      pool          0      5,533 lux          100.0%  17.3%  82.7%     0.0%
+      bed          -3    under water
+      vault        -3          0 lux
+      air           2  no open floor
+
+      """
+    expect run_command("landings well light").stdout.contains("10,386 lux")
+    expect drawn_by("section well light --cut south --hour 14 --exposure 15000")
+      .contains(">5,533 lux<")
+    expect drawn_by("section well light").contains(">10,386 lux<")
+    expect drawn_by(view_well) == drawn_by("{view_well} --hour 12")
+    for command in showing_an_hour {
+      for hour in [0, 9, 15, 23] {
+        expect run_command("{command} --hour {hour}")
+          == refusal("the sun isn't up at hour {hour}: the day's hours are 10-14")
+      }
+
+      for hour in ["-1", "24", "9.5"] {
+        expect run_command("{command} --hour {hour}").exit_code == 2
+      }
+    }
+
+    expect read_file_bytes("light") == light
+  })
+}
+
+const showing_an_hour: List<Text> = [
+  "landings well light",
+  "{view_well} -o out",
+  "section well light -o out",
+]
+
+test "a scene with no day has no hours" with scenarios {
+  with_tool(() => {
+    expect run_command(solve_well).exit_code == 0
+    for command in showing_an_hour {
+      expect run_command("{command} --hour 12") == refusal("--hour needs a scene with a day line")
+    }
+  })
+}
+
+const tank_and_vault = """
+  stone sand #d9b382
+  block sand 0..6 0..3 -3..0
+  carve 1..3 1..2 -2..0
+  carve 4..5 1..2 -2..-1
+  water -1
+  landing pool 1..3 1..2 -1
+  landing vault 4..5 1..2 -2
+
+  """
+
+fn line_for(day: Day) -> Text {
+  "day {day.latitude} {day.date.month.zero_pad(2)}-{day.date.day.zero_pad(2)} {day.lux}\n"
+}
+
+test "each hour is what its printed sun and sky give alone, and a vault is black all day" (
+  day: Day,
+  sky: Lux,
+) with scenarios {
+  with_tool(() => {
+    write_file("well", "{tank_and_vault}{line_for(day)}sky {sky}")
+    printed = run_command(solve_well).stdout.split_text("Hour ").list()[1..]
+    light = read_file_bytes("light") else panic("no day was saved")
+    expect printed.size == day.hours().size
+    for part in printed {
+      (hour, some(rest)) = part.cut(':') else panic("no hour was printed")
+      (daylight, some(summary)) = rest.cut('\n') else panic("no summary was printed")
+      write_file("alone", tank_and_vault + daylight.replace(",", "\n"))
+      expect run_command("solve alone single --rays 64 --splits 1").stdout == summary
+      expect read_file_bytes("single") is some(single) and light.contains(single)
+      expect run_command("landings well light --hour {hour}")
+        == run_command("landings alone single")
+      expect drawn_by("{view_well} --hour {hour}")
+        == drawn_by("view alone single --width 4 --height 3")
+      expect is_black(pixels("--hour {hour} --from 4.5,1.5,-1.5 --to 4,1,-2"))
+    }
+  })
+}
+
+test "any change to a day's scene makes every hour out of date" with scenarios {
+  // The sun is so low that one more lux overhead changes no hour's own sun or sky.
+  (before, after, what) = each(
+    ("day 65", "day 64", "the day has"),
+    ("12-21", "12-22", "the day has"),
+    ("80000", "80001", "the day has"),
+    ("day 65", "sky 10001\nday 65", "the sun or the sky has"),
+    ("day 65", "water 1\nday 65", "the water has"),
+    ("#ffffff", "#fffffe", "the blocks or their colors have"),
+  )
+  with_tool(() => {
+    write_file("well", short_day)
+    expect run_command(solve_well).exit_code == 0
+    write_file("well", short_day + "landing top 0..1 0..1 1  // new")
+    expect run_command("landings well light").exit_code == 0
+    write_file("well", short_day.replace(before, after) + "landing top 0..1 0..1 1")
+    stale = refusal("light is out of date, because {what} changed: solve the scene again")
+    for command in showing_an_hour {
+      for hour in 11..=13 { expect run_command("{command} --hour {hour}") == stale }
+    }
+  })
+}
+
+test "the light of a day and the light of its noon can't stand for each other" with scenarios {
+  at_noon = short_day.replace("day 65 12-21 80000", "sun 180 2 14945\nsky 1868")
+  (solved, shown) = each((short_day, at_noon), (at_noon, short_day))
+  with_tool(() => {
+    write_file("well", solved)
+    expect run_command(solve_well).exit_code == 0
+    write_file("well", shown)
+    expect run_command("{view_well} -o out")
+      == refusal("light is out of date, because the day has changed: solve the scene again")
+    expect run_command("landings well well") == refusal("well isn't a saved solution")
+  })
+}
+
+type Damage = flipped | cut_short | lengthened
+
+test "damage anywhere in a day's file is noticed at noon" (position: u16, damage: Damage)
+    with scenarios {
+  with_tool(() => {
+    write_file("well", short_day)
+    expect run_command(solve_well).exit_code == 0
+    var file = read_file_bytes("light") else panic("no day was saved")
+    at = Int(position) % file.size
+    match damage {
+      :flipped => file[at] ^= 0x80
+      :cut_short => file.truncate(at)
+      :lengthened => file.push(file[at])
+    }
+
+    write_file("light", file)
+    outcome = run_command("{view_well} -o out")
+    expect [Unusable.damaged, :not_light, :other_version].any(
+      reason => outcome == refusal("light {reason.message}")
+    )
   })
 }

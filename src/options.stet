@@ -1,6 +1,7 @@
 // The command line. The comments on its cases and fields are what --help prints.
 import cli
 import vectors { vec3 }
+import ./day { Hour }
 import ./daylight { Splits }
 import ./picture { Pixels }
 import ./ray { Vector }
@@ -43,9 +44,13 @@ pub data SolveOptions {
 
 pub SolveOptions is cli.Cli { scene as "SCENE", light as "LIGHT" }
 
-pub data LandingsOptions { scene: cli.File, light: cli.File }
+pub data LandingsOptions {
+  scene: cli.File,
+  light: cli.File,
+  hour: Hour?,  // which hour of the scene's day (default: 12)
+}
 
-pub LandingsOptions is cli.Cli { scene as "SCENE", light as "LIGHT" }
+pub LandingsOptions is cli.Cli { scene as "SCENE", light as "LIGHT", hour as "--hour H" }
 
 pub data ViewOptions {
   scene: cli.File,
@@ -60,6 +65,7 @@ pub data ViewOptions {
   height: Pixels = 900,  // in pixels
   exposure: Exposure?,   // the lux that should look well lit (default: measured from the view)
   patches: Bool,         // outline the patches
+  hour: Hour?,           // which hour of the scene's day (default: 12)
 } where at is none or cut is not none, "--at needs --cut"
 
 pub ViewOptions is cli.Cli {
@@ -70,6 +76,7 @@ pub ViewOptions is cli.Cli {
   target as "--to X,Y,Z"
   cut as "--cut"
   exposure as "--exposure LUX"
+  hour as "--hour H"
 }
 
 pub data SectionOptions {
@@ -79,6 +86,7 @@ pub data SectionOptions {
   cut: Direction = :west,  // cut away this side of the structure
   at: Int?,                // where to cut (default: the middle)
   exposure: Exposure?,     // the lux that should look well lit (default: measured from the drawing)
+  hour: Hour?,             // which hour of the scene's day (default: 12)
 }
 
 pub SectionOptions is cli.Cli {
@@ -87,6 +95,7 @@ pub SectionOptions is cli.Cli {
   out as "-o --out FILE"
   cut as "--cut"
   exposure as "--exposure LUX"
+  hour as "--hour H"
 }
 
 pub type Angle = Int where 1 <= it <= 179

@@ -72,3 +72,18 @@ fn share_of(part: F64, whole: F64) -> Text {
 
   "{(100.0 * part / whole).to_fixed(1)}%"
 }
+
+// Words rising hours as runs, such as 8-10,12,14-16.
+pub fn runs_of(hours: [Hour]) -> Text {
+  var runs = List<(Hour, Hour)>()
+  for hour in hours {
+    if edit runs.last() is some(run) and run.1 + 1 == hour {
+      run.1 = hour
+    } else {
+      runs.push((hour, hour))
+    }
+  }
+
+  if runs.is_empty() { return "never" }
+  runs.map(((first, last)) => if first == last { "{first}" } else { "{first}-{last}" }).join(",")
+}

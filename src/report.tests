@@ -37,3 +37,10 @@ test "every figure is a number, in any daylight" {
     expect word is "lux" | "-" or word.trim_prefix("<")[0].is_digit()
   }
 }
+
+test runs_of {
+  []                         => "never"
+  [12]                       => "12"
+  [11, 12]                   => "11-12"
+  [8, 9, 10, 12, 14, 15, 16] => "8-10,12,14-16"
+}
