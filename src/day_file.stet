@@ -48,7 +48,12 @@ pub fn read_hour(path: Path, design: Design, day: Day, wanted: Hour) -> List<u8>
 }
 
 // Passes on each hour in turn, with its design and its light file. It fails if any hour is damaged.
-pub fn each_hour<E>(path: Path, design: Design, day: Day, visit: fn(Hour, Design, [u8]) fails E) {
+pub fn each_hour<E>(
+  path: Path,
+  design: Design,
+  day: Day,
+  visit: fn(Hour, Design, [u8]) fails E | Unusable,
+) {
   var reader = Reader { file: io.open(path) }
   start = reader.read(day_signature.size) else fail Unusable.not_light
   if start != day_signature.bytes { fail wrong_signature(start) }

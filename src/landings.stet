@@ -12,6 +12,8 @@ pub data Reading { sun: F64, sky: F64, bounced: F64 }
 
 pub fn Reading.lux(self) -> F64 { @sun + @sky + @bounced }
 
+pub fn Reading.is_sunlit(self) -> Bool { @sun > 0.0 }
+
 pub type Measurement = dry(Reading) | under_water | no_floor
 
 pub fn measure(solution: Solution, landing: Landing) -> Measurement {

@@ -10,7 +10,7 @@ import ./glow { Glow }
 import ./grid { GridError }
 import ./landings { measure }
 import ./light_file { Unusable }
-import ./options { Command, LandingsOptions, SectionOptions, SolveOptions, ViewOptions }
+import ./options { Command, DayOptions, LandingsOptions, SectionOptions, SolveOptions, ViewOptions }
 import ./picture { Shot }
 import ./report
 import ./scene { Scene }
@@ -18,6 +18,7 @@ import ./section
 import ./sight { TooManyLinks }
 import ./solve { Quality, Solution, max_links, solve }
 import ./space { Direction, Region }
+import ./timetable { Timetable }
 
 // Something that the user can put right.
 data Refusal { message: Text }
@@ -91,6 +92,7 @@ fn run(command: Command) {
     :landings(options) => run_landings(options)
     :view(options) => run_view(options)
     :section(options) => run_section(options)
+    :day(options) => run_day(options)
   }
 }
 
@@ -127,7 +129,7 @@ fn solve_day(light: cli.File, design: Design, day: Day, quality: Quality) {
 fn run_landings(options: LandingsOptions) {
   described = read_scene(options.scene)
   solution = load(options.light, described, options.hour)
-  if described.landings.is_empty() { fail Refusal("{options.scene.text()} names no landings") }
+  require_landings(options.scene, described)
   io.write_stdout(report.landings_table(solution, described.landings))
 }
 
@@ -163,6 +165,25 @@ fn run_section(options: SectionOptions) {
   save_drawing(options.out, options.scene, options.light, drawing)
 }
 
+fn run_day(options: DayOptions) {
+  described = read_scene(options.scene)
+  day = described.day else fail Refusal("{options.scene.text()} has no day line")
+  require_landings(options.scene, described)
+
+  var timetable = Timetable(described.landings)
+  day_file.each_hour(options.light.path(), described.design, day, (hour, lit, file) => {
+    timetable.add(hour, light_file.decode(file, lit))
+  }) catch Unusable(reason) {
+    fail unusable(options.light, reason)
+  }
+
+  io.write_stdout(report.day_table(timetable))
+}
+
+fn require_landings(file: cli.File, described: Scene) {
+  if described.landings.is_empty() { fail Refusal("{file.text()} names no landings") }
+}
+
 fn cut(bounds: Region, side: Direction, at: Int?) -> Region {
   plane = at else bounds.low.plus(bounds.high).on(side.axis).floor_div(2)
 
@@ -190,9 +211,11 @@ fn save_drawing(out: cli.File, scene_file: cli.File, light: cli.File, drawing: [
 }
 
 fn load(file: cli.File, described: Scene, hour: Hour?) -> Solution {
-  read_light(file.path(), described, hour) catch Unusable(reason) {
-    fail Refusal("{file.text()} {reason.message}")
-  }
+  read_light(file.path(), described, hour) catch Unusable(reason) { fail unusable(file, reason) }
+}
+
+fn unusable(file: cli.File, reason: Unusable) -> Refusal {
+  Refusal("{file.text()} {reason.message}")
 }
 
 fn read_light(path: Path, described: Scene, chosen: Hour?) -> Solution {

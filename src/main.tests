@@ -584,7 +584,11 @@ test "each hour is what its printed sun and sky give alone, and a vault is black
     printed = run_command(solve_well).stdout.split_text("Hour ").list()[1..]
     light = read_file_bytes("light") else panic("no day was saved")
     expect printed.size == day.hours().size
-    for part in printed {
+    lines = run_command("day well light").stdout
+    [headings, pool, vault] =
+      lines.lines().map(line => line.words().list()) else panic("there are two landings")
+    expect vault.join(" ") == "vault {"0 ".repeat(printed.size + 1)}never"
+    for at, part in printed {
       (hour, some(rest)) = part.cut(':') else panic("no hour was printed")
       (daylight, some(summary)) = rest.cut('\n') else panic("no summary was printed")
       write_file("alone", tank_and_vault + daylight.replace(",", "\n"))
@@ -594,6 +598,8 @@ test "each hour is what its printed sun and sky give alone, and a vault is black
         == run_command("landings alone single")
       expect drawn_by("{view_well} --hour {hour}")
         == drawn_by("view alone single --width 4 --height 3")
+      alone = run_command("landings alone single").stdout
+      expect headings[at + 1] == hour and alone.lines()[1].words().get(2) == pool[at + 1]
       expect is_black(pixels("--hour {hour} --from 4.5,1.5,-1.5 --to 4,1,-2"))
     }
   })
@@ -616,6 +622,7 @@ test "any change to a day's scene makes every hour out of date" with scenarios {
     expect run_command("landings well light").exit_code == 0
     write_file("well", short_day.replace(before, after) + "landing top 0..1 0..1 1")
     stale = refusal("light is out of date, because {what} changed: solve the scene again")
+    expect run_command("day well light") == stale
     for command in showing_an_hour {
       for hour in 11..=13 { expect run_command("{command} --hour {hour}") == stale }
     }
@@ -655,5 +662,51 @@ test "damage anywhere in a day's file is noticed at noon" (position: u16, damage
     expect [Unusable.damaged, :not_light, :other_version].any(
       reason => outcome == refusal("light {reason.message}")
     )
+  })
+}
+
+test "day prints each landing's hours, and leaves the light as it was" with scenarios {
+  with_tool(() => {
+    write_file("well", midwinter)
+    expect run_command("solve well light").exit_code == 0
+    light = read_file_bytes("light")
+    expect run_command("day well light").stdout == """
+      landing     10     11      12     13     14  lux-hours         sunlit
+      top      5,533  9,170  10,386  9,170  5,533     39,791          10-14
+      pool     5,533  9,170  10,386  9,170  5,533     39,791          10-14
+      bed          -      -       -      -      -          -    under water
+      vault        0      0       0      0      0          0          never
+      air          -      -       -      -      -          -  no open floor
+
+      """
+    write_file("later", midwinter.replace("12-21", "12-22"))
+    expect run_command("day later light")
+      == refusal("light is out of date, because the day has changed: solve the scene again")
+    expect read_file_bytes("light") == light
+  })
+}
+
+test "the sun crosses a pool and its step, and reaches under a bridge twice" with scenarios {
+  with_tool(() => {
+    write_file("well", bridged_tank)
+    expect run_command("solve well light").exit_code == 0
+    expect run_command("day well light").stdout == """
+      landing      8       9      10      11      12      13      14      15     16  lux-hours  sunlit
+      rim      5,569  15,460  26,122  33,266  34,718  33,266  26,122  15,460  5,569    195,552    8-16
+      step         0       0       0   7,210  13,873  13,316   5,973       0      0     40,372   11-14
+      pool         0       0   5,973  13,316  13,873   7,210       0       0      0     40,372   10-13
+      both         0       0   2,987  10,263  13,873  10,263   2,987       0      0     40,372   10-14
+      arch         0       0     177       0       0       0     179       0      0        355   10,14
+
+      """
+  })
+}
+
+test "day needs a scene with a day and some landings" with scenarios {
+  (text, problem) = each((well, "has no day line"), (short_day, "names no landings"))
+  with_tool(() => {
+    write_file("well", text)
+    expect run_command(solve_well).exit_code == 0
+    expect run_command("day well light") == refusal("well {problem}")
   })
 }

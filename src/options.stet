@@ -14,6 +14,7 @@ pub type Command =
   | landings(LandingsOptions)  // print the brightness of each landing
   | view(ViewOptions)          // draw a view or a cutaway in perspective, as a PPM file
   | section(SectionOptions)    // draw a cutaway to scale and chart the landings, as an SVG file
+  | day(DayOptions)            // print each landing's brightness at each hour of the scene's day
 
 pub Command is cli.Cli
 
@@ -23,6 +24,7 @@ pub spec fn Command.scene(self) -> cli.File {
     :landings(options) => options.scene
     :view(options) => options.scene
     :section(options) => options.scene
+    :day(options) => options.scene
   }
 }
 
@@ -32,6 +34,7 @@ pub spec fn Command.light(self) -> cli.File {
     :landings(options) => options.light
     :view(options) => options.light
     :section(options) => options.light
+    :day(options) => options.light
   }
 }
 
@@ -97,6 +100,10 @@ pub SectionOptions is cli.Cli {
   exposure as "--exposure LUX"
   hour as "--hour H"
 }
+
+pub data DayOptions { scene: cli.File, light: cli.File }
+
+pub DayOptions is cli.Cli { scene as "SCENE", light as "LIGHT" }
 
 pub type Angle = Int where 1 <= it <= 179
 pub type Exposure = F64 where 0.001 <= it <= 1e9, "has to be from 0.001 to 1000000000"

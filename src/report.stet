@@ -8,6 +8,7 @@ import ./light { Flux, brightness }
 import ./patch { face_area }
 import ./scene { Landing }
 import ./solve { Solution }
+import ./timetable { Row, Timetable }
 
 // The sun and the sky are written as a scene would have them.
 pub fn daylight(hour: Hour, design: Design) -> Text {
@@ -57,11 +58,45 @@ pub fn landings_table(solution: Solution, landings: [Landing]) -> Text {
   unicode.format_table(rows, [:left, :right, :right, :right, :right, :right, :right])
 }
 
+pub fn day_table(timetable: Timetable) -> Text {
+  var headings: List<Text> = ["landing"]
+  for hour in timetable.hours { headings.push("{hour}") }
+  headings.append(["lux-hours", "sunlit"])
+
+  var lines: List<List<Text>> = [headings]
+  for row in timetable.rows { lines.push(day_row(row, timetable.hours)) }
+  alignments =
+    List.filled_by(headings.size, at => if at == 0 { unicode.Align.left } else { :right })
+  unicode.format_table(lines, alignments)
+}
+
+fn day_row(row: Row, hours: [Hour]) -> List<Text> {
+  var cells: List<Text> = [row.landing.name]
+  var lux_hours = 0.0, sunlit = List<Hour>()
+  for at, measurement in row.measurements {
+    :dry(reading) = measurement else {
+      cells.grow_by(hours.size + 1, "-")
+      cells.push(describe(measurement))
+      return cells
+    }
+
+    cells.push(figure(reading.lux()))
+    lux_hours += reading.lux()
+    if reading.is_sunlit() { sunlit.push(hours[at]) }
+  }
+
+  cells.append([figure(lux_hours), runs_of(sunlit)])
+  cells
+}
+
 // Only a landing with no light at all is said to have 0 lux.
+pub fn figure(lux: F64) -> Text {
+  if 0.0 < lux < 1.0 { "<1" } else { lux.to_fixed(0).with_commas() }
+}
+
 pub fn describe(measurement: Measurement) -> Text {
   match measurement {
-    :dry(reading) if 0.0 < reading.lux() < 1.0 => "<1 lux"
-    :dry(reading) => "{reading.lux().to_fixed(0).with_commas()} lux"
+    :dry(reading) => "{figure(reading.lux())} lux"
     :under_water => "under water"
     :no_floor => "no open floor"
   }

@@ -44,3 +44,21 @@ test runs_of {
   [11, 12]                   => "11-12"
   [8, 9, 10, 12, 14, 15, 16] => "8-10,12,14-16"
 }
+
+test "lux-hours are added before rounding, and the faintest sun counts" {
+  landing = scene.parse("landing dim 0..1 0..1 0").landings[0]
+  rows = [(0.0, 1.4), (0.0, 0.4), (1e-9, 0.0)].map(((sun, sky)) => {
+    Row {
+      landing,
+      measurements: List.filled(3, Measurement.dry(Reading { sun, sky, bounced: 0.0 })),
+    }
+  })
+
+  expect day_table(Timetable { hours: [11, 12, 13], rows }) == """
+    landing  11  12  13  lux-hours  sunlit
+    dim       1   1   1          4   never
+    dim      <1  <1  <1          1   never
+    dim      <1  <1  <1         <1   11-13
+
+    """
+}
