@@ -37,6 +37,8 @@ pub fn to_color(developed: Rgb) -> Color {
   Color { red: to_byte(encoded.r), green: to_byte(encoded.g), blue: to_byte(encoded.b) }
 }
 
+pub fn hex(color: Color) -> Text { "#{color.red.hex(2)}{color.green.hex(2)}{color.blue.hex(2)}" }
+
 fn to_byte(level: F32) -> u8 { u8((level * 255.0).round().to_int_clamped(0, 255)) }
 
 fn luminance(glow: Rgb) -> F64 {

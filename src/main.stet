@@ -4,6 +4,7 @@ import io
 import system
 import ./camera { Camera, center_of, cut_away, overlook }
 import ./day { Day, Hour, noon }
+import ./day_chart
 import ./day_file
 import ./design { Design }
 import ./glow { Glow }
@@ -175,6 +176,10 @@ fn run_day(options: DayOptions) {
     timetable.add(hour, light_file.decode(file, lit))
   }) catch Unusable(reason) {
     fail unusable(options.light, reason)
+  }
+
+  if options.out is some(out) {
+    save_drawing(out, options.scene, options.light, day_chart.draw(day, timetable))
   }
 
   io.write_stdout(report.day_table(timetable))

@@ -679,6 +679,10 @@ test "day prints each landing's hours, and leaves the light as it was" with scen
       air          -      -       -      -      -          -  no open floor
 
       """
+    expect run_command("day well light -o ./light")
+      == refusal("saving ./light would overwrite light")
+    expect run_command("day well light -o well") == refusal("saving well would overwrite well")
+    expect read_file("well") == midwinter
     write_file("later", midwinter.replace("12-21", "12-22"))
     expect run_command("day later light")
       == refusal("light is out of date, because the day has changed: solve the scene again")
@@ -690,7 +694,7 @@ test "the sun crosses a pool and its step, and reaches under a bridge twice" wit
   with_tool(() => {
     write_file("well", bridged_tank)
     expect run_command("solve well light").exit_code == 0
-    expect run_command("day well light").stdout == """
+    expect run_command("day well light -o out").stdout == """
       landing      8       9      10      11      12      13      14      15     16  lux-hours  sunlit
       rim      5,569  15,460  26,122  33,266  34,718  33,266  26,122  15,460  5,569    195,552    8-16
       step         0       0       0   7,210  13,873  13,316   5,973       0      0     40,372   11-14
@@ -699,6 +703,11 @@ test "the sun crosses a pool and its step, and reaches under a bridge twice" wit
       arch         0       0     177       0       0       0     179       0      0        355   10,14
 
       """
+
+    // The key has one black box and one frame of its own.
+    svg = read_file("out") else panic("no chart was saved")
+    expect svg.contains("35° S on June 5") and svg.count(">13,873<") == 3
+    expect svg.count(`fill="#000000"`) == 21 + 1 and svg.count(`stroke="#f07c00"`) == 24 + 1
   })
 }
 

@@ -101,9 +101,13 @@ pub SectionOptions is cli.Cli {
   hour as "--hour H"
 }
 
-pub data DayOptions { scene: cli.File, light: cli.File }
+pub data DayOptions {
+  scene: cli.File,
+  light: cli.File,
+  out: cli.File?,  // also save a chart here, as an SVG file
+}
 
-pub DayOptions is cli.Cli { scene as "SCENE", light as "LIGHT" }
+pub DayOptions is cli.Cli { scene as "SCENE", light as "LIGHT", out as "-o --out FILE" }
 
 pub type Angle = Int where 1 <= it <= 179
 pub type Exposure = F64 where 0.001 <= it <= 1e9, "has to be from 0.001 to 1000000000"

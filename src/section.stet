@@ -2,7 +2,7 @@
 import markup
 import ./camera { Seen, center_of, look }
 import ./design { Color }
-import ./film { cut_color, develop, meter, paper, to_color }
+import ./film { cut_color, develop, hex, meter, paper, to_color }
 import ./glow { Glow }
 import ./grid { Grid }
 import ./landings { Measurement, floor_cells, is_under_water, measure }
@@ -207,8 +207,6 @@ fn marker(position: Size, x: F64, y: F64) -> Html {
     <text y="4" font-size="11" text-anchor="middle">{letters(position)}</text></g>
     """
 }
-
-fn hex(color: Color) -> Text { "#{color.red.hex(2)}{color.green.hex(2)}{color.blue.hex(2)}" }
 
 // Counts as a spreadsheet's columns do. Numbers would clash with those in the landings' names.
 fn letters(position: Size) -> Text {
