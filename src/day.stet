@@ -43,6 +43,8 @@ pub fn Day.hours(self) -> List<Hour> {
 
 // The design under one hour's sun and sky, or none if that isn't one of the day's hours.
 pub fn Day.design_at(self, design: Design, hour: Hour) -> Design? {
+  claim if result is some(lit) { lit.blocks == design.blocks and lit.water == design.water }
+
   sun = try @sun_at(hour)
   Design { ..design, sun, sky: dimmed(design.sky, sun.elevation) }
 }

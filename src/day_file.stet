@@ -22,14 +22,23 @@ pub fn save<E>(
   day: Day,
   solve_hour: fn(Hour, Design) -> Solution fails E,
 ) {
+  claim never uses files except [io.save_with, solve_hour]
+  claim before io.save_with(target, _, _) { identical(target, path) }
+  claim if succeeds { io.save_with returned _ }
+  claim before add_piece(piece, _) { add_piece called or piece == heading(design, day) }
+
   io.save_with(path, add => {
     add(day_signature)
-    add_piece(with_checksum(bytes.encode(Heading { design, day })), add)
+    add_piece(heading(design, day), add)
     for hour in 0..24 {
       lit = day.design_at(design, hour) else continue
       add_piece(light_file.encode(solve_hour(hour, lit)), add)
     }
   })
+}
+
+fn heading(design: Design, day: Day) -> List<u8> {
+  with_checksum(bytes.encode(Heading { design, day }))
 }
 
 fn add_piece(piece: [u8], add: fn([u8]) fails io.Error) {
@@ -54,6 +63,11 @@ pub fn each_hour<E>(
   day: Day,
   visit: fn(Hour, Design, [u8]) fails E | Unusable,
 ) {
+  claim before io.open(opened) { identical(opened, path) }
+  claim before check_heading(piece, _, _) {
+    last Reader.read_piece returned first and piece == first
+  }
+
   var reader = Reader { file: io.open(path) }
   start = reader.read(day_signature.size) else fail Unusable.not_light
   if start != day_signature.bytes { fail wrong_signature(start) }
@@ -75,9 +89,18 @@ fn check_heading(piece: [u8], design: Design, day: Day) {
   if saved.day != day { fail Unusable.day_changed }
 }
 
+// Changing the day, or anything else that the light depends on, makes every hour out of date.
+pub proof fn a_change_invalidates(design: Design, day: Day, new_design: Design, new_day: Day) {
+  claim if check_heading(heading(design, day), new_design, new_day) returns _ {
+    new_design == design and new_day == day
+  }
+}
+
 type Reader { file: io.File, at: Size = 0 }
 
 fn Reader.read_piece(edit self) -> List<u8> {
+  claim if succeeds { last Reader.read returned some(piece) and result == piece }
+
   prefix = @read(8) else fail Unusable.damaged
   size = Size.of(prefix.be64(0) else panic("eight bytes were read")) else fail Unusable.damaged
   @read(size) else fail Unusable.damaged
@@ -88,8 +111,21 @@ const max_chunk = 1 << 20
 
 // Returns the next bytes, or none if the file ends first.
 fn Reader.read(edit self, size: Size) -> List<u8>? {
+  claim every whole: List<u8> {
+    if succeeds and size > 0 and result is some(next) and io.holds(@file.name, whole) {
+      @at == old @at + size and @at <= whole.size and next == whole[old @at..@at]
+    }
+  }
+
   var contents = List<u8>()
   while contents.size < size {
+    invariant contents.size <= size
+    invariant every whole: List<u8> {
+      if contents.size > 0 and io.holds(@file.name, whole) {
+        @at + contents.size <= whole.size and contents == whole[@at..@at + contents.size]
+      }
+    }
+
     contents.append(try @file.read_exact(@at + contents.size, min(size - contents.size, max_chunk)))
   }
 

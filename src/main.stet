@@ -43,8 +43,9 @@ fn main() -> u8 {
 fn refuse(message: Str) -> u8 { io.report(1, "stepwell: {system.unquoted_line(message)}") }
 
 fn run(command: Command) {
-  // Moving the camera never changes the saved lighting: only the solve command solves or saves it,
-  // and the others write nothing but a drawing.
+  // Moving the camera, choosing an hour or asking for the day's table never changes the saved
+  // lighting: only the solve command solves or saves it, and the others write nothing but a
+  // drawing.
   claim if command is not :solve(_) { run_solve never called }
   claim never uses solve except [run_solve]
   claim never uses files except [files.read, run_solve, save_drawing]
@@ -59,9 +60,13 @@ fn run(command: Command) {
     }
   }
 
-  // What is saved as lighting is the solution of that scene, just as it was solved.
-  claim before solve(design, _) {
-    last scene.parse returned described and design == described.design
+  // What is saved as lighting is the solution of that scene, or of each hour of its day, just as it
+  // was solved with the command's options.
+  claim before solve(design, quality) {
+    command is :solve(options)
+      and quality == Quality { rays: options.rays, splits: options.splits }
+      and last scene.parse returned described
+      and is_current(design, described)
   }
 
   claim before io.save(path, contents, _) {
@@ -70,15 +75,43 @@ fn run(command: Command) {
       and contents == light_file.encode(solved.0)
   }
 
+  claim before day_file.save(path, design, day, _) {
+    identical(path, command.light().path())
+      and last scene.parse returned described
+      and design == described.design
+      and day == described.day
+  }
+
+  claim before day_file.add_piece(piece, _) {
+    // The first piece is the day's heading.
+    if day_file.add_piece called {
+      last solve returned solved and piece == light_file.encode(solved.0)
+    }
+  }
+
+  // The sun and the sky that are reported for an hour are those that it was solved with.
+  claim before report.daylight(hour, design) {
+    last solve returned solved
+      and design == solved.0.design
+      and last Day.design_at(_, _, at) returned some(lit)
+      and (at, lit) == (hour, design)
+  }
+
   // Any light that is drawn or measured has come from the command's light file, and has been
   // checked against that scene.
   claim before light_file.decode(file, design) {
     last scene.parse returned described
-      and design == described.design
-      and any io.read(path, _) returned contents {
-        identical(path, command.light().path()) and file == contents
+      and is_current(design, described)
+      and if described.day is some(day) {
+        is_from_day_file(file, described.design, day)
+      } else {
+        any io.read(path, _) returned contents {
+          identical(path, command.light().path()) and file == contents
+        }
       }
   }
+
+  claim before day_file.each_hour(path, _, _, _) { identical(path, command.light().path()) }
 
   claim before Glow.new(shown) {
     last light_file.decode returned loaded and identical(shown, loaded)
@@ -97,9 +130,26 @@ fn run(command: Command) {
   }
 }
 
+// The design is the scene's own, or if the scene has a day, that of one of its hours.
+spec fn is_current(design: Design, described: Scene) -> Bool {
+  if described.day is none {
+    design == described.design
+  } else {
+    any Day.design_at(day, overhead, _) returned some(lit) {
+      day == described.day and overhead == described.design and design == lit
+    }
+  }
+}
+
+// The bytes are a piece of a day's file, whose heading has this design and this day.
+spec fn is_from_day_file(file: [u8], design: Design, day: Day) -> Bool {
+  day_file.check_heading(_, design, day) returned _
+    and any day_file.Reader.read_piece(_) returned piece { piece == file }
+}
+
 fn run_solve(options: SolveOptions) {
-  claim never uses files except [files.read, io.save, io.save_with]
-  claim if succeeds { io.save returned _ or io.save_with returned _ }
+  claim never uses files except [files.read, io.save, day_file.save]
+  claim if succeeds { io.save returned _ or day_file.save returned _ }
 
   described = read_scene(options.scene)
   protect(options.scene, options.light)
@@ -224,6 +274,11 @@ fn unusable(file: cli.File, reason: Unusable) -> Refusal {
 }
 
 fn read_light(path: Path, described: Scene, chosen: Hour?) -> Solution {
+  // Of a day, it's the chosen hour's light, or else noon's.
+  claim if succeeds and described.day is some(day) {
+    result.design == day.design_at(described.design, chosen else 12)
+  }
+
   day = described.day else {
     if chosen is not none { fail Refusal("--hour needs a scene with a day line") }
     return light_file.decode(io.read(path), described.design)
