@@ -25,3 +25,9 @@ echo 'landing all -1000000..1000000 -1000000..1000000 0' >> wide.well
 timeout 60 "$PROGRAM" landings wide.well yard.light > out
 grep -q ' 10,000 lux' out
 timeout 60 "$PROGRAM" section wide.well yard.light -o wide.svg --cut up --at 1
+
+# The same meters through a day of three hours.
+echo 'day 65 12-21 80000' >> yard.well
+"$PROGRAM" solve yard.well yard.light --rays 64 --splits 0 > out
+timeout 60 "$PROGRAM" day yard.well yard.light -o yard.svg > out
+test "$(grep -c ' 11-13$' out)" -eq 250000
