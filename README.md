@@ -25,6 +25,7 @@ to scale, with a chart of the landings, and `--cut up` makes it a plan. Each com
     ...
     terrace 6     -42  10,617 lux           14.1%   0.0%  44.8%    55.2%
     ...
+    pool          -43  42,192 lux           56.1%  70.5%  13.2%    16.3%
     vault         -28       0 lux
 
 ## Describing a well
@@ -49,10 +50,56 @@ Space is made of cubic cells, so let one cell be one step. x runs east, y north 
       block sand 7..8 7..8 0..5
     end
 
-Water fills the open cells below its level, except in a chamber that stone alone seals.
+Water fills the open cells below its level, except in a chamber that stone alone seals. A landing
+exactly at that level counts the water's open surface as floor, along with its bare stone.
 
-Changing the blocks, their colors, the water, the sun or the sky makes a saved solution invalid.
-Landings and comments can change freely.
+Changing the blocks, their colors, the water, the sun, the day or the sky makes a saved solution
+invalid. Landings and comments can change freely.
+
+## Following the sun through a day
+
+When does the sun reach the water? Put a `day` line in place of `sun`:
+
+    day 27 06-21 80000                 // degrees north (-66 to 66), MM-DD, and the overhead sun's lux
+
+`solve` then saves each whole hour of solar time when the sun's elevation rounds to 1° or more. It
+dims the sun and the sky by √sin(elevation), and prints them as a scene would have them, as in
+`Hour 9: sun 85 49 69499, sky 17375`. Each hour takes as much time and disk as a scene with one sun.
+
+The example has a landing on its pool, `landing pool -10..10 -10..10 -43`. Here it is at latitude 27:
+
+    sed 's/^sun .*/day 27 06-21 80000/' $well > june.well
+    ./stepwell solve june.well june.light    # about two minutes
+    ./stepwell day june.well june.light -o june.svg
+
+    landing         6       7       8       9      10      11      12  ...      18  lux-hours  sunlit
+    ground     14,112  32,025  51,365  69,807  86,143  96,143  99,665  ...  14,111    798,854    6-18
+    ...
+    gallery 1     682   1,129   1,490   1,715   1,821   1,942   1,985  ...     677     19,541   never
+    ...
+    pool        3,016   5,099   7,621  26,356  74,981  86,862  89,840  ...   3,017    497,698    9-15
+    vault           0       0       0       0       0       0       0  ...       0          0   never
+
+The figures are in lux, and `sunlit` has the hours when any direct sun falls on the landing. `-o`
+also saves them as a chart for a slide. The sun reaches the pool from 9 to 15 on 06-21. On 12-21 it
+never does, but it's low enough to shine into five of the galleries:
+
+    sed 's/^sun .*/day 27 12-21 80000/' $well > december.well
+    ./stepwell solve december.well december.light
+    ./stepwell day december.well december.light
+
+    landing        7       8       9      10      11      12  ...     17  lux-hours  sunlit
+    ...
+    gallery 1    282   3,997   7,529  10,490  12,501  13,611  ...    282     83,214    8-16
+    ...
+    pool       1,302   3,607   5,284   6,943   7,840   7,954  ...  1,303     57,896   never
+    vault          0       0       0       0       0       0  ...      0          0   never
+
+`landings`, `view` and `section` show noon, or the hour that you choose. To compare two hours, give
+both the same exposure:
+
+    ./stepwell section june.well june.light -o 8.svg --cut south --hour 8 --exposure 30000
+    ./stepwell section june.well june.light -o 10.svg --cut south --hour 10 --exposure 30000
 
 ## How it works
 
@@ -71,7 +118,7 @@ laying its blocks in that grid, with air around them, are only tested.
 - Below the level, water fills each cell of the structure's box that can be reached from the air
   around it without passing through stone.
 
-**Solving.** These are proved of the solution that `solve` saves:
+**Solving.** These are proved of the solution that `solve` saves, and of each hour's in a day:
 - Every patch in a sealed chamber has exactly no light.
 - The patches cover each exposed face once, with no gap or overlap, and add up to exactly its area.
   The same is true of a patch and its quarters.
@@ -89,22 +136,30 @@ in floats.
 
 **Saving and loading.** These are proved:
 - Only `solve` solves or saves lighting. What it saves as LIGHT is the solution of the scene that it
-  read from SCENE.
-- A drawing is saved only after a check that its file isn't the command's LIGHT.
+  read from SCENE, with the options that it was given.
+- Each hour of a day is solved as any scene is, with the same blocks, water and options.
+- A drawing or a chart is saved only after a check that its file isn't the command's LIGHT.
 - The other commands draw and measure only light that they've read from LIGHT, and that was saved
   with the same blocks, colors, water, sun and sky as they've just read from SCENE.
-- If a file that `solve` saved is accepted, it gives the very patches and light that were solved.
+- They use an hour only if the day was saved with the same latitude, date and lux too. The light that
+  they load for an hour was saved with that hour's sun and sky.
+- If a file or an hour that `solve` saved is accepted, it gives the very patches and light that were
+  solved.
+
+Where the sun stands at each hour is only tested, against the textbook's formulas at every latitude
+and date. So are dimming it, printing it, joining the hours in one file and finding them there again.
 
 That a solution which is up to date is accepted, that one from another version is refused, and that
-nothing is saved over SCENE are only tested. Damage to the file is checked for each time it's read,
-by a checksum. Light that was altered and given a new checksum would be believed.
+nothing is saved over SCENE are only tested. Damage to the file, in any of its hours, is checked for
+each time it's read, by a checksum. Light that was altered and given a new checksum would be believed.
 
 **What you see of a sealed chamber.** These are proved, for a file that `solve` saved:
 - If all the air on a landing is sealed, any brightness that's measured for it is exactly 0.
 - In a view or a cutaway, a pixel whose rays all end on a sealed chamber's surfaces is pure black, at
   any exposure. Neither blending nor a reflection in the water brings light in.
 - In a section, a dot that shows such a surface is given the color black.
+- In a day's chart, the shade for a brightness is black just if that's exactly 0.
 
 Where a camera may stand, which surface its ray meets, whether a landing counts as under water,
-writing the dots as SVG, wording a figure as "0 lux" and writing the output are only tested. So are
-the figures and the drawings of all that isn't sealed.
+writing the dots and boxes as SVG, wording a figure as "0 lux" and writing the output are only tested.
+So are the day's table, and the figures and the drawings of all that isn't sealed.

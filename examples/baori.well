@@ -78,4 +78,5 @@ end
 repeat 6 0 0 -7
   landing gallery -13..13 11..21 -7
 end
+landing pool -10..10 -10..10 -43
 landing vault -6..6 24..34 -28
