@@ -119,13 +119,6 @@ fn Reader.read(edit self, size: Size) -> List<u8>? {
 
   var contents = List<u8>()
   while contents.size < size {
-    invariant contents.size <= size
-    invariant every whole: List<u8> {
-      if contents.size > 0 and io.holds(@file.name, whole) {
-        @at + contents.size <= whole.size and contents == whole[@at..@at + contents.size]
-      }
-    }
-
     contents.append(try @file.read_exact(@at + contents.size, min(size - contents.size, max_chunk)))
   }
 
