@@ -1,11 +1,15 @@
 # Notes
 
 ## Open questions
-None.
+- Should the fill light reach into a sealed chamber? It was asked for on each surface, but SPEC.md
+  says that a sealed chamber stays exactly black. Rule 1 is kept, so such a chamber gets no fill.
+- A picture that finds no daylight was to be exposed as by `--exposure LUX`, but that would darken
+  any sky in it, against rule 11. So only the fill is exposed that way. The sky, its reflection and
+  any speck of daylight that the meter missed are exposed as they are without the fill.
 
 ## Rules that must always hold
 1. A fully sealed chamber stays exactly black. One that stone alone seals is also dry, wherever the
-   water level is. It's black at every hour of a day.
+   water level is. It's black at every hour of a day, and under any fill light.
 2. No patch gives out more light than it receives.
 3. Splitting a patch preserves its area exactly.
 4. Moving the camera never changes the saved lighting. Choosing an hour, or asking for the day's
@@ -19,6 +23,11 @@ None.
 8. Whether a camera may stand on a surface doesn't depend on which way that surface faces.
 9. Each hour's light is exactly what solving the scene with that hour's printed `sun` and `sky`
    gives, with the same options.
+10. The fill light changes only the picture. The saved light, and each figure and bar for a landing,
+    stay the same.
+11. Adding fill makes no part of a picture darker.
+12. A picture with `--fill 0` is byte for byte the one without `--fill`, and neither is any slower
+    for the fill's sake.
 
 ## Other rules
 - The structure stands alone, like a model, under a sky that is equally bright all over. No light
@@ -38,6 +47,10 @@ None.
 - A cutaway shows the light of the whole structure: cutting lets none in. Cut stone is slate gray.
 - Each picture chooses its own exposure. To compare two views or sections, give both the same
   `--exposure`. A section's bars are always scaled to its own brightest landing.
+- The fill lights all that isn't sealed, even where no daylight comes. Air that water traps is sealed
+  too, and cutting a chamber open doesn't unseal it.
+- A section names its fill on a line that is added at the foot of the page. A page that is too
+  narrow for that line is widened.
 - The same scene and options always give the same solution. One that was saved by a version with a
   different solver is refused.
 - A light file that was altered on purpose and given a new checksum needn't be detected.
