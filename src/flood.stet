@@ -17,8 +17,7 @@ fn Grid.flood(edit self, pool: Region, color: Color) {
   if pool.is_empty() { return }
 
   spec before = self
-  extent = @bounds.extent()
-  strides = Strides { row: extent.x, layer: extent.x * extent.y }
+  strides = strides_of(@bounds)
   is_sealed = find_sealed(@fills.map(fill => fill is :air), strides)
   @pour(pool, color, is_sealed)
 

@@ -1,5 +1,5 @@
 // The built structure: what fills each cell once all the blocks have been laid and carved.
-part flood, proofs/indexes
+part flood, sealed_air, proofs/indexes
 
 import ./design { Color, Design }
 import ./maze { Strides, find_sealed, is_pocket }
@@ -183,4 +183,9 @@ fn index_in(bounds: Region, cell: Cell) -> Int {
 
   extent = bounds.extent()
   ((cell.z - bounds.low.z) * extent.y + cell.y - bounds.low.y) * extent.x + cell.x - bounds.low.x
+}
+
+fn strides_of(bounds: Region) -> Strides {
+  extent = bounds.extent()
+  Strides { row: extent.x, layer: extent.x * extent.y }
 }

@@ -1,6 +1,6 @@
 import random
 import ./design { Block, Water }
-import ./samples { Hole, cube_with, design_of, is_walled_in, pit }
+import ./samples { Cave, Hole, cube_with, design_of, is_walled_in, pit }
 
 const white = Color { red: 255, green: 255, blue: 255 }
 const blue = Color { red: 0, green: 0, blue: 255 }
@@ -138,6 +138,26 @@ test "one opening lets the water in, whichever side it's in" {
     water 2 #0000ff
     """))
   expect grid.fill_at(Cell(1, 1, 1)) == :water(blue)
+}
+
+test "the sealed air is just what stone and water wall in" (cave: Cave, level: Level) {
+  grid = Grid(design_of("{cube_with(cave.holes())}water {level}"))
+  sealed_air = grid.sealed_air()
+  grid.bounds.grown(1).each_cell(cell => {
+    expect sealed_air.has(cell)
+      == (grid.is_open(cell) and is_walled_in(cell, at => not grid.is_open(at)))
+  })
+}
+
+test "a room's air is sealed once its only door is under water" {
+  (level, is_trapped) = each((1, false), (2, true))
+  grid = Grid(design_of("""
+    block white 0..3 0..3 0..4
+    carve 1..2 1..2 1..3
+    carve 0..1 1..2 1..2
+    water {level}
+    """))
+  expect grid.sealed_air().has(Cell(1, 1, 2)) == is_trapped
 }
 
 test "refuses a structure that is empty or vast" {
