@@ -1,6 +1,6 @@
 // Turns the lux that leaves a surface into a color on the screen.
 import shading { Rgb, black }
-import ./design { Color }
+import ./design { Color, Lux }
 import ./grid { Fill }
 import ./light { Channel, to_linear }
 
@@ -13,21 +13,45 @@ pub fn cut_color(fill: Fill) -> Rgb {
   if fill is :water(color) { to_linear(color) } else { cut_stone }
 }
 
+// What comes to the eye along one ray.
+pub data Shine {
+  daylight: Rgb = black,  // in lux
+  fill: Rgb = black,      // as a share of the fill light
+}
+
+pub fn Shine.mix(self, other: Shine, amount: F32) -> Shine {
+  Shine { daylight: @daylight.mix(other.daylight, amount), fill: @fill.mix(other.fill, amount) }
+}
+
+pub type Exposure {
+  well_lit: F32,  // in lux
+  fill: F32,      // as a multiple of `well_lit`
+}
+
+// `well_lit` is none if the meter found no daylight. The fill is then what looks well lit. Daylight
+// keeps the exposure that it has with no fill, or adding fill would darken the sky.
+pub fn Exposure.new(well_lit: F32?, fill: Lux) -> Exposure {
+  lux = well_lit else return Exposure { well_lit: 1.0, fill: 1.0 }
+  Exposure { well_lit: lux, fill: F32(fill) / lux }
+}
+
 // Chooses an exposure as an eye would, so that the typical lit surface comes out as a middle tone.
-pub fn meter(glows: [Rgb]) -> F32 {
+pub fn meter(glows: [Rgb]) -> F32? {
   levels = glows.map(luminance).filter(level => level > 0.0)
-  if levels.is_empty() { return 1.0 }  // Black is black at any exposure.
+  if levels.is_empty() { return none }
 
   var total = 0.0
   for level in levels { total += level.ln() }
   F32((total / F64(levels.size)).exp() / 0.3)
 }
 
-// Stone under `exposure` lux looks about its own color. Brighter light fades smoothly toward white.
-pub fn develop(glow: Rgb, exposure: F32) -> Rgb {
-  claim if glow == black { result == black }
+// Stone that is well lit looks about its own color. Brighter light fades smoothly toward white.
+pub fn develop(shine: Shine, exposure: Exposure) -> Rgb {
+  claim if shine == Shine {} { result == black }
 
-  glow.map(lux => if lux == 0.0 { 0.0 } else { 1.0 - shading.exp(-lux / exposure) })
+  daylight = shine.daylight.map(lux => if lux == 0.0 { 0.0 } else { lux / exposure.well_lit })
+  fill = shine.fill.map(share => if share == 0.0 { 0.0 } else { share * exposure.fill })
+  (daylight + fill).map(level => if level == 0.0 { 0.0 } else { 1.0 - shading.exp(-level) })
 }
 
 pub fn to_color(developed: Rgb) -> Color {

@@ -1,6 +1,10 @@
-// How each surface looks: the saved light, blended between patches, in the color of its stone.
+// How each surface looks: the saved light, blended between patches, in the color of its stone,
+// and any fill light.
 import parallel
 import shading { Rgb, black, rgb }
+import ./design { Lux }
+import ./film { Shine }
+import ./grid { SealedAir }
 import ./light { Channel, Flux, Received, Reflectance, reflectance, to_lux }
 import ./patch { face_width, position_on }
 import ./ray { Hit }
@@ -9,8 +13,11 @@ import ./sight { is_shut_in }
 import ./solve { Solution }
 import ./space { Face }
 
-// `corners` has the lux that leaves each patch at its four corners, with u changing fastest.
-pub type Glow { pub readonly solution: read Solution, corners: List<[Rgb; 4]> }
+pub type Glow {
+  pub readonly solution: read Solution,
+  corners: List<[Rgb; 4]>,  // the lux that leaves each patch's corners, with u changing fastest
+  unfilled: SealedAir?,     // where the fill light doesn't reach, if there is one
+}
   claim every position in 0..@corners.size {
     if is_dark(@solution, position) {
       every corner in @corners[position] { corner == black }
@@ -24,7 +31,7 @@ spec fn is_dark(solution: Solution, position: Int) -> Bool {
 // Sunlight is blended only on patches this narrow, or a shadow's edge would smear over whole faces.
 const sun_blend_width = 2
 
-pub fn Glow.new(solution: Solution) -> Glow {
+pub fn Glow.new(solution: Solution, fill: Lux = 0) -> Glow {
   claim identical(result.solution, solution)
 
   corners = parallel.filled_by(solution.light.size, position => {
@@ -33,9 +40,27 @@ pub fn Glow.new(solution: Solution) -> Glow {
     glows
   })
 
-  Glow { solution, corners }
+  Glow { solution, corners, unfilled: if fill > 0 { solution.grid.sealed_air() } else { none } }
 }
 
+pub fn Glow.shine_at(self, hit: Hit) -> Shine {
+  // Neither daylight nor the fill gets into a sealed chamber.
+  claim if @solution.is_black_where_sealed() and is_sealed(@solution.grid, hit.face.cell) {
+    result == Shine {}
+  }
+
+  Shine { daylight: @at(hit), fill: @fill_reflected_by(hit.face) }
+}
+
+fn Glow.fill_reflected_by(self, face: Face) -> Rgb {
+  unfilled = @unfilled else return black
+  if unfilled.has(face.cell) { return black }
+
+  color = @solution.grid.color_of(face)
+  by_channel(channel => F64(reflectance(color, channel)) / 1000.0)
+}
+
+// The daylight alone, in lux.
 pub fn Glow.at(self, hit: Hit) -> Rgb {
   // Blending brings no light into a sealed chamber.
   claim if @solution.is_black_where_sealed() and is_sealed(@solution.grid, hit.face.cell) {

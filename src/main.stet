@@ -113,7 +113,7 @@ fn run(command: Command) {
 
   claim before day_file.each_hour(path, _, _, _) { identical(path, command.light().path()) }
 
-  claim before Glow.new(shown) {
+  claim before Glow.new(shown, _) {
     last light_file.decode returned loaded and identical(shown, loaded)
   }
 
@@ -201,6 +201,7 @@ fn run_view(options: ViewOptions) {
     width: options.width,
     height: options.height,
     exposure: options.exposure.map(lux => F32(lux)),
+    fill: options.fill,
     outlines_patches: options.patches,
   }
 

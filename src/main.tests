@@ -719,3 +719,32 @@ test "day needs a scene with a day and some landings" with scenarios {
     expect run_command("day well light") == refusal("well {problem}")
   })
 }
+
+// The sun never reaches its north wall.
+const winter_slab = """
+  stone white #ffffff
+  day 60 12-21 80000
+  sky 0
+  block white 0..9 0..4 -4..0
+  landing top 0..9 0..4 0
+
+  """
+
+const facing_north_wall = "--from 4.5,5,-2 --to 4.5,4,-2"
+
+test "a view's fill adds white light to a wall and a floor, and leaves the saved light"
+    with scenarios {
+  (options, color) = each(
+    ("{facing_north_wall} --hour 10 --exposure 10000 --fill 2000", [u8(113), 113, 113]),
+    ("--from 4.5,2,1 --to 4.5,2,0 --exposure 10000 --fill 2000", [u8(170), 166, 161]),
+    ("{facing_north_wall} --fill 500", [u8(202), 202, 202]),
+    ("{facing_north_wall} --fill 0", [u8(0), 0, 0]),
+  )
+  with_tool(() => {
+    write_file("well", winter_slab)
+    expect run_command("solve well light").exit_code == 0
+    light = read_file_bytes("light")
+    expect pixels(options).chunks(3).all(pixel => pixel == color)
+    expect read_file_bytes("light") == light
+  })
+}

@@ -3,6 +3,7 @@ import cli
 import vectors { vec3 }
 import ./day { Hour }
 import ./daylight { Splits }
+import ./design { Lux }
 import ./picture { Pixels }
 import ./ray { Vector }
 import ./sight { Rays }
@@ -67,6 +68,7 @@ pub data ViewOptions {
   width: Pixels = 1200,  // in pixels
   height: Pixels = 900,  // in pixels
   exposure: Exposure?,   // the lux that should look well lit (default: measured from the view)
+  fill: Lux = 0,         // draw all that isn't sealed as if this much more white light fell on it
   patches: Bool,         // outline the patches
   hour: Hour?,           // which hour of the scene's day (default: 12)
 } where at is none or cut is not none, "--at needs --cut"
@@ -79,6 +81,7 @@ pub ViewOptions is cli.Cli {
   target as "--to X,Y,Z"
   cut as "--cut"
   exposure as "--exposure LUX"
+  fill as "--fill LUX"
   hour as "--hour H"
 }
 

@@ -2,9 +2,9 @@
 import parallel
 import shading { Rgb, black }
 import ./camera { Camera, look }
-import ./design { Color }
+import ./design { Color, Lux }
 import ./fan { lattice_point }
-import ./film { cut_color, develop, meter, paper, to_color }
+import ./film { Exposure, Shine, cut_color, develop, meter, paper, to_color }
 import ./glow { Glow, by_channel }
 import ./patch { position_on }
 import ./ray { Hit, Ray, Vector, cast }
@@ -20,6 +20,7 @@ pub data Shot {
   width: Pixels,
   height: Pixels,
   exposure: F32? = none,
+  fill: Lux = 0,
   outlines_patches: Bool = false,
 }
 
@@ -35,8 +36,8 @@ pub fn draw(solution: Solution, shot: Shot) -> List<u8> {
     is_black_where_sealed(result[start..start + 3 * shot.width], solution, shot, y)
   }
 
-  glow = Glow(solution)
-  exposure = shot.exposure else metered_exposure(glow, shot)
+  glow = Glow(solution, shot.fill)
+  exposure = Exposure(shot.exposure else metered_exposure(glow, shot), shot.fill)
   rows = parallel.filled_by(shot.height, y => draw_row(glow, shot, exposure, y))
 
   joined("P6\n{shot.width} {shot.height}\n255\n", rows, 3 * shot.width)
@@ -75,7 +76,7 @@ spec fn shows_only_sealed(solution: Solution, shot: Shot, x: Int, y: Int) -> Boo
     }
 }
 
-fn draw_row(glow: Glow, shot: Shot, exposure: F32, y: Int) -> List<u8> {
+fn draw_row(glow: Glow, shot: Shot, exposure: Exposure, y: Int) -> List<u8> {
   claim result.size == 3 * shot.width and is_black_where_sealed(result, glow.solution, shot, y)
 
   var row = List<u8>()
@@ -89,7 +90,7 @@ fn draw_row(glow: Glow, shot: Shot, exposure: F32, y: Int) -> List<u8> {
   row
 }
 
-fn draw_pixel(glow: Glow, shot: Shot, exposure: F32, x: Int, y: Int) -> Color {
+fn draw_pixel(glow: Glow, shot: Shot, exposure: Exposure, x: Int, y: Int) -> Color {
   claim if shows_only_sealed(glow.solution, shot, x, y) {
     result == Color { red: 0, green: 0, blue: 0 }
   }
@@ -104,7 +105,7 @@ fn draw_pixel(glow: Glow, shot: Shot, exposure: F32, x: Int, y: Int) -> Color {
   to_color(total * (1.0 / F32(samples_per_pixel)))
 }
 
-fn metered_exposure(glow: Glow, shot: Shot) -> F32 {
+fn metered_exposure(glow: Glow, shot: Shot) -> F32? {
   var glows = List<Rgb>()
   for sample in 0..meter_samples_across * meter_samples_across {
     (right, down) = lattice_point(sample, meter_samples_across)
@@ -115,7 +116,7 @@ fn metered_exposure(glow: Glow, shot: Shot) -> F32 {
   meter(glows)
 }
 
-fn shade(glow: Glow, shot: Shot, exposure: F32, ray: Ray) -> Rgb {
+fn shade(glow: Glow, shot: Shot, exposure: Exposure, ray: Ray) -> Rgb {
   claim if glow.solution.is_black_where_sealed()
       and look(glow.solution.grid, shot.shown, ray).is_sealed_in(glow.solution.grid) {
     result == black
@@ -129,35 +130,35 @@ fn shade(glow: Glow, shot: Shot, exposure: F32, ray: Ray) -> Rgb {
     :cut(fill) => cut_color(fill)
     :nothing => {
       above_horizon = shading.smoothstep(0.0, 0.25, F32(ray.direction.z))
-      paper.mix(develop(sky_glow(glow.solution), exposure), above_horizon)
+      paper.mix(develop(sky_shine(glow.solution), exposure), above_horizon)
     }
   }
 }
 
 // Still water mirrors what is above it, the more so at a low angle (Schlick's approximation).
-fn with_reflection(glow: Glow, hit: Hit, direction: Vector) -> Rgb {
+fn with_reflection(glow: Glow, hit: Hit, direction: Vector) -> Shine {
   // Water in a sealed chamber has only the chamber to mirror.
   claim if glow.solution.is_black_where_sealed() and is_sealed(glow.solution.grid, hit.face.cell) {
-    result == black
+    result == Shine {}
   }
 
   grid = glow.solution.grid
   if hit.face.facing is not :up or grid.fill_at(hit.face.cell_behind()) is not :water(_) {
-    return glow.at(hit)
+    return glow.shine_at(hit)
   }
 
   mirrored = Ray { origin: hit.point, direction: Vector { ..direction, z: -direction.z } }
   image = if cast(grid, hit.face.cell, mirrored) is some(above) {
-    glow.at(above)
+    glow.shine_at(above)
   } else {
-    sky_glow(glow.solution)
+    sky_shine(glow.solution)
   }
 
-  glow.at(hit).mix(image, shading.saturate(F32(0.02 + 0.98 * (1.0 + direction.z).powi(5))))
+  glow.shine_at(hit).mix(image, shading.saturate(F32(0.02 + 0.98 * (1.0 + direction.z).powi(5))))
 }
 
-fn sky_glow(solution: Solution) -> Rgb {
-  by_channel(channel => F64(solution.design.sky) * channel.sky_tint)
+fn sky_shine(solution: Solution) -> Shine {
+  Shine { daylight: by_channel(channel => F64(solution.design.sky) * channel.sky_tint) }
 }
 
 fn is_on_outline(solution: Solution, hit: Hit) -> Bool {

@@ -2,7 +2,7 @@
 import markup
 import ./camera { Seen, center_of, look }
 import ./design { Color }
-import ./film { cut_color, develop, hex, meter, paper, to_color }
+import ./film { Exposure, cut_color, develop, hex, meter, paper, to_color }
 import ./glow { Glow }
 import ./grid { Grid }
 import ./landings { Measurement, floor_cells, is_under_water, measure }
@@ -105,7 +105,7 @@ fn paint(solution: Solution, sheet: Sheet, chosen_exposure: F32?) -> List<Html> 
       .map(x => look(solution.grid, sheet.shown, sheet.ray(x, y)))
   })
 
-  exposure = chosen_exposure else metered_exposure(glow, rows)
+  exposure = Exposure(chosen_exposure else metered_exposure(glow, rows), 0)
   var outlines = Map<Color, Text>()
   for y, row in rows {
     var x = 0
@@ -121,7 +121,7 @@ fn paint(solution: Solution, sheet: Sheet, chosen_exposure: F32?) -> List<Html> 
   paths
 }
 
-fn metered_exposure(glow: Glow, rows: [List<Seen>]) -> F32 {
+fn metered_exposure(glow: Glow, rows: [List<Seen>]) -> F32? {
   meter(rows.flat_map(row => row.filter_map(seen => if seen is :surface(hit) {
     some(glow.at(hit))
   } else {
@@ -134,14 +134,14 @@ fn dot_centers(cells: F64, per_cell: F64) -> List<F64> {
   List.filled_by(count, dot => (F64(dot) + 0.5) / per_cell)
 }
 
-fn color_of(seen: Seen, glow: Glow, exposure: F32) -> Color {
+fn color_of(seen: Seen, glow: Glow, exposure: Exposure) -> Color {
   // A dot that shows a sealed chamber is pure black.
   claim if glow.solution.is_black_where_sealed() and seen.is_sealed_in(glow.solution.grid) {
     result == Color { red: 0, green: 0, blue: 0 }
   }
 
   to_color(match seen {
-    :surface(hit) => develop(glow.at(hit), exposure)
+    :surface(hit) => develop(glow.shine_at(hit), exposure)
     :cut(fill) => cut_color(fill)
     :nothing => paper
   })
