@@ -213,7 +213,7 @@ fn run_section(options: SectionOptions) {
   solution = load(options.light, described, options.hour)
   shown = cut(solution.grid.bounds, options.cut, options.at)
   exposure = options.exposure.map(lux => F32(lux))
-  drawing = section.draw(solution, described.landings, shown, options.cut, exposure)
+  drawing = section.draw(solution, described.landings, shown, options.cut, exposure, options.fill)
   save_drawing(options.out, options.scene, options.light, drawing)
 }
 

@@ -748,3 +748,57 @@ test "a view's fill adds white light to a wall and a floor, and leaves the saved
     expect read_file_bytes("light") == light
   })
 }
+
+// All that follows a section's dots and its caption.
+fn chart_of(svg: [u8]) -> List<u8> {
+  (_, some(chart)) = svg.cut_bytes("\n<g transform=\"translate(864 0)\">") else panic("no chart")
+  chart
+}
+
+test "a section names its fill, which changes no figure, no bar and no saved light" with scenarios {
+  with_tool(() => {
+    write_file("well", winter_slab)
+    expect run_command("solve well light").exit_code == 0
+    light = read_file_bytes("light")
+    from_north = "section well light --cut north --at 5 --hour 14"
+    filled = drawn_by("{from_north} --exposure 10000 --fill 2000")
+    expect filled.contains(`<path fill="#717171"`) and filled.contains(">fill light 2,000 lux<")
+    expect chart_of(filled).contains(">958 lux<")
+    expect chart_of(filled) == chart_of(drawn_by(from_north))
+    expect drawn_by("{from_north} --fill 7") == drawn_by("{from_north} --fill 7 --exposure 7")
+    expect read_file_bytes("light") == light
+    expect run_command("day well light").stdout == """
+      landing   10     11     12     13   14  lux-hours  sunlit
+      top      958  2,704  3,404  2,704  958     10,727   10-14
+
+      """
+  })
+}
+
+test "a vault stays black under the fill, even when it's cut open" with scenarios {
+  with_tool(() => {
+    write_file("well", monsoon)
+    expect run_command(solve_well).exit_code == 0
+    expect is_black(pixels("--cut south --from 4,-1,-6.5 --to 4,2,-6.5 --fill 200000"))
+    expect drawn_by("section well light --cut south --fill 200000")
+      .contains(`<path fill="#000000" d="M176 96h64v1H176`)
+  })
+}
+
+test "only a picture takes a fill, from 0 to 200,000, and 0 is the same as none" with scenarios {
+  with_tool(() => {
+    expect run_command(solve_well).exit_code == 0
+    var wrong = ["solve", "landings", "day"].map(command => "{command} well light --fill 2000")
+    for command in [view_well, "section well light"] {
+      expect drawn_by("{command} --fill 0") == drawn_by(command)
+      for lux in ["200001", "-1", "2.5", "1e3", "2,000", "bright", ""] {
+        wrong.push("{command} -o out --fill {lux}")
+      }
+    }
+
+    for command in wrong {
+      outcome = run_command(command)
+      expect outcome.exit_code == 2 and outcome.stdout == "" and outcome.stderr.contains("--fill")
+    }
+  })
+}

@@ -92,6 +92,7 @@ pub data SectionOptions {
   cut: Direction = :west,  // cut away this side of the structure
   at: Int?,                // where to cut (default: the middle)
   exposure: Exposure?,     // the lux that should look well lit (default: measured from the drawing)
+  fill: Lux = 0,           // draw all that isn't sealed as if this much more white light fell on it
   hour: Hour?,             // which hour of the scene's day (default: 12)
 }
 
@@ -101,6 +102,7 @@ pub SectionOptions is cli.Cli {
   out as "-o --out FILE"
   cut as "--cut"
   exposure as "--exposure LUX"
+  fill as "--fill LUX"
   hour as "--hour H"
 }
 

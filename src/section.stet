@@ -1,7 +1,7 @@
 // Draws a cutaway to scale as an SVG file, with a chart of the landings beside it.
 import markup
 import ./camera { Seen, center_of, look }
-import ./design { Color }
+import ./design { Color, Lux }
 import ./film { Exposure, cut_color, develop, hex, meter, paper, to_color }
 import ./glow { Glow }
 import ./grid { Grid }
@@ -18,6 +18,8 @@ const drawing_size = 840.0
 const chart_width = 380.0
 const row_height = 40.0
 const indent = 28.0
+const caption_width = 160.0
+const caption_height = 24.0
 
 // The drawing has about this many dots along its longer side, and at least one for each cell.
 const dots = 900.0
@@ -29,6 +31,7 @@ pub fn draw(
   shown: Region,
   side: Direction,
   exposure: F32? = none,
+  fill: Lux = 0,
 ) -> Text {
   sheet = Sheet(shown, side)
   zoom = drawing_size / max(sheet.width, sheet.height)
@@ -40,15 +43,24 @@ pub fn draw(
   }
 
   chart_left = sheet.width * zoom + margin
-  width =
+  var width =
     (margin + chart_left + if landings.is_empty() { 0.0 } else { chart_width + margin }).ceil()
-  height = (2.0 * margin + max(sheet.height * zoom, F64(landings.size + 1) * row_height)).ceil()
+  var height = (2.0 * margin + max(sheet.height * zoom, F64(landings.size + 1) * row_height)).ceil()
+
+  // The page grows to hold the caption, so nothing is covered or moved.
+  var caption: Html = ""
+  if fill > 0 {
+    caption = "<text y=\"{height - margin + 12.0}\">fill light {fill.with_commas()} lux</text>"
+    width = max(width, caption_width + 2.0 * margin)
+    height += caption_height
+  }
+
   page: Html = """
     <svg xmlns="http://www.w3.org/2000/svg" width="{width}" height="{height}" viewBox="0 0 {width} {height}" font-family="sans-serif" font-size="13">
     <rect width="{width}" height="{height}" fill="{hex(to_color(paper))}"/>
     <g transform="translate({margin} {margin})">
-    <g transform="scale({zoom / sheet.dots_per_cell})" shape-rendering="crispEdges">{paint(solution, sheet, exposure)}</g>
-    {marks}
+    <g transform="scale({zoom / sheet.dots_per_cell})" shape-rendering="crispEdges">{paint(solution, sheet, exposure, fill)}</g>
+    {marks}{caption}
     <g transform="translate({chart_left} 0)">{chart(solution, landings)}</g>
     </g>
     </svg>
@@ -98,14 +110,14 @@ fn Sheet.locate(self, grid: Grid, region: Region) -> (F64, F64)? {
 
 // Makes one path for each color, with a rectangle for each run of dots in that color. Strokes would
 // be shorter, but a browser draws thin ones as translucent, and black would turn gray.
-fn paint(solution: Solution, sheet: Sheet, chosen_exposure: F32?) -> List<Html> {
-  glow = Glow(solution)
+fn paint(solution: Solution, sheet: Sheet, chosen_exposure: F32?, fill: Lux) -> List<Html> {
+  glow = Glow(solution, fill)
   rows = dot_centers(sheet.height, sheet.dots_per_cell).map(y => {
     dot_centers(sheet.width, sheet.dots_per_cell)
       .map(x => look(solution.grid, sheet.shown, sheet.ray(x, y)))
   })
 
-  exposure = Exposure(chosen_exposure else metered_exposure(glow, rows), 0)
+  exposure = Exposure(chosen_exposure else metered_exposure(glow, rows), fill)
   var outlines = Map<Color, Text>()
   for y, row in rows {
     var x = 0

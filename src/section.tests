@@ -1,6 +1,6 @@
 import ./camera { cut_away, distance_to }
 import ./landings { Reading }
-import ./samples { Hole, Place, cube_with, design_of }
+import ./samples { Cave, Hole, Place, cube_with, design_of, is_walled_in }
 import ./scene
 import ./solve { Quality, solve }
 
@@ -118,5 +118,39 @@ test "a landing is marked if some of its floor is in view, and only on such a pa
     expect in_view.any(cell => {
       distance_to(Region { low: cell, high: cell.plus(Cell(1, 1, 1)) }, sheet.ray(x, y)) is not none
     })
+  }
+}
+
+test "the fill is named below the page as it was, which is widened if it's too narrow" {
+  (design, plain_size, filled_size) = each(
+    (cube_with([]), "888 888", "888 912"),
+    ("block white 0..1 0..1 0..82", "78 888", "208 912"),
+  )
+  (solution, _) = solve(design_of(design), Quality { rays: 64, splits: 0 })
+  plain = draw(solution, [], solution.grid.bounds, :west)
+  filled = draw(solution, [], solution.grid.bounds, :west, fill: 200_000)
+  expect plain.contains("viewBox=\"0 0 {plain_size}\"") and not plain.contains("fill light")
+  expect filled.contains("viewBox=\"0 0 {filled_size}\"")
+  expect filled.contains(`<text y="876">fill light 200,000 lux</text>`)
+}
+
+test "at night the fill lights each surface that isn't walled in, and no other dot" (
+  cave: Cave,
+  level: Place,
+  side: Direction,
+  fill: Lux,
+) {
+  design = design_of("{cube_with(cave.holes())}water {level} #ffffff\nsky 0")
+  (solution, _) = solve(design, Quality { rays: 64, splits: 0 })
+  grid = solution.grid
+  sheet = Sheet(cut_away(grid.bounds, side, 2) else panic("half is left"), side)
+  (unlit, filled) = (Glow(solution), Glow(solution, fill))
+  for at in 0..36 {
+    seen = look(grid, sheet.shown, sheet.ray(F64(at % 6) + 0.5, F64(at / 6) + 0.5))
+    is_lit = fill > 0
+      and seen is :surface(hit)
+      and not is_walled_in(hit.face.cell, cell => not grid.is_open(cell))
+    expected = if is_lit { "#cacaca" } else { hex(color_of(seen, unlit, Exposure(none, 0))) }
+    expect hex(color_of(seen, filled, Exposure(none, fill))) == expected
   }
 }
