@@ -38,7 +38,8 @@ pub fn draw(solution: Solution, shot: Shot) -> List<u8> {
 
   glow = Glow(solution, shot.fill)
   exposure = Exposure(shot.exposure else metered_exposure(glow, shot), shot.fill)
-  rows = parallel.filled_by(shot.height, y => draw_row(glow, shot, exposure, y))
+  sky = develop(sky_shine(solution), exposure)
+  rows = parallel.filled_by(shot.height, y => draw_row(glow, shot, exposure, sky, y))
 
   joined("P6\n{shot.width} {shot.height}\n255\n", rows, 3 * shot.width)
 }
@@ -76,21 +77,21 @@ spec fn shows_only_sealed(solution: Solution, shot: Shot, x: Int, y: Int) -> Boo
     }
 }
 
-fn draw_row(glow: Glow, shot: Shot, exposure: Exposure, y: Int) -> List<u8> {
+fn draw_row(glow: Glow, shot: Shot, exposure: Exposure, sky: Rgb, y: Int) -> List<u8> {
   claim result.size == 3 * shot.width and is_black_where_sealed(result, glow.solution, shot, y)
 
   var row = List<u8>()
   for x in 0..shot.width {
     invariant row.size == 3 * x and is_black_where_sealed(row, glow.solution, shot, y)
 
-    color = draw_pixel(glow, shot, exposure, x, y)
+    color = draw_pixel(glow, shot, exposure, sky, x, y)
     row.extend([color.red, color.green, color.blue])
   }
 
   row
 }
 
-fn draw_pixel(glow: Glow, shot: Shot, exposure: Exposure, x: Int, y: Int) -> Color {
+fn draw_pixel(glow: Glow, shot: Shot, exposure: Exposure, sky: Rgb, x: Int, y: Int) -> Color {
   claim if shows_only_sealed(glow.solution, shot, x, y) {
     result == Color { red: 0, green: 0, blue: 0 }
   }
@@ -99,7 +100,7 @@ fn draw_pixel(glow: Glow, shot: Shot, exposure: Exposure, x: Int, y: Int) -> Col
   for sample in 0..samples_per_pixel {
     invariant if shows_only_sealed(glow.solution, shot, x, y) { total == black }
 
-    total += shade(glow, shot, exposure, shot.sample_ray(x, y, sample))
+    total += shade(glow, shot, exposure, sky, shot.sample_ray(x, y, sample))
   }
 
   to_color(total * (1.0 / F32(samples_per_pixel)))
@@ -116,7 +117,7 @@ fn metered_exposure(glow: Glow, shot: Shot) -> F32? {
   meter(glows)
 }
 
-fn shade(glow: Glow, shot: Shot, exposure: Exposure, ray: Ray) -> Rgb {
+fn shade(glow: Glow, shot: Shot, exposure: Exposure, sky: Rgb, ray: Ray) -> Rgb {
   claim if glow.solution.is_black_where_sealed()
       and look(glow.solution.grid, shot.shown, ray).is_sealed_in(glow.solution.grid) {
     result == black
@@ -130,7 +131,7 @@ fn shade(glow: Glow, shot: Shot, exposure: Exposure, ray: Ray) -> Rgb {
     :cut(fill) => cut_color(fill)
     :nothing => {
       above_horizon = shading.smoothstep(0.0, 0.25, F32(ray.direction.z))
-      paper.mix(develop(sky_shine(glow.solution), exposure), above_horizon)
+      paper.mix(sky, above_horizon)
     }
   }
 }
