@@ -23,6 +23,7 @@ pub type Glow {
       every corner in @corners[position] { corner == black }
     }
   }
+  claim if @unfilled is some(air) { air.misses_none_in(@solution.grid) }
 
 spec fn is_dark(solution: Solution, position: Int) -> Bool {
   solution.is_black_where_sealed() and is_shut_in(solution.grid, solution.mesh, position)

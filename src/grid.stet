@@ -3,7 +3,7 @@ part flood, sealed_air, proofs/indexes
 
 import ./design { Color, Design }
 import ./maze { Strides, find_sealed, is_pocket }
-import ./sealed { is_stone, is_vault, is_way_in, share_a_wall }
+import ./sealed { has_no_way_out, is_sealed, is_stone, is_vault, is_way_in, share_a_wall }
 import ./space { Cell, Direction, Face, Region }
 
 pub type Fill = air | stone(Color) | water(Color)

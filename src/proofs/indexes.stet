@@ -95,6 +95,49 @@ proof fn a_vault_is_a_pocket(grid: Grid, strides: Strides, room: Set<Cell>) {
   }
 }
 
+// A room may take in some stone or water, which a pocket can't.
+spec fn Grid.indexes_of_air_in(self, room: Set<Cell>) -> [Bool] {
+  range_list(0, @fills.size).map(at => @fills[at] is :air and has_index(@bounds, room, at))
+}
+
+// The grid has only air beyond its bounds, so a cell at their edge has a way out.
+proof fn a_sealed_room_is_inside(grid: Grid, room: Set<Cell>, cell: Cell) {
+  require has_cells_below(grid.bounds), has_no_way_out(grid, room), room.has(cell)
+
+  claim grid.surrounds(cell)
+
+  prove share_a_wall(cell, Cell { ..cell, x: cell.x - 1 })
+    and share_a_wall(cell, Cell { ..cell, x: cell.x + 1 })
+  prove share_a_wall(cell, Cell { ..cell, y: cell.y - 1 })
+    and share_a_wall(cell, Cell { ..cell, y: cell.y + 1 })
+  prove share_a_wall(cell, Cell { ..cell, z: cell.z - 1 })
+    and share_a_wall(cell, Cell { ..cell, z: cell.z + 1 })
+}
+
+proof fn sealed_air_is_a_pocket(grid: Grid, strides: Strides, room: Set<Cell>) {
+  require are_strides_of(grid.bounds, strides),
+    has_cells_below(grid.bounds),
+    has_no_way_out(grid, room)
+
+  claim is_pocket(grid.indexes_of_air_in(room), grid.openings(), strides)
+
+  prove every cell in room { grid.surrounds(cell) and 0 < index_of(grid.bounds, cell) } by {
+    a_sealed_room_is_inside(grid, room, cell)
+    index_is_in_range(grid.bounds, cell)
+  }
+
+  prove every cell: Cell, at: Int {
+    if room.has(cell)
+        and 0 <= at < grid.fills.size
+        and strides.join(index_of(grid.bounds, cell), at)
+        and grid.openings()[at] {
+      has_index(grid.bounds, room, at)
+    }
+  } by {
+    only_neighbors_are_joined(grid, strides, cell, at)
+  }
+}
+
 proof fn no_way_into_a_pocket(
   grid: Grid,
   strides: Strides,
