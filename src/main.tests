@@ -1,4 +1,5 @@
 // These tests run the real main on a simulated machine.
+import crc
 import random
 import server/scenarios {
   CommandResult, check_all_or_nothing, read_file, read_file_bytes, run_command, start_command,
@@ -800,5 +801,20 @@ test "only a picture takes a fill, from 0 to 200,000, and 0 is the same as none"
       outcome = run_command(command)
       expect outcome.exit_code == 2 and outcome.stdout == "" and outcome.stderr.contains("--fill")
     }
+  })
+}
+
+// The checksums are of what the program drew before it had a fill light.
+test "with no fill, each picture is byte for byte as it was" with scenarios {
+  wide = "view well light --width 40 --height 30 --angle 120"
+  (command, checksum) = each(
+    ("{wide} --from -6,-2,-3 --to -1,3,-2", 0x1e364b28),
+    ("{wide} --from 8,0,-11 --to 8,0,0", 0x8ffd9fa5),
+    ("section well light --cut south", 0xb54fdcc3),
+  )
+  with_tool(() => {
+    write_file("well", monsoon)
+    expect run_command(solve_well).exit_code == 0
+    expect Int(crc.crc32(0, drawn_by(command))) == checksum
   })
 }

@@ -12,6 +12,7 @@ slab 1413 > largest.well
 grep -q '^Divided 3,998,790 faces' out
 "$PROGRAM" landings largest.well largest.light > out
 grep -q ' 400,000 lux' out
+"$PROGRAM" view largest.well largest.light -o largest.ppm --fill 200000
 
 slab 1414 > larger.well
 code=0

@@ -18,3 +18,7 @@ SCENE
 "$PROGRAM" landings tank.well tank.light > out
 grep -Eq '^cistern +1 +under water$' out
 grep -Eq '^vault +1 +0 lux$' out
+
+# The fill light's own search finds the vault too.
+"$PROGRAM" view tank.well tank.light -o vault.ppm --from 623,3,3 --width 4 --height 3 --fill 200000
+{ printf 'P6\n4 3\n255\n'; head -c 36 /dev/zero; } | cmp - vault.ppm
