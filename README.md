@@ -101,6 +101,22 @@ both the same exposure:
     ./stepwell section june.well june.light -o 8.svg --cut south --hour 8 --exposure 30000
     ./stepwell section june.well june.light -o 10.svg --cut south --hour 10 --exposure 30000
 
+## Lifting the shadows for a projector
+
+At 10 o'clock in June the galleries get under 2,000 lux, and the terraces about 80,000. No one
+exposure suits both, so `view` and `section` take a photographer's fill light, of up to 200,000 lux:
+
+    ./stepwell section june.well june.light -o fill.svg --cut west --at 2 --hour 10 --exposure 30000 --fill 6000
+
+Stone and water, and their reflections, are drawn as if that much more white light fell on them,
+whichever way they face. At this exposure it lifts a gallery's floor from about #443225 to #76695a,
+while a terrace only goes from #e8d3ac to #ead7b1. The section says `fill light 6,000 lux` at its foot.
+
+The fill changes only the picture, so the chart still gives gallery 1 its 1,821 lux. The sky, the
+background and all that's cut keep their colors. **The vault stays black,** since no fill reaches a
+sealed chamber. Without `--exposure`, a picture is exposed for its daylight alone, or for the fill if
+it finds no daylight.
+
 ## How it works
 
 Each exposed face is a patch, which is quartered where a shadow's edge crosses it or its view of the
@@ -156,10 +172,14 @@ each time it's read, by a checksum. Light that was altered and given a new check
 **What you see of a sealed chamber.** These are proved, for a file that `solve` saved:
 - If all the air on a landing is sealed, any brightness that's measured for it is exactly 0.
 - In a view or a cutaway, a pixel whose rays all end on a sealed chamber's surfaces is pure black, at
-  any exposure. Neither blending nor a reflection in the water brings light in.
-- In a section, a dot that shows such a surface is given the color black.
+  any exposure and with any fill. Neither blending nor a reflection in the water brings light in.
+- In a section, a dot that shows such a surface is given the color black, with any fill.
 - In a day's chart, the shade for a brightness is black just if that's exactly 0.
 
 Where a camera may stand, which surface its ray meets, whether a landing counts as under water,
 writing the dots and boxes as SVG, wording a figure as "0 lux" and writing the output are only tested.
 So are the day's table, and the figures and the drawings of all that isn't sealed.
+
+**The fill light.** It's proved to stay out of sealed chambers, and to leave alone the light that is
+saved and measured, as above. That it reaches every other surface, how bright it looks, that it
+darkens nothing, and that a picture without it is as it was are only tested.

@@ -13,6 +13,16 @@ follow_the_sun 06-21
 grep -qx 'Hour 9: sun 85 49 69499, sky 17375' solved
 grep -q '^pool .* 9-15$' table
 
+# With README's fill, the vault is all that is black, and the chart is the same.
+for fill in 0 6000; do
+  "$PROGRAM" section day.well day.light -o $fill.svg --cut west --at 2 --hour 10 --exposure 30000 --fill $fill
+  sed -n '/>sun</,$p' $fill.svg > $fill.chart
+done
+grep -q '>fill light 6,000 lux<' 6000.svg
+grep -Eq '^<path fill="#000000" d="(M[0-9]+ [0-9]+h100v1H[0-9]+){80}"/>$' 6000.svg
+grep -q '>gallery 1<' 6000.chart
+cmp 0.chart 6000.chart
+
 follow_the_sun 12-21
 grep -q '^pool .* never$' table
 
