@@ -127,12 +127,15 @@ and blue light are then passed along those rays, in whole units. The rays are a 
 ## What's proved, and what's only tested
 
 The proofs cover runs that don't crash. They start from the grid of cells, so reading a scene and
-laying its blocks in that grid, with air around them, are only tested.
+laying its blocks in that grid, with air around them, are only tested. Air is *sealed* if stone or
+water cuts it off from the outside.
 
 **Water.** These are proved, wherever the water level is:
 - A chamber that stone alone seals has no water in it, and counts as sealed in all that follows.
 - Below the level, water fills each cell of the structure's box that can be reached from the air
   around it without passing through stone.
+
+That water goes no higher than its level, and stays inside that box, is only tested.
 
 **Solving.** These are proved of the solution that `solve` saves, and of each hour's in a day:
 - Every patch in a sealed chamber has exactly no light.
@@ -140,15 +143,15 @@ laying its blocks in that grid, with air around them, are only tested.
   The same is true of a patch and its quarters.
 - No patch gives out more light than it receives, or more than its stone reflects.
 - Each patch does give out what its stone reflects, apart from the light that reached it in the last
-  pass, and up to 200 units that are lost to rounding. That is 0.02 lux on the smallest patch, and
-  under 0.0001 lux on a whole face, whatever `--rays` is.
+  pass. Rounding costs it at most 0.02 lux, whatever `--rays` is.
 - What the patches give is exactly what arrives at patches or escapes. The passes end with at most a
   billionth of the light left, and the rest is absorbed or has escaped.
 
-How much daylight falls on a patch, what a color reflects, how much of what a patch gives escapes,
-which patches get the rest, and where patches are split are only tested. The amounts are compared
-with trigonometry, the textbook solution for a pit, a separate count of photons, and a plain exchange
-in floats.
+That a brightness is right isn't proved. How much daylight falls on a patch, what a color reflects,
+where the reflected light goes, and where patches are split are only tested. The tests compare them
+with trigonometry, the textbook solution for a pit, and two separate simulations. Daylight is sampled,
+so a small sunbeam or the sky above a narrow shaft can be missed. **"0 lux" doesn't prove that a
+landing is sealed, nor "never" that no sun reaches it.**
 
 **Saving and loading.** These are proved:
 - Only `solve` solves or saves lighting. What it saves as LIGHT is the solution of the scene that it
@@ -157,29 +160,34 @@ in floats.
 - A drawing or a chart is saved only after a check that its file isn't the command's LIGHT.
 - The other commands draw and measure only light that they've read from LIGHT, and that was saved
   with the same blocks, colors, water, sun and sky as they've just read from SCENE.
-- They use an hour only if the day was saved with the same latitude, date and lux too. The light that
-  they load for an hour was saved with that hour's sun and sky.
+- For a day, that light is one of its hours, saved with the same latitude, date and lux too.
 - If a file or an hour that `solve` saved is accepted, it gives the very patches and light that were
   solved.
 
-Where the sun stands at each hour is only tested, against the textbook's formulas at every latitude
-and date. So are dimming it, printing it, joining the hours in one file and finding them there again.
+These are only tested:
+- You see the hour that you asked for, whether by `--hour` or in a column of the day's table or chart.
+- The sun's place and the daylight's strength at each hour are right, and are printed correctly. The
+  sun's place is compared with the textbook's formulas at every latitude and date.
+- A day's hours are joined in one file, and found there again.
+- A solution that's up to date is accepted, and one from another version is refused.
+- Nothing is saved over SCENE.
 
-That a solution which is up to date is accepted, that one from another version is refused, and that
-nothing is saved over SCENE are only tested. Damage to the file, in any of its hours, is checked for
-each time it's read, by a checksum. Light that was altered and given a new checksum would be believed.
+A checksum checks for damage, in any of the file's hours, each time it's read. Light that was altered
+and given a new checksum would be believed.
 
 **What you see of a sealed chamber.** These are proved, for a file that `solve` saved:
 - If all the air on a landing is sealed, any brightness that's measured for it is exactly 0.
 - In a view or a cutaway, a pixel whose rays all end on a sealed chamber's surfaces is pure black, at
   any exposure and with any fill. Neither blending nor a reflection in the water brings light in.
 - In a section, a dot that shows such a surface is given the color black, with any fill.
-- In a day's chart, the shade for a brightness is black just if that's exactly 0.
+- In a day's chart, the shade for 0 lux is black, and no other shade is.
 
-Where a camera may stand, which surface its ray meets, whether a landing counts as under water,
-writing the dots and boxes as SVG, wording a figure as "0 lux" and writing the output are only tested.
-So are the day's table, and the figures and the drawings of all that isn't sealed.
+Where a camera may stand, which surface its ray meets, and whether a landing counts as under water are
+only tested. So is turning the results into tables, charts and files, and so are the figures and the
+drawings of all that isn't sealed.
 
-**The fill light.** It's proved to stay out of sealed chambers, and to leave alone the light that is
-saved and measured, as above. That it reaches every other surface, how bright it looks, that it
-darkens nothing, and that a picture without it is as it was are only tested.
+**The fill light.** It's proved to stay out of sealed chambers, and never to change the saved light.
+These are only tested:
+- It changes no figure or bar in a section's chart.
+- It reaches every surface that isn't sealed, is as bright as you asked, and darkens nothing.
+- A picture without `--fill` has none, and is the same as with `--fill 0`.
