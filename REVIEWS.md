@@ -71,3 +71,72 @@ byte that of `--exposure 1`. The default camera does the same to the exposure of
 - Odd values for `--fill`, `--at` and the camera, landings named with markup or in other scripts, and
   a structure that's all carved away.
 - A plan of 243,000,000 cells, 9,000 on a side. It took 19 s and 5 GB.
+
+## 2027-01-08, a second look
+
+This looked where the review above didn't, and found two small bugs. The code hasn't changed since
+that review, so its two are still open, and both are worse than these.
+
+### Bugs
+
+**1. `day` can call a landing sunlit at an hour when no sun falls on it.**
+
+    stone s #d9b382
+    day 51 02-12 80000
+    block s -9..9 -9..9 -1..7
+    carve -8..8 -8..8 0..6
+    carve 0..1 -9..-8 0..6
+    landing room -8..8 -8..8 0
+
+Run `solve` and then `day`. The room should be sunlit `10-14`. Its only opening is a south door, 1
+wide in a wall 1 thick, and the suns at 9 and 15 (`135 14` and `225 14`) are both exactly 45° off its
+axis. So all the sun that enters the door falls on its side, and the beam in the room has no width.
+
+The program says `9-14`, as it does with `--splits 0` or `--splits 4 --rays 4096`. The chart frames 9
+as sunlit, though `landings --hour 9` gives 0.0% sun. There's also a lone bright speck on the floor in
+`view --hour 9 --cut up --at 3 --from 0,0,30 --exposure 100`, and none at 15. It's rare: 3 of 912 such
+doors and diagonal suns let light in. README.md warns only that sun can be missed.
+
+**2. A section prints a long name over its landing's brightness.**
+
+    stone s #d9b382
+    block s 0..12 0..4 -2..0
+    landing WEST-MANDAPA-UPPER-GALLERY-NORTH-ARCADE 0..12 0..4 0
+
+Run `solve` and then `section`, and open the drawing in Chromium. The name and `10,000 lux` should
+both be legible, since names have no limit, and a day's chart makes room for a long one. The end of
+the name is drawn on top of the figure, which can't be read. In small letters, it takes about 50.
+
+### For the owner to decide
+
+- **`solve` replaces any other file that's named as LIGHT, even a scene.** In a folder with two
+  scenes, `solve *.well` overwrites the second with the first one's light, and exits with 0. Should it
+  refuse to replace what isn't a saved solution?
+- **Water still mirrors what a cutaway has taken away.** Take `stone s #d9b382`, `stone red #ff0000`,
+  `sun 180 40 80000`, `water -1 #203040`, `block s -10..10 -10..10 -4..0`, `carve -8..8 -8..8 -3..0`
+  and `block red -2..2 8..10 0..12`. In `view --from 0,-22,4 --to 0,0,0 --cut north --at 7`, the tower
+  is gone but its red reflection stays. NOTES.md says both that what's taken away is air for a camera,
+  and that a cutaway shows the light of the whole structure.
+- **A cut exactly at a floor's height.** In that scene, `section --cut up --at 0` draws the open ground
+  as cut stone, with no light on it. `--cut down --at 0` takes the ground away, but still marks its
+  landings, on blank paper.
+- **`mirror z` puts a landing's copy just under the mirrored room's ceiling,** where it has "no open
+  floor". A landing at 2 is copied to -3.
+- **A scene's lines have to end in LF or CR LF.** After a comment, a line that's set off by a lone CR
+  or U+2028 is taken as more comment, with no warning.
+
+### What else was tried, and held
+
+- Random nests of `repeat`, `mirror` and `around`, against a separate model. The counts of faces all
+  agreed. So did each cell and each mark in 781 sections from all six sides, and which cuts were refused.
+- A white well with a side room, at 16 settings of `--rays` and `--splits`. Each landing stayed within
+  5% of its figure at the finest. Dim rooms read the same with 40,000 cells of ground around them.
+- The example cut from all six sides, and a day of 21 hours under the brightest sun and sky, by eye.
+- The ends of `--exposure`, `--angle`, `--width` and `--height`. The largest view took 3 minutes and
+  1.6 GB. The example at `--rays 65536` is refused, as NOTES.md allows, but only after 2½ minutes.
+- Scenes with CR LF, tabs, Latin-1, no-break spaces, keywords as names, the same text twice, and
+  repeats that reach far past the limits. Each was read rightly, or refused with a reason.
+- A day's light that was replaced or rewritten during 200 runs of `day`. Each run gave the right table
+  or refused the file.
+- A full disk, a missing folder, `-` as a file, and saving over LIGHT while it's read as /dev/stdin.
+  `day -o /dev/stdout` adds its table to the end of the SVG.
