@@ -818,3 +818,28 @@ test "with no fill, each picture is byte for byte as it was" with scenarios {
     expect Int(crc.crc32(0, drawn_by(command))) == checksum
   })
 }
+
+fn is_overwrite_refused(outcome: CommandResult, name: Str) -> Bool {
+  outcome.exit_code == 1
+    and outcome.stdout == ""
+    and outcome.stderr.contains("overwrite")
+    and outcome.stderr.contains(name)
+}
+
+test "nothing is saved over another scene, and no picture over another scene's light"
+    with scenarios {
+  with_tool(() => {
+    write_file("b.well", short_day)
+    expect is_overwrite_refused(run_command("solve well b.well"), "b.well")
+    expect run_command(solve_well).exit_code == 0
+    expect is_overwrite_refused(run_command("section well light -o b.well"), "b.well")
+    expect read_file("b.well") == short_day
+
+    expect run_command("solve b.well b.light").exit_code == 0
+    light = read_file_bytes("b.light")
+    expect is_overwrite_refused(run_command("{view_well} -o b.light"), "b.light")
+    expect read_file_bytes("b.light") == light
+    expect run_command("solve well b.light").exit_code == 0
+    expect run_command("landings well b.light").exit_code == 0
+  })
+}
