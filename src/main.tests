@@ -843,3 +843,56 @@ test "nothing is saved over another scene, and no picture over another scene's l
     expect run_command("landings well b.light").exit_code == 0
   })
 }
+
+type Holds = nothing | solution | picture | other
+
+// What a file might hold, by its kind.
+const holdings: List<(Holds, Text)> = [
+  (:nothing, ""),
+  (:solution, "stepwell light 1\nfrom the first solver"),
+  (:solution, "stepwell light 3\n"),
+  (:solution, "stepwell light by the hour\ncut short"),
+  (:picture, "P6\n1 1\n255\nrgb"),
+  (:picture, "P3 # by hand\n# and plain\n1 1 255 0 0 0"),
+  (:picture, "<svg xmlns=\"http://www.w3.org/2000/svg\"/>"),
+  (:picture, "\u{feff}<?xml version=\"1.0\"?>\r\n<!-- a > b -->\n\n<svg\n width=\"1\"></svg>"),
+  (:picture, "<?xml version=\"1.0\"?><!DOCTYPE svg [<!ENTITY a \"b\">]><svg></svg>"),
+  (:other, well),
+  (:other, "\n"),
+  (:other, "// stepwell light 3\n{well}"),
+  (:other, "// <svg> and P6 1 1 255\n{well}"),
+  (:other, "stepwell lighting notes"),
+  (:other, "P6 is the sixth plan"),
+  (:other, "P5\n1 1\n255\ng"),
+  (:other, "<svgs/>"),
+  (:other, "<?xml version=\"1.0\"?><!-- <svg> --><notes/>"),
+  (:other, "<!DOCTYPE html><svg></svg>"),
+  (:other, "<!-- <svg> is never reached"),
+]
+
+test "each command that saves replaces an empty file or its own kind, and leaves any other as it was"
+    with scenarios {
+  (command, saves) = each(
+    ("solve well target --rays 64", Holds.solution),
+    ("solve day target --rays 64", Holds.solution),
+    ("{view_well} -o target", Holds.picture),
+    ("section well light -o target", Holds.picture),
+    ("day day hours -o target", Holds.picture),
+  )
+  with_tool(() => {
+    write_file("day", short_day + "landing top 0..1 0..1 1")
+    expect run_command(solve_well).exit_code == 0
+    expect run_command("solve day hours --rays 64").exit_code == 0
+    expect run_command(command).exit_code == 0
+    fresh = read_file_bytes("target")
+    for (holds, contents) in holdings {
+      write_file("target", contents)
+      outcome = run_command(command)
+      if holds == saves or holds is :nothing {
+        expect outcome.exit_code == 0 and read_file_bytes("target") == fresh
+      } else {
+        expect is_overwrite_refused(outcome, "target") and read_file("target") == contents
+      }
+    }
+  })
+}
