@@ -28,6 +28,8 @@
 11. Adding fill makes no part of a picture darker.
 12. A picture with `--fill 0` is byte for byte the one without `--fill`, and neither is any slower
     for the fill's sake.
+13. No command saves over a scene, and no picture is saved over a solution. A file that's refused
+    stays byte for byte as it was.
 
 ## Other rules
 - The structure stands alone, like a model, under a sky that is equally bright all over. No light
@@ -74,5 +76,8 @@
 - Memory and whole-number arithmetic set the limits: coordinates within ±1,000,000, groups that make
   up to 1,000,000 blocks and landings, 250,000,000 cells, 4,000,000 exposed faces, 400,000,000 rays
   that meet a surface, and 200,000 lux each for the sun and the sky. They apply to each hour alone.
+- A file's kind is told from its first 64 KB, before the work starts and again before it's saved. A
+  solution that's damaged within its first words, `stepwell light `, is no longer known for one.
+- /dev/stdout and /dev/stderr count as devices, and are added to even if the shell sent them to a file.
 - The exit code is 1 for a scene, solution, hour, camera or output name that is refused, and 2 for a
   wrong command line, such as an `--hour` outside 0 to 23, or a file that can't be read or saved.

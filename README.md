@@ -28,6 +28,9 @@ to scale, with a chart of the landings, and `--cut up` makes it a plan. Each com
     pool          -43  42,192 lux           56.1%  70.5%  13.2%    16.3%
     vault         -28       0 lux
 
+`solve` replaces only an empty file or a saved solution, of any scene or age, and `-o` only an empty
+file, a PPM or an SVG. Any other file is refused before the work starts, and is left as it was.
+
 ## Describing a well
 
 Space is made of cubic cells, so let one cell be one step. x runs east, y north and z up. The range
@@ -158,6 +161,7 @@ landing is sealed, nor "never" that no sun reaches it.**
   read from SCENE, with the options that it was given.
 - Each hour of a day is solved as any scene is, with the same blocks, water and options.
 - A drawing or a chart is saved only after a check that its file isn't the command's LIGHT.
+- Nothing is saved until its file has passed the check of what may be replaced.
 - The other commands draw and measure only light that they've read from LIGHT, and that was saved
   with the same blocks, colors, water, sun and sky as they've just read from SCENE.
 - For a day, that light is one of its hours, saved with the same latitude, date and lux too.
@@ -170,7 +174,8 @@ These are only tested:
   sun's place is compared with the textbook's formulas at every latitude and date.
 - A day's hours are joined in one file, and found there again.
 - A solution that's up to date is accepted, and one from another version is refused.
-- Nothing is saved over SCENE.
+- That check tells a file's kind rightly, so nothing is saved over a scene, and no picture over a
+  solution.
 
 A checksum checks for damage, in any of the file's hours, each time it's read. Light that was altered
 and given a new checksum would be believed.

@@ -10,7 +10,7 @@ import ./solve { Quality, Solution, solve }
 
 // The number is the solver's, and goes up whenever its answers change.
 const signature = "stepwell light 3\n"
-const any_signature = "stepwell light "
+pub const any_signature = "stepwell light "
 
 // A whole day's file starts with this instead. See day_file.stet.
 pub const day_signature = "stepwell light by the hour\n"

@@ -7,6 +7,7 @@ import ./day { Day, Hour, noon }
 import ./day_chart
 import ./day_file
 import ./design { Design }
+import ./file_kind { FileKind, beginning_size, kind_of }
 import ./glow { Glow }
 import ./grid { GridError }
 import ./landings { measure }
@@ -52,6 +53,11 @@ fn run(command: Command) {
 
   // A drawing is never saved over the lighting that the command names.
   claim before save_drawing(_, _, kept, _) { identical(kept, command.light()) }
+
+  // Nothing is saved until its file has been found fit to be replaced by that kind of thing.
+  claim before io.save(path, _, _) { was_checked(path, :solution) }
+  claim before day_file.save(path, _, _, _) { was_checked(path, :solution) }
+  claim before io.save_or_print(out, _) { out is some(path) and was_checked(path, :picture) }
 
   // The scene is what the command's scene file holds now.
   claim before scene.parse(text) {
@@ -130,6 +136,10 @@ fn run(command: Command) {
   }
 }
 
+spec fn was_checked(path: Path, saved: FileKind) -> Bool {
+  last require_replaceable(file, kind) returned _ and identical(file.path(), path) and kind == saved
+}
+
 // The design is the scene's own, or if the scene has a day, that of one of its hours.
 spec fn is_current(design: Design, described: Scene) -> Bool {
   if described.day is none {
@@ -153,13 +163,18 @@ fn run_solve(options: SolveOptions) {
 
   described = read_scene(options.scene)
   protect(options.scene, options.light)
+  require_replaceable(options.light, :solution)
   quality = Quality { rays: options.rays, splits: options.splits }
   if described.day is some(day) {
     return solve_day(options.light, described.design, day, quality)
   }
 
   (solution, accounts) = solve(described.design, quality)
-  io.save(options.light.path(), light_file.encode(solution))
+  file = light_file.encode(solution)
+
+  // Solving takes long enough for something else to have been saved there.
+  require_replaceable(options.light, :solution)
+  io.save(options.light.path(), file)
   io.write_stdout(report.summary(solution, accounts.map(account => account.ledger)))
 }
 
@@ -171,6 +186,7 @@ fn solve_day(light: cli.File, design: Design, day: Day, quality: Quality) {
     (solution, accounts) = solve(lit, quality)
     summary = report.summary(solution, accounts.map(account => account.ledger))
     io.write_stdout(report.daylight(hour, lit) + summary) catch e { lost_output = e }
+    require_replaceable(light, :solution)
     solution
   })
 
@@ -205,7 +221,7 @@ fn run_view(options: ViewOptions) {
     outlines_patches: options.patches,
   }
 
-  save_drawing(options.out, options.scene, options.light, picture.draw(solution, shot))
+  save_drawing(options.out, options.scene, options.light, () => picture.draw(solution, shot))
 }
 
 fn run_section(options: SectionOptions) {
@@ -213,8 +229,10 @@ fn run_section(options: SectionOptions) {
   solution = load(options.light, described, options.hour)
   shown = cut(solution.grid.bounds, options.cut, options.at)
   exposure = options.exposure.map(lux => F32(lux))
-  drawing = section.draw(solution, described.landings, shown, options.cut, exposure, options.fill)
-  save_drawing(options.out, options.scene, options.light, drawing)
+  save_drawing(options.out, options.scene, options.light, () => {
+    section.draw(solution, described.landings, shown, options.cut, exposure, options.fill)
+      .into_bytes()
+  })
 }
 
 fn run_day(options: DayOptions) {
@@ -230,7 +248,12 @@ fn run_day(options: DayOptions) {
   }
 
   if options.out is some(out) {
-    save_drawing(out, options.scene, options.light, day_chart.draw(day, timetable))
+    save_drawing(
+      out,
+      options.scene,
+      options.light,
+      () => day_chart.draw(day, timetable).into_bytes(),
+    )
   }
 
   io.write_stdout(report.day_table(timetable))
@@ -251,7 +274,7 @@ fn cut(bounds: Region, side: Direction, at: Int?) -> Region {
   cut_away(bounds, side, plane) else panic("some of the structure is left")
 }
 
-fn save_drawing(out: cli.File, scene_file: cli.File, light: cli.File, drawing: [u8]) {
+fn save_drawing(out: cli.File, scene_file: cli.File, light: cli.File, draw: fn() -> List<u8>) {
   // A drawing is never saved over the lighting that it shows.
   claim before io.save_or_print(target, _) {
     any io.is_same_file(kept, checked) returned false {
@@ -263,6 +286,11 @@ fn save_drawing(out: cli.File, scene_file: cli.File, light: cli.File, drawing: [
 
   protect(scene_file, out)
   protect(light, out)
+  require_replaceable(out, :picture)
+  drawing = draw()
+
+  // Drawing can take long enough for something else to have been saved there.
+  require_replaceable(out, :picture)
   io.save_or_print(out.path(), add => add(drawing))
 }
 
@@ -300,5 +328,22 @@ fn read_scene(file: cli.File) -> Scene {
 fn protect(input: cli.File, output: cli.File) {
   if io.is_same_file(input.path(), output.path()) {
     fail Refusal("saving {output.text()} would overwrite {input.text()}")
+  }
+}
+
+// These are added to and never replaced, even when the shell has sent them to a file.
+const standard_streams: [Str; 4] = ["/dev/stdout", "/dev/stderr", "/dev/fd/1", "/dev/fd/2"]
+
+// Refuses a file that holds anything but the kind of thing that is about to be saved in it. A pipe
+// or a device holds nothing, and mustn't be read.
+fn require_replaceable(output: cli.File, kind: FileKind) {
+  if standard_streams.has(output.text()) { return }
+  stat = io.stat(output.path()) else return
+  if stat.kind is not :file or stat.size == 0 { return }
+
+  var beginning = List<u8>()
+  io.open(output.path()).read_with(max_bytes: beginning_size, chunk => beginning.extend(chunk))
+  if kind_of(beginning) != kind {
+    fail Refusal("won't overwrite {output.text()}, which isn't {kind.description}")
   }
 }

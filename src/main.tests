@@ -493,11 +493,11 @@ test "whatever fails, a day is saved whole or not at all" with scenarios {
 
 test "a day that can't be solved leaves the old light as it was" with scenarios {
   with_tool(() => {
-    write_file("light", "old")
+    write_file("light", "stepwell light 1\nold")
     write_file("well", "day 27 06-21 80000")
     expect run_command(solve_well) == refusal("the scene has no blocks")
     expect run_command("solve well ./well") == refusal("saving ./well would overwrite well")
-    expect read_file("light") == "old"
+    expect read_file("light") == "stepwell light 1\nold"
   })
 }
 
