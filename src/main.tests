@@ -896,3 +896,51 @@ test "each command that saves replaces an empty file or its own kind, and leaves
     }
   })
 }
+
+const small_pit = """
+  stone s #d9b382
+  block s -2..3 -2..3 -5..0
+  carve 0..1 0..1 -3..0
+  landing floor 0..1 0..1 -3
+
+  """
+
+// The lux that one source gives to the scene's first landing, as `landings` prints it.
+fn printed_lux(source: Str, options: Str = "") -> F64 {
+  table_text = run_command("landings well light {options}").stdout.replace(",", "").replace("%", "")
+  [_, _, lux, _, _, sun, sky, _] = table_text.lines()[1].words().list() else return 0.0
+  share = if source == "sun" { sun } else { sky }
+  (lux.to_float() else 0.0) * (share.to_float() else panic("a share is a number")) / 100.0
+}
+
+test "a sunbeam in the corner of a pit is found at 13 as it is at 11" with scenarios {
+  with_tool(() => {
+    write_file("well", small_pit + "day 17 03-22 80000")
+    expect run_command("solve well light").exit_code == 0
+    expect run_command("day well light").stdout.ends_with(" 11-13\n")
+    for hour in [11, 13] {
+      expect printed_lux("sun", "--hour {hour}").is_near(638.0, 6.0)
+    }
+  })
+}
+
+test "a thin sunbeam is found along either side of a pit" with scenarios {
+  with_tool(() => {
+    write_file("well", small_pit + "sun {each(333, 27)} 70 80000")
+    expect run_command("solve well light").exit_code == 0
+    expect printed_lux("sun").is_near(1027.0, 10.0)
+  })
+}
+
+test "a sunbeam is found on a face that isn't split, however dim it is" with scenarios {
+  with_tool(() => {
+    write_file("well", small_pit.replace("#d9b382", "#000000") + "day 17 03-22 23\nsky 0")
+    expect run_command("solve well light --splits 0").stdout.count("162 faces into 162 patches")
+      == 11
+    expect run_command("day well light").stdout == """
+      landing  7  8  9  10  11  12  13  14  15  16  17  lux-hours  sunlit
+      floor    0  0  0   0  <1   2  <1   0   0   0   0          2   11-13
+
+      """
+  })
+}
