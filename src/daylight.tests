@@ -1,5 +1,5 @@
-import ./design { Bearing }
-import ./samples { design_of }
+import ./design { Bearing, Elevation }
+import ./samples { Cave, cube_with, design_of }
 
 // A wall one cell high stands across a yard, between y = 0 and y = 1.
 const yard = "block white -2..2 -3..4 -1..0\nblock white -2..2 0..1 0..1\nsky 0\n"
@@ -64,7 +64,7 @@ test "a thin sunbeam reaches the bottom of a deep shaft" {
 type Depth = Int where 1 <= it <= 12
 type High = Int where 70 <= it <= 90
 
-test "a sunbeam is as wide as trigonometry says, to a thirtieth of a cell" (
+test "a sunbeam is as wide as trigonometry says, to a millionth of a cell" (
   depth: Depth,
   bearing: Bearing,
   elevation: High,
@@ -74,5 +74,30 @@ test "a sunbeam is as wide as trigonometry says, to a thirtieth of a cell" (
   (east, north) = (F64(bearing).to_radians().sin(), F64(bearing).to_radians().cos())
   expected = max(1.0 - drift * east.abs(), 0.0) * max(1.0 - drift * north.abs(), 0.0)
   share = share_down_a_shaft(depth, Sun { bearing, elevation, lux: 80_000 }, splits)
-  expect (share - expected).abs() < 1.0 / 30.0
+  expect (share - expected).abs() < 1e-6
+}
+
+// The cave's holes, in a block that has one more cell of stone on every side but the top.
+fn open_at_the_top(cave: Cave) -> Design {
+  design_of(cube_with(cave.holes()).replace("white 0..4 0..4 0..4", "white -1..5 -1..5 -1..4"))
+}
+
+test "all the sun that enters a cave falls somewhere in it, and no more" (
+  cave: Cave,
+  bearing: Bearing,
+  elevation: Elevation,
+  splits: Splits,
+) {
+  sun = Sun { bearing, elevation, lux: 1 }
+  design = Design { ..open_at_the_top(cave), sun, sky: 0 }
+  grid = Grid(design)
+  var caught = 0.0
+  for patch in make_patches(grid, design, splits) {
+    caught += sunlight(grid, sun, patch) * F64(patch.area()) / F64(face_area)
+  }
+
+  // That is what the top and two sides of the solid block would catch.
+  (turn, rise) = (F64(bearing).to_radians(), F64(elevation).to_radians())
+  expected = 36.0 * rise.sin() + 30.0 * rise.cos() * (turn.sin().abs() + turn.cos().abs())
+  expect (caught - expected).abs() < 1e-6
 }
