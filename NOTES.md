@@ -34,7 +34,8 @@
 ## Other rules
 - The structure stands alone, like a model, under a sky that is equally bright all over. No light
   comes from below the horizon. Sunlight is slightly warm, and skylight is blue.
-- Sunlight is sampled, whatever `--rays` is. A beam under a ninetieth of a cell wide may be missed.
+- Each patch gets its exact share of the sun, whatever `--rays` and `--splits` are. Only a beam that
+  covers under a billionth of a face is lost, and one with no width makes no landing sunlit.
 - Every surface is matte, and reflects nine tenths of its color, so white stone reflects 90%.
 - Stones that meet along an edge let no light or water through.
 - An opening in the top, a side or the underside lets water in, even one above the water level.

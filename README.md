@@ -123,7 +123,8 @@ it finds no daylight.
 ## How it works
 
 Each exposed face is a patch, which is quartered where a shadow's edge crosses it or its view of the
-sky changes sharply (`--splits`). Each patch casts rays to find what it sees (`--rays`). Red, green
+sky changes sharply (`--splits`). Its sunlight is what's left once the shadow of each stone has been
+cut out of it, so even a thin beam has its exact size. Each patch casts rays to find what it sees (`--rays`). Red, green
 and blue light are then passed along those rays, in whole units. The rays are a sample, so raise
 `--rays` if a room that is lit through a small opening looks blotchy.
 

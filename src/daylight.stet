@@ -1,6 +1,7 @@
 // The light that comes straight from the sun and the sky, and where it changes sharply.
 import parallel
 import vectors { vec3 }
+import ./beam { open_share }
 import ./design { Design, Sun }
 import ./fan { Fan }
 import ./grid { Grid }
@@ -14,11 +15,6 @@ pub type Splits = Int where 0 <= it <= 4
 
 // Every probe of the sky uses the same rays, so a difference between two points isn't noise.
 const sky_probe = Fan(64, 0)
-
-// The sun is tried from a Fibonacci lattice of points on each patch. No two share a row, a column
-// or a diagonal, so a thin beam can't slip between them as it would between the rows of a grid.
-const sun_samples = 89
-const sun_stride = 55
 
 // Divides the exposed faces into patches, which are smallest along sharp changes in the daylight.
 pub fn make_patches(grid: Grid, design: Design, splits: Splits) -> List<Patch> {
@@ -60,16 +56,12 @@ pub fn make_patches(grid: Grid, design: Design, splits: Splits) -> List<Patch> {
 pub fn sunlight(grid: Grid, sun: Sun, patch: Patch) -> F64 {
   claim if is_sealed(grid, patch.face.cell) { result == 0.0 }
 
-  lit = count_sunlit(grid, sun, patch)
-  if lit == 0 {
-    0.0
-  } else {
-    F64(sun.lux) * slant(sun, patch) * F64(lit) / F64(sun_samples)
-  }
+  lit = open_share(grid, patch, toward(sun))
+  if lit == 0.0 { 0.0 } else { F64(sun.lux) * slant(sun, patch) * lit }
 }
 
 fn changes_sharply(grid: Grid, design: Design, patch: Patch) -> Bool {
-  if design.sun is some(sun) and sun.lux > 0 and 0 < count_sunlit(grid, sun, patch) < sun_samples {
+  if design.sun is some(sun) and sun.lux > 0 and 0.0 < open_share(grid, patch, toward(sun)) < 1.0 {
     return true
   }
 
@@ -93,24 +85,6 @@ fn has_sky_edge(grid: Grid, patch: Patch) -> Bool {
   }
 
   2 * most >= 3 * least and 10 * (most - least) >= sky_probe.count
-}
-
-// How many of the patch's samples see the sun.
-fn count_sunlit(grid: Grid, sun: Sun, patch: Patch) -> Int {
-  claim if is_sealed(grid, patch.face.cell) { result == 0 }
-
-  if slant(sun, patch) <= 0.0 { return 0 }
-
-  direction = toward(sun)
-  var lit = 0
-  for column in 0..sun_samples {
-    row = column * sun_stride % sun_samples
-    origin =
-      patch.point((F64(column) + 0.5) / F64(sun_samples), (F64(row) + 0.5) / F64(sun_samples))
-    if cast(grid, patch.face.cell, Ray { origin, direction }) is none { lit += 1 }
-  }
-
-  lit
 }
 
 // The cosine of the sun's angle from the patch's normal.

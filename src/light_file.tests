@@ -56,13 +56,13 @@ test "a file that holds no solution is refused, even with a good checksum" {
 }
 
 test "a file from an earlier solver is refused" {
-  file = concat(["stepwell light {each(1, 2)}\n", encode(solved())[signature.size..]])
+  file = concat(["stepwell light {each(1..checksums.size)}\n", encode(solved())[signature.size..]])
   expect decode(file, design_of(sunny_pit)) fails Unusable.other_version
 }
 
 // What each solver makes of one scene, oldest first. A change to the solver that alters the light
 // needs a new entry here and the next number in `signature`, so that older files are refused.
-const checksums: List<u32> = [0xd57db7a1, 0x2cabf2da, 0xebd302a1]
+const checksums: List<u32> = [0xd57db7a1, 0x2cabf2da, 0xebd302a1, 0x9aa70e72]
 
 test "the signature's number goes up whenever the solver's answers change" {
   design = design_of("""

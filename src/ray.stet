@@ -35,6 +35,29 @@ fn Crossings.advance(edit self) -> (F64, Direction) {
   (distance, @facing)
 }
 
+// A ray's way from cell to cell.
+pub type Walk { x: Crossings, y: Crossings, z: Crossings }
+
+pub fn Walk.new(start: Cell, ray: Ray) -> Walk {
+  offset = ray.origin - to_vector(start)
+  Walk {
+    x: crossings(offset.x, ray.direction.x, :west, :east),
+    y: crossings(offset.y, ray.direction.y, :south, :north),
+    z: crossings(offset.z, ray.direction.z, :down, :up),
+  }
+}
+
+// Goes through the next wall. Returns how far that is from the ray's origin, and the way it faces.
+pub fn Walk.advance(edit self) -> (F64, Direction) {
+  if @x.next < @y.next and @x.next < @z.next {
+    @x.advance()
+  } else if @y.next < @z.next {
+    @y.advance()
+  } else {
+    @z.advance()
+  }
+}
+
 // Returns the first face that a ray meets after its origin in the open cell `start`, or none if it
 // leaves the structure. Floats only choose which wall of the cell comes next. The ray then goes
 // through that one wall, so no rounding can slip it between two stones that meet at an edge.
@@ -47,10 +70,7 @@ pub fn cast(grid: Grid, start: Cell, ray: Ray) -> Hit? {
     is_sealed(grid, start)
   }
 
-  offset = ray.origin - to_vector(start)
-  var x = crossings(offset.x, ray.direction.x, :west, :east)
-  var y = crossings(offset.y, ray.direction.y, :south, :north)
-  var z = crossings(offset.z, ray.direction.z, :down, :up)
+  var walk = Walk(start, ray)
   var cell = start
   loop {
     invariant if is_sealed(grid, start) { is_sealed(grid, cell) }
@@ -58,14 +78,7 @@ pub fn cast(grid: Grid, start: Cell, ray: Ray) -> Hit? {
       grid.has_air_at(cell) and is_sealed(grid, cell) == is_sealed(grid, start)
     }
 
-    (distance, facing) = if x.next < y.next and x.next < z.next {
-      x.advance()
-    } else if y.next < z.next {
-      y.advance()
-    } else {
-      z.advance()
-    }
-
+    (distance, facing) = walk.advance()
     face = Face { cell, facing }
     cell = face.cell_behind()
     proof stays_sealed(grid, face.cell, cell)
