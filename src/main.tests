@@ -944,3 +944,47 @@ test "a sunbeam is found on a face that isn't split, however dim it is" with sce
       """
   })
 }
+
+test "the floor of a deep shaft gets its skylight" with scenarios {
+  (color, depth, lux) = each(("#d9b382", 20, 15.9), ("#000000", 15, 28.1))
+  with_tool(() => {
+    write_file(
+      "well",
+      """
+        stone s {color}
+        sun 200 55 80000
+        sky 20000
+        block s -2..5 -2..5 {-depth - 1}..0
+        carve 0..1 0..1 {-depth}..0
+        landing floor 0..1 0..1 {-depth}
+        """,
+    )
+    expect run_command("solve well light").exit_code == 0
+    expect printed_lux("sky").is_near(lux, lux / 10.0)
+  })
+}
+
+test "a floor that sees 0.0353% of the sky gets that much, unsplit" with scenarios {
+  with_tool(() => {
+    write_file(
+      "well",
+      """
+        stone black #000000
+        sky 11300
+        block black -1..2 -1..2 -31..0
+        carve 0..1 0..1 -30..0
+        landing floor 0..1 0..1 -30
+        """,
+    )
+    expect run_command("solve well light --splits 0").stdout == """
+      Divided 510 faces into 510 patches.
+      After 1 pass, 100.000% of the light is absorbed, 0.000% has escaped and 0.000% remains.
+
+      """
+    expect run_command("landings well light").stdout == """
+      landing  height  brightness  of open ground   sun     sky  bounced
+      floor       -30       4 lux            0.0%  0.0%  100.0%     0.0%
+
+      """
+  })
+}
