@@ -1,4 +1,5 @@
 // Small structures that the tests of several modules share.
+import math { pi }
 import ./design { Design }
 import ./scene
 import ./space { Cell, Direction }
@@ -48,4 +49,23 @@ pub fn is_walled_in(start: Cell, is_stone: fn(Cell) -> Bool) -> Bool {
   }
 
   true
+}
+
+// A black shaft whose floor is at z = 0, with its south-west corner at the origin.
+pub fn shaft(width: Int, length: Int, depth: Int) -> Text {
+  """
+    stone black #000000
+    block black -1..{width + 1} -1..{length + 1} -1..{depth}
+    carve 0..{width} 0..{length} 0..{depth}
+
+    """
+}
+
+// The share of the sky that its floor sees: the textbook's view factor between facing rectangles.
+pub fn sky_down_a_shaft(width: Int, length: Int, depth: Int) -> F64 {
+  (x, y) = (F64(width) / F64(depth), F64(length) / F64(depth))
+  (p, q) = (x.hypot(1.0), y.hypot(1.0))
+  corner = (x * x * y * y / (1.0 + x * x + y * y)).log1p() / 2.0
+  sides = x * (q * (x / q).atan() - x.atan()) + y * (p * (y / p).atan() - y.atan())
+  2.0 * (corner + sides) / (pi * x * y)
 }

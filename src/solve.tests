@@ -1,7 +1,7 @@
 import random
 import ./light { brightness, to_lux }
 import ./patch { face_area }
-import ./samples { Hole, cube_with, design_of, pit }
+import ./samples { Hole, cube_with, design_of, pit, shaft, sky_down_a_shaft }
 import ./sight { TooManyLinks }
 import ./space { Cell, Face }
 
@@ -136,4 +136,18 @@ test "a survey stops before its links fill the memory" {
   design = design_of(pit)
   grid = Grid(design)
   expect survey(grid, Mesh(make_patches(grid, design, 0)), 64, 100) fails TooManyLinks {}
+}
+
+test "the floor of a shaft of any shape gets the textbook's share of the sky, to a tenth" {
+  set_time_limit(120s)
+  (width, length) = each((1, 1), (1, 2), (5, 1), (2, 2))
+  depth = each(1, 2, 3, 7, 25, 100) * min(width, length)
+  design = design_of(shaft(width, length, depth) + "sky 1000")
+  (solution, _) = solve(design, Quality { rays: 1024, splits: 3 })
+  var lux = 0.0
+  for at in 0..width * length {
+    lux += lux_on(solution, pit_floor.moved(at % width, at / width))
+  }
+
+  expect is_near(lux / F64(width * length), 1000.0 * sky_down_a_shaft(width, length, depth), 0.1)
 }
