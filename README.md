@@ -128,6 +128,16 @@ cut out of it, so even a thin beam has its exact size. Each patch casts rays to 
 and blue light are then passed along those rays, in whole units. The rays are a sample, so raise
 `--rays` if a room that is lit through a small opening looks blotchy.
 
+A floor with a little sky straight above it gets a closer search of that sky. So at the default
+`--rays`, the floor of an open, straight shaft gets its skylight to within 10%, even if the shaft is
+100 times as deep as it's wide.
+
+**Skylight through any other opening,** such as a window, a door or a shaft that isn't straight
+overhead, is found by the rays alone. It's good to about 10% if 400 of a landing's rays reach the sky,
+which is when its cells × the share of the sky that they see × `--rays` is 400 or more. At the default,
+40 cells need to see 1% of the sky. With 20 such rays it can be a third out, and with one or two it
+can be missed altogether. The same limit applies to the walls of a shaft.
+
 ## What's proved, and what's only tested
 
 The proofs cover runs that don't crash. They start from the grid of cells, so reading a scene and
@@ -153,9 +163,9 @@ That water goes no higher than its level, and stays inside that box, is only tes
 
 That a brightness is right isn't proved. How much daylight falls on a patch, what a color reflects,
 where the reflected light goes, and where patches are split are only tested. The tests compare them
-with trigonometry, the textbook solution for a pit, and two separate simulations. Daylight is sampled,
-so a small sunbeam or the sky above a narrow shaft can be missed. **"0 lux" doesn't prove that a
-landing is sealed, nor "never" that no sun reaches it.**
+with trigonometry, the textbook's solutions for a pit and a shaft, and two separate simulations.
+Skylight and bounced light are sampled, so what comes through a small opening can be missed. **"0 lux"
+doesn't prove that a landing is sealed.**
 
 **Saving and loading.** These are proved:
 - Only `solve` solves or saves lighting. What it saves as LIGHT is the solution of the scene that it

@@ -60,6 +60,44 @@ pub fn sunlight(grid: Grid, sun: Sun, patch: Patch) -> F64 {
   if lit == 0.0 { 0.0 } else { F64(sun.lux) * slant(sun, patch) * lit }
 }
 
+// The share of the sky that a shaft's floor sees, which is too little for an even fan of rays to
+// measure. It's none for any other patch.
+pub fn sky_share_in_shaft(grid: Grid, patch: Patch, rays: Size, seed: Int) -> F64? {
+  claim if is_sealed(grid, patch.face.cell) { result is none }
+
+  if not is_shaft_floor(grid, patch) { return none }
+
+  // Each of these is a whole beam, and tells far more than a ray does.
+  fan = Fan(rays / 2, seed)
+  height = grid.bounds.high.z - patch.face.cell.z
+  var total = 0.0
+  for number in 0..fan.count {
+    (direction, share) = fan.overhead(height, number) else continue
+    total += share * open_share(grid, patch, direction)
+  }
+
+  total
+}
+
+// True of a floor that has the sky straight above it, but sees under three tenths of the whole sky.
+fn is_shaft_floor(grid: Grid, patch: Patch) -> Bool {
+  claim if is_sealed(grid, patch.face.cell) { not result }
+
+  if patch.face.facing is not :up { return false }
+  origin = patch.point(0.5, 0.5)
+  if cast(grid, patch.face.cell, Ray { origin, direction: vec3(0.0, 0.0, 1.0) }) is not none {
+    return false
+  }
+
+  var seen = 0
+  for number in 0..sky_probe.count {
+    if probe_finds_sky(grid, patch.face, origin, number) { seen += 1 }
+    if 10 * seen >= 3 * sky_probe.count { return false }
+  }
+
+  true
+}
+
 fn changes_sharply(grid: Grid, design: Design, patch: Patch) -> Bool {
   if design.sun is some(sun) and sun.lux > 0 and 0.0 < open_share(grid, patch, toward(sun)) < 1.0 {
     return true
@@ -75,16 +113,18 @@ fn has_sky_edge(grid: Grid, patch: Patch) -> Bool {
     origin = quarter.point(0.5, 0.5)
     var seen = 0
     for number in 0..sky_probe.count {
-      direction = sky_probe.direction(patch.face.facing, number)
-      if direction.z > 0.0 and cast(grid, patch.face.cell, Ray { origin, direction }) is none {
-        seen += 1
-      }
+      if probe_finds_sky(grid, patch.face, origin, number) { seen += 1 }
     }
 
     (least, most) = (min(least, seen), max(most, seen))
   }
 
   2 * most >= 3 * least and 10 * (most - least) >= sky_probe.count
+}
+
+fn probe_finds_sky(grid: Grid, face: Face, origin: Vector, number: Size) -> Bool {
+  direction = sky_probe.direction(face.facing, number)
+  direction.z > 0.0 and cast(grid, face.cell, Ray { origin, direction }) is none
 }
 
 // The cosine of the sun's angle from the patch's normal.

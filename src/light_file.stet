@@ -9,7 +9,7 @@ import ./patch { Patch, divide }
 import ./solve { Quality, Solution, solve }
 
 // The number is the solver's, and goes up whenever its answers change.
-const signature = "stepwell light 4\n"
+const signature = "stepwell light 5\n"
 pub const any_signature = "stepwell light "
 
 // A whole day's file starts with this instead. See day_file.stet.

@@ -62,7 +62,7 @@ test "a file from an earlier solver is refused" {
 
 // What each solver makes of one scene, oldest first. A change to the solver that alters the light
 // needs a new entry here and the next number in `signature`, so that older files are refused.
-const checksums: List<u32> = [0xd57db7a1, 0x2cabf2da, 0xebd302a1, 0x9aa70e72]
+const checksums: List<u32> = [0xd57db7a1, 0x2cabf2da, 0xebd302a1, 0x9aa70e72, 0x428deae8]
 
 test "the signature's number goes up whenever the solver's answers change" {
   design = design_of("""

@@ -808,9 +808,9 @@ test "only a picture takes a fill, from 0 to 200,000, and 0 is the same as none"
 test "with no fill, each picture is byte for byte as it was" with scenarios {
   wide = "view well light --width 40 --height 30 --angle 120"
   (command, checksum) = each(
-    ("{wide} --from -6,-2,-3 --to -1,3,-2", 0x28f36248),
+    ("{wide} --from -6,-2,-3 --to -1,3,-2", 0xb046e900),
     ("{wide} --from 8,0,-11 --to 8,0,0", 0x8ffd9fa5),
-    ("section well light --cut south", 0x3549de82),
+    ("section well light --cut south", 0x8d4b35e7),
   )
   with_tool(() => {
     write_file("well", monsoon)

@@ -1,7 +1,7 @@
 // Solves the light in a structure, from its blocks to what each patch receives.
 import parallel
 import ./account { Account }
-import ./daylight { Splits, make_patches, sunlight }
+import ./daylight { Splits, make_patches, sky_share_in_shaft, sunlight }
 import ./design { Design }
 import ./exchange { is_cut_off, is_unlit, settle }
 import ./grid { Grid }
@@ -57,7 +57,8 @@ pub fn solve(design: Design, quality: Quality) -> (Solution, List<Account>) {
 
   grid = Grid(design)
   mesh = Mesh(make_patches(grid, design, quality.splits))
-  (light, accounts) = illuminate(design, grid, mesh, survey(grid, mesh, quality.rays, max_links))
+  sight = survey(grid, mesh, quality.rays, max_links)
+  (light, accounts) = illuminate(design, grid, mesh, sight, quality.rays)
   (Solution { design, grid, mesh, light }, accounts)
 }
 
@@ -79,6 +80,7 @@ fn illuminate(
   grid: Grid,
   mesh: Mesh,
   sight: Sight,
+  rays: Rays,
 ) -> (List<PatchLight>, List<Account>) {
   proved require every outlook in sight.outlooks { outlook.weight > 0 }
   proved require sight.keeps_seals(grid, mesh)
@@ -101,7 +103,12 @@ fn illuminate(
     0.0
   })
 
-  sky_lux = sight.sky_shares.map(share => share * F64(design.sky))
+  sky_lux = parallel.filled_by(mesh.patches.size, at => {
+    if design.sky == 0 { return 0.0 }
+    share = sky_share_in_shaft(grid, mesh.patches[at], rays, at) else sight.sky_shares[at]
+    share * F64(design.sky)
+  })
+
   channels = parallel.map(
     Channel.all,
     channel => solve_channel(channel, grid, mesh, sight, sun_lux, sky_lux),
