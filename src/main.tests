@@ -988,3 +988,26 @@ test "a floor that sees 0.0353% of the sky gets that much, unsplit" with scenari
       """
   })
 }
+
+test "a narrow well fades from sunlit to dark brown, from near or far" with scenarios {
+  with_tool(() => {
+    write_file(
+      "well",
+      """
+        stone s #d9b382
+        sun 200 55 80000
+        block s -20..20 -20..20 -12..0
+        carve -1..1 -1..1 -10..0
+        """,
+    )
+    expect run_command("solve well light --rays 256").exit_code == 0
+    for distance in [90, 100] {
+      camera = "--cut south --from 0,-{distance},-6 --to 0,0,-6 --width 240 --height 180"
+      file = drawn_by("view well light {camera}")
+      levels = file.last_items(3 * 240 * 180)
+      (top, bottom) = (levels[3 * (240 * 76 + 120)..][..3], levels[3 * (240 * 98 + 120)..][..3])
+      expect top[0] > 230
+      expect 120 > bottom[0] > bottom[1] > bottom[2] > 0
+    }
+  })
+}
