@@ -150,3 +150,53 @@ test "more fill makes no pixel darker" (
   files = [0, fills[0], fills[1]].sorted().map(fill => draw(solution, Shot { ..shot, fill }))
   for at in 0..files[0].size { expect files[0][at] <= files[1][at] <= files[2][at] }
 }
+
+type Distance = Int where 6 <= it <= 600
+
+// From the south, and aimed a little to one side.
+fn far_shot(solution: Solution, distance: Distance, aim: [i8; 2]) -> Shot {
+  away = F64(distance)
+  target = vec3(F64(aim[0]), 0.0, F64(aim[1])).scale(away / 400.0)
+  Shot { ..shot_of(solution, vec3(0.3, -away, away / 4.0), target), width: 64, height: 48 }
+}
+
+// What all the rays of such a shot meet.
+fn hits_of(solution: Solution, shot: Shot) -> List<Hit> {
+  var hits = List<Hit>()
+  for at in 0..192 * 144 {
+    ray = shot.ray((F64(at % 192) + 0.5) / 3.0, (F64(at / 192) + 0.5) / 3.0)
+    if look(solution.grid, shot.shown, ray) is :surface(hit) { hits.push(hit) }
+  }
+
+  hits
+}
+
+fn are_alike(a: [u8], b: [u8]) -> Bool {
+  List.filled_by(a.size, at => Int(a[at]) - b[at]).all(difference => difference.abs() <= 1)
+}
+
+test "whatever stone or water a view shows, it looks the same in 10,000 times the daylight" (
+  distance: Distance,
+  aim: [i8; 2],
+) {
+  structure = each(
+    "block white 0..1 0..1 0..1",
+    "block white 0..1 0..1 -9..9",
+    "stone black #000000\nblock black -2..2 -2..2 -1..0\nwater 1 #000000",
+  )
+  (dim, bright) = (solved("{structure}\nsky 2"), solved("{structure}\nsky 20000"))
+  shot = far_shot(dim, distance, aim)
+  if hits_of(dim, shot).is_empty() { return }
+  expect are_alike(draw(dim, shot), draw(bright, shot))
+}
+
+test "a thin tower is exposed for all of it that's in view, wherever it is in the picture" (
+  distance: Distance,
+  aim: [i8; 2],
+) {
+  solution = solved("stone dark #202020\nblock white 0..1 0..1 0..5\nblock dark 0..1 0..1 -5..0")
+  shot = far_shot(solution, max(distance, 30), aim)
+  glow = Glow(solution)
+  glows = hits_of(solution, shot).map(hit => glow.at(hit))
+  expect are_alike(draw(solution, shot), draw(solution, Shot { ..shot, exposure: meter(glows) }))
+}
