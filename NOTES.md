@@ -1,11 +1,7 @@
 # Notes
 
 ## Open questions
-- Should the fill light reach into a sealed chamber? It was asked for on each surface, but SPEC.md
-  says that a sealed chamber stays exactly black. Rule 1 is kept, so such a chamber gets no fill.
-- A picture that finds no daylight was to be exposed as by `--exposure LUX`, but that would darken
-  any sky in it, against rule 11. So only the fill is exposed that way. The sky, its reflection and
-  any speck of daylight that the meter missed are exposed as they are without the fill.
+None.
 
 ## Rules that must always hold
 1. A fully sealed chamber stays exactly black. One that stone alone seals is also dry, wherever the
@@ -50,6 +46,10 @@
 - A cutaway shows the light of the whole structure: cutting lets none in. Cut stone is slate gray.
 - Each picture chooses its own exposure. To compare two views or sections, give both the same
   `--exposure`. A section's bars are always scaled to its own brightest landing.
+- A view that shows any daylit stone or water is exposed for that daylight, however few pixels it
+  covers, and even if it's only in a reflection. Pure black stone shows no daylight.
+- Where a picture shows no daylit surface, only the fill is exposed as by `--exposure LUX`. The sky is
+  drawn as it is without the fill.
 - The fill lights all that isn't sealed, even where no daylight comes. Air that water traps is sealed
   too, and cutting a chamber open doesn't unseal it.
 - A section names its fill on a line that is added at the foot of the page. A page that is too

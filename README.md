@@ -117,8 +117,8 @@ while a terrace only goes from #e8d3ac to #ead7b1. The section says `fill light 
 
 The fill changes only the picture, so the chart still gives gallery 1 its 1,821 lux. The sky, the
 background and all that's cut keep their colors. **The vault stays black,** since no fill reaches a
-sealed chamber. Without `--exposure`, a picture is exposed for its daylight alone, or for the fill if
-it finds no daylight.
+sealed chamber. Without `--exposure`, a picture is exposed for its daylight alone, however little of
+it is in view, or for the fill if it shows no daylit surface.
 
 ## How it works
 

@@ -35,14 +35,26 @@ pub fn Exposure.new(well_lit: F32?, fill: Lux) -> Exposure {
   Exposure { well_lit: lux, fill: F32(fill) / lux }
 }
 
-// Chooses an exposure as an eye would, so that the typical lit surface comes out as a middle tone.
-pub fn meter(glows: [Rgb]) -> F32? {
-  levels = glows.map(luminance).filter(level => level > 0.0)
-  if levels.is_empty() { return none }
+// What a light meter has found: how many lit points, and the sum of their brightnesses' logarithms.
+pub type Meter { pub readonly count: Size = 0, total: F64 = 0.0 }
 
-  var total = 0.0
-  for level in levels { total += level.ln() }
-  F32((total / F64(levels.size)).exp() / 0.3)
+pub fn Meter.new(glows: [Rgb]) -> Meter {
+  var meter = Meter {}
+  for level in glows.map(luminance) {
+    if level > 0.0 { meter.add(Meter { count: 1, total: level.ln() }) }
+  }
+
+  meter
+}
+
+pub fn Meter.add(edit self, other: Meter) {
+  @count += other.count
+  @total += other.total
+}
+
+// Chooses an exposure as an eye would, so that the typical lit surface comes out as a middle tone.
+pub fn Meter.well_lit(self) -> F32? {
+  if @count == 0 { none } else { F32((@total / F64(@count)).exp() / 0.3) }
 }
 
 // Stone that is well lit looks about its own color. Brighter light fades smoothly toward white.

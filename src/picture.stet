@@ -4,7 +4,7 @@ import shading { Rgb, black }
 import ./camera { Camera, look }
 import ./design { Color, Lux }
 import ./fan { lattice_point }
-import ./film { Exposure, Shine, cut_color, develop, meter, paper, to_color }
+import ./film { Exposure, Meter, Shine, cut_color, develop, paper, to_color }
 import ./glow { Glow, by_channel }
 import ./patch { position_on }
 import ./ray { Hit, Ray, Vector, cast }
@@ -27,6 +27,9 @@ pub data Shot {
 const samples_across = 3  // Each pixel is the average of this many rays, squared.
 const samples_per_pixel = samples_across * samples_across
 const meter_samples_across = 48
+
+// Fewer could miss most of what is lit, such as a shaft's sunlit top.
+const enough_lit_samples = 100
 
 pub fn draw(solution: Solution, shot: Shot) -> List<u8> {
   // The file ends with three bytes for each pixel. They're 0 if it shows only a sealed chamber.
@@ -106,6 +109,7 @@ fn draw_pixel(glow: Glow, shot: Shot, exposure: Exposure, sky: Rgb, x: Int, y: I
   to_color(total * (1.0 / F32(samples_per_pixel)))
 }
 
+// A glance at the view is enough if much of it is lit. If not, each of its rays is metered.
 fn metered_exposure(glow: Glow, shot: Shot) -> F32? {
   var glows = List<Rgb>()
   for sample in 0..meter_samples_across * meter_samples_across {
@@ -114,7 +118,26 @@ fn metered_exposure(glow: Glow, shot: Shot) -> F32? {
     if look(glow.solution.grid, shot.shown, ray) is :surface(hit) { glows.push(glow.at(hit)) }
   }
 
-  meter(glows)
+  glance = Meter(glows)
+  if glance.count >= enough_lit_samples { return glance.well_lit() }
+
+  var meter = Meter([])
+  for row in parallel.filled_by(shot.height, y => meter_row(glow, shot, y)) { meter.add(row) }
+  meter.well_lit()
+}
+
+// Reflections count, since they're all that black water shows of the daylight.
+fn meter_row(glow: Glow, shot: Shot, y: Int) -> Meter {
+  var glows = List<Rgb>()
+  for x in 0..shot.width {
+    for sample in 0..samples_per_pixel {
+      ray = shot.sample_ray(x, y, sample)
+      :surface(hit) = look(glow.solution.grid, shot.shown, ray) else continue
+      glows.push(with_reflection(glow, hit, ray.direction).daylight)
+    }
+  }
+
+  Meter(glows)
 }
 
 fn shade(glow: Glow, shot: Shot, exposure: Exposure, sky: Rgb, ray: Ray) -> Rgb {

@@ -198,5 +198,8 @@ test "a thin tower is exposed for all of it that's in view, wherever it is in th
   shot = far_shot(solution, max(distance, 30), aim)
   glow = Glow(solution)
   glows = hits_of(solution, shot).map(hit => glow.at(hit))
-  expect are_alike(draw(solution, shot), draw(solution, Shot { ..shot, exposure: meter(glows) }))
+  expect are_alike(
+    draw(solution, shot),
+    draw(solution, Shot { ..shot, exposure: Meter(glows).well_lit() }),
+  )
 }

@@ -2,7 +2,7 @@
 import markup
 import ./camera { Seen, center_of, look }
 import ./design { Color, Lux }
-import ./film { Exposure, cut_color, develop, hex, meter, paper, to_color }
+import ./film { Exposure, Meter, cut_color, develop, hex, paper, to_color }
 import ./glow { Glow }
 import ./grid { Grid }
 import ./landings { Measurement, floor_cells, is_under_water, measure }
@@ -134,11 +134,13 @@ fn paint(solution: Solution, sheet: Sheet, chosen_exposure: F32?, fill: Lux) -> 
 }
 
 fn metered_exposure(glow: Glow, rows: [List<Seen>]) -> F32? {
-  meter(rows.flat_map(row => row.filter_map(seen => if seen is :surface(hit) {
+  glows = rows.flat_map(row => row.filter_map(seen => if seen is :surface(hit) {
     some(glow.at(hit))
   } else {
     none
-  })))
+  }))
+
+  Meter(glows).well_lit()
 }
 
 fn dot_centers(cells: F64, per_cell: F64) -> List<F64> {
