@@ -154,3 +154,40 @@ test "at night the fill lights each surface that isn't walled in, and no other d
     expect hex(color_of(seen, filled, Exposure(none, fill))) == expected
   }
 }
+
+data Printed { letters: Text, x: Int, y: Int }
+
+fn number_in(text: Str) -> Int { text.to_int() else panic("{text} isn't a whole number") }
+
+// The marks in the drawing, which all come before the chart.
+fn marks_in(svg: Str) -> List<Printed> {
+  svg.cut_text(">sun<").0.split_text("<g transform=\"translate(").filter_map(part => {
+    (place, rest) = part.cut_text(")\"><circle")
+    (_, label) = (try rest).cut_text("\"middle\">")
+    (x, y) = place.cut(' ')
+    some(Printed { letters: (try label).cut('<').0, x: number_in(x), y: number_in(try y) })
+  })
+}
+
+// Each is 9 pixels in radius.
+fn Printed.overlaps(self, other: Printed) -> Bool {
+  @letters != other.letters and F64(@x - other.x).hypot(F64(@y - other.y)) < 18.0
+}
+
+fn section_of(text: Str, side: Direction, at: Int) -> Text {
+  described = scene.parse(text)
+  (solution, _) = solve(described.design, Quality { rays: 64, splits: 0 })
+  shown = cut_away(solution.grid.bounds, side, at) else panic("some is left")
+  draw(solution, described.landings, shown, side)
+}
+
+test "a far landing's mark doesn't hide a near one's" {
+  text = """
+    stone s #d9b382
+    block s 0..12 0..4 -2..0
+    landing near 6..8 0..4 0
+    landing far 10..12 0..4 0
+    """
+  [near, far] = marks_in(section_of(text, :west, 6)) else panic("there are two marks")
+  expect not near.overlaps(far)
+}
