@@ -191,3 +191,51 @@ test "a far landing's mark doesn't hide a near one's" {
   [near, far] = marks_in(section_of(text, :west, 6)) else panic("there are two marks")
   expect not near.overlaps(far)
 }
+
+// The two ends of each line in the drawing.
+fn lines_in(svg: Str) -> List<List<Int>> {
+  svg.split_text("<line ").list()[1..].map(line => {
+    ["x1", "y1", "x2", "y2"].map(name => {
+      number_in((line.cut_text("{name}=\"").1 else panic("a line has no {name}")).cut('"').0)
+    })
+  })
+}
+
+test "each mark is clear of the rest, and on its floor or joined to it, and moves only if it must" (
+  cells: [Hole; 12],
+  side: Direction,
+) {
+  // A pole sets the scale, so that the cells are from 42 pixels apart down to 6.
+  height = each(17, 43, 44, 137)
+  var text =
+    "stone white #ffffff\nblock white 0..4 0..4 -1..0\nblock white -1..0 -1..0 0..{height}\n"
+  for cell in cells {
+    text.add("landing l {cell.x}..{cell.x + 1} {cell.y}..{cell.y + 1} 0\n")
+  }
+
+  described = scene.parse(text)
+  (solution, _) = solve(described.design, Quality { rays: 64, splits: 0 })
+  sheet = Sheet(solution.grid.bounds, side)
+  zoom = 840.0 / max(sheet.width, sheet.height)
+  var floors = List<Printed>()
+  for position, landing in described.landings {
+    (x, y) = sheet.locate(solution.grid, landing.region) else continue
+    (across, down) = ((x * zoom).round().to_int_clamped(), (y * zoom).round().to_int_clamped())
+    floors.push(Printed { letters: letters(position), x: across, y: down })
+  }
+
+  svg = draw(solution, described.landings, solution.grid.bounds, side, exposure: 1.0)
+  (marks, lines) = (marks_in(svg), lines_in(svg))
+  expect marks.map(mark => mark.letters) == floors.map(floor => floor.letters)
+  for at, mark in marks {
+    floor = floors[at]
+    expect not marks.any(other => mark.overlaps(other))
+    expect mark == floor or lines.has([floor.x, floor.y, mark.x, mark.y])
+    expect mark == floor or floors.any(other => floor.overlaps(other))
+
+    // It's on the page, whose margin is 24, and to the left of the chart.
+    expect -15 <= mark.x and F64(mark.x) <= sheet.width * zoom + 15.0 and -15 <= mark.y <= 855
+  }
+
+  expect lines.size == marks.count(mark => not floors.has(mark))
+}
