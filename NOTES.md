@@ -60,7 +60,9 @@ None.
 - There's no sound.
 - A landing's brightness is the average over its floor: its bare, dry stone and, exactly at the water
   level, any water with air on it, even trapped air. Landings that share a name are numbered in
-  order. A section marks each one whose floor it shows, on that floor, unless it's "under water".
+  order. A section marks each one whose floor it shows, unless it's "under water" or there's no room.
+- Two marks overlap if their middles are under 18 pixels apart, so their rims may touch. One that
+  moves stays left of the chart, and no lower on the page than the tallest drawing would reach.
 - A landing below the water level has "0 lux" if it has some bare floor, and all of it that isn't
   stone is in dry chambers. Any other is "under water", as is one that reaches outside the structure.
 - With no sky and the sun on the horizon, open ground is dark, so a landing's share of it is "-".

@@ -28,6 +28,10 @@ to scale, with a chart of the landings, and `--cut up` makes it a plan. Each com
     pool          -43  42,192 lux           56.1%  70.5%  13.2%    16.3%
     vault         -28       0 lux
 
+A section marks each landing that it shows with a letter. A mark that would cover an earlier one moves
+to the nearest free place, and a red line joins it to its floor. They move in the scene's order, and
+once there's no free place left, the rest go unmarked. Every landing is still in the chart.
+
 `solve` replaces only an empty file or a saved solution, of any scene or age, and `-o` only an empty
 file, a PPM or an SVG. Any other file is refused before the work starts, and is left as it was.
 
@@ -207,3 +211,7 @@ These are only tested:
 - It changes no figure or bar in a section's chart.
 - It reaches every surface that isn't sealed, is as bright as you asked, and darkens nothing.
 - A picture without `--fill` has none, and is the same as with `--fill 0`.
+
+**A section's marks.** It's proved that no two of the places chosen for them overlap, and that a mark
+stays on its floor unless an earlier landing's would overlap it there. Finding those floors, finding
+room for the marks that move, and drawing them and their lines are only tested.

@@ -6,6 +6,7 @@ import ./film { Exposure, Meter, cut_color, develop, hex, paper, to_color }
 import ./glow { Glow }
 import ./grid { Grid }
 import ./landings { Measurement, floor_cells, is_under_water, measure }
+import ./marks { Spot, arrange, radius }
 import ./ray { Ray, Vector, to_vector }
 import ./report { describe }
 import ./scene { Landing }
@@ -35,17 +36,13 @@ pub fn draw(
 ) -> Text {
   sheet = Sheet(shown, side)
   zoom = drawing_size / max(sheet.width, sheet.height)
-  var marks = List<Html>()
-  for position, landing in landings {
-    if is_under_water(solution, landing.region) { continue }
-    (x, y) = sheet.locate(solution.grid, landing.region) else continue
-    marks.push(marker(position, x * zoom, y * zoom))
-  }
+  content_height = max(sheet.height * zoom, F64(landings.size + 1) * row_height)
+  marks = mark_landings(solution, landings, sheet, zoom, min(content_height, drawing_size))
 
   chart_left = sheet.width * zoom + margin
   var width =
     (margin + chart_left + if landings.is_empty() { 0.0 } else { chart_width + margin }).ceil()
-  var height = (2.0 * margin + max(sheet.height * zoom, F64(landings.size + 1) * row_height)).ceil()
+  var height = (2.0 * margin + content_height).ceil()
 
   // The page grows to hold the caption, so nothing is covered or moved.
   var caption: Html = ""
@@ -67,6 +64,37 @@ pub fn draw(
 
     """
   page.text()
+}
+
+// A mark may move anywhere across the drawing, and as far down the page as `height`.
+fn mark_landings(
+  solution: Solution,
+  landings: [Landing],
+  sheet: Sheet,
+  zoom: F64,
+  height: F64,
+) -> List<Html> {
+  var positions = List<Size>(), floors = List<Spot>()
+  for position, landing in landings {
+    if is_under_water(solution, landing.region) { continue }
+    (x, y) = sheet.locate(solution.grid, landing.region) else continue
+    positions.push(position)
+    floors.push(Spot { x: to_pixels(x * zoom), y: to_pixels(y * zoom) })
+  }
+
+  var lines = List<Html>(), marks = List<Html>()
+  for at, place in arrange(floors, to_pixels(sheet.width * zoom), to_pixels(height)) {
+    spot = place else continue
+    if spot != floors[at] { lines.push(leader(floors[at], spot)) }
+    marks.push(marker(positions[at], spot))
+  }
+
+  // No line is drawn over a mark.
+  lines + marks
+}
+
+fn to_pixels(length: F64) -> Int {
+  length.round().to_int() else panic("it's within the drawing")
 }
 
 // The flat window through which the structure is seen. It's measured in cells, from its top left.
@@ -187,7 +215,7 @@ fn chart(solution: Solution, landings: [Landing]) -> List<Html> {
   for position, measurement in measurements {
     parts.push("""
       <g transform="translate(0 {F64(position + 1) * row_height})">
-      {marker(position, 10.0, 14.0)}<text x="{indent}" y="12">{landings[position].name}</text>
+      {marker(position, Spot { x: 10, y: 14 })}<text x="{indent}" y="12">{landings[position].name}</text>
       <text x="{chart_width}" y="12" text-anchor="end">{describe(measurement)}</text>
       {bar(measurement, brightest)}</g>
       """)
@@ -215,9 +243,16 @@ fn bar(measurement: Measurement, brightest: F64) -> List<Html> {
   pieces
 }
 
-fn marker(position: Size, x: F64, y: F64) -> Html {
+// It's red, so that it shows on paper, on cut stone and in a black vault.
+fn leader(floor: Spot, mark: Spot) -> Html {
   """
-    <g transform="translate({x.round()} {y.round()})"><circle r="9" fill="white" stroke="#333"/>
+    <line x1="{floor.x}" y1="{floor.y}" x2="{mark.x}" y2="{mark.y}" stroke="#f0302a" stroke-width="2"/>
+    """
+}
+
+fn marker(position: Size, spot: Spot) -> Html {
+  """
+    <g transform="translate({spot.x} {spot.y})"><circle r="{radius}" fill="white" stroke="#333"/>
     <text y="4" font-size="11" text-anchor="middle">{letters(position)}</text></g>
     """
 }
