@@ -8,7 +8,7 @@ brightness of each landing.
     cd tmp
     well=../examples/baori.well
 
-    ./stepwell solve $well baori.light       # about ten seconds on four cores
+    ./stepwell solve $well baori.light       # about 13 seconds on four cores
     ./stepwell landings $well baori.light
     ./stepwell view $well baori.light -o pool.ppm --from -9,-10,-40 --to 6,10,-36 --angle 75
     ./stepwell view $well baori.light -o gallery.ppm --from -12,19,-25 --to 4,11,-28 --patches
@@ -21,11 +21,11 @@ to scale, with a chart of the landings, and `--cut up` makes it a plan. Each com
 
     landing    height  brightness  of open ground    sun    sky  bounced
     ground          0  75,160 lux          100.0%  73.4%  26.6%     0.1%
-    terrace 1      -7  15,636 lux           20.8%   0.0%  78.1%    21.9%
+    terrace 1      -7  15,621 lux           20.8%   0.0%  78.2%    21.8%
     ...
-    terrace 6     -42  10,617 lux           14.1%   0.0%  44.8%    55.2%
+    terrace 6     -42  10,564 lux           14.1%   0.0%  44.9%    55.1%
     ...
-    pool          -43  42,192 lux           56.1%  70.5%  13.2%    16.3%
+    pool          -43  42,180 lux           56.1%  70.5%  13.2%    16.3%
     vault         -28       0 lux
 
 A section marks each landing that it shows with a letter. A mark that would cover an earlier one moves
@@ -76,15 +76,15 @@ dims the sun and the sky by √sin(elevation), and prints them as a scene would 
 The example has a landing on its pool, `landing pool -10..10 -10..10 -43`. Here it is at latitude 27:
 
     sed 's/^sun .*/day 27 06-21 80000/' $well > june.well
-    ./stepwell solve june.well june.light    # about two minutes
+    ./stepwell solve june.well june.light    # about 2½ minutes
     ./stepwell day june.well june.light -o june.svg
 
     landing         6       7       8       9      10      11      12  ...      18  lux-hours  sunlit
-    ground     14,112  32,025  51,365  69,807  86,143  96,143  99,665  ...  14,111    798,854    6-18
+    ground     14,111  32,025  51,366  69,806  86,143  96,143  99,665  ...  14,111    798,854    6-18
     ...
-    gallery 1     682   1,129   1,490   1,715   1,821   1,942   1,985  ...     677     19,541   never
+    gallery 1     676   1,128   1,491   1,708   1,823   1,944   1,985  ...     678     19,531   never
     ...
-    pool        3,016   5,099   7,621  26,356  74,981  86,862  89,840  ...   3,017    497,698    9-15
+    pool        3,019   5,104   7,628  26,343  74,969  86,844  89,836  ...   3,021    497,676    9-15
     vault           0       0       0       0       0       0       0  ...       0          0   never
 
 The figures are in lux, and `sunlit` has the hours when any direct sun falls on the landing. `-o`
@@ -97,9 +97,9 @@ never does, but it's low enough to shine into five of the galleries:
 
     landing        7       8       9      10      11      12  ...     17  lux-hours  sunlit
     ...
-    gallery 1    282   3,997   7,529  10,490  12,501  13,611  ...    282     83,214    8-16
+    gallery 1    283   3,996   7,537  10,489  12,503  13,612  ...    282     83,223    8-16
     ...
-    pool       1,302   3,607   5,284   6,943   7,840   7,954  ...  1,303     57,896   never
+    pool       1,304   3,611   5,290   6,948   7,845   7,961  ...  1,304     57,951   never
     vault          0       0       0       0       0       0  ...      0          0   never
 
 `landings`, `view` and `section` show noon, or the hour that you choose. To compare two hours, give
@@ -119,7 +119,7 @@ Stone and water, and their reflections, are drawn as if that much more white lig
 whichever way they face. At this exposure it lifts a gallery's floor from about #443225 to #76695a,
 while a terrace only goes from #e8d3ac to #ead7b1. The section says `fill light 6,000 lux` at its foot.
 
-The fill changes only the picture, so the chart still gives gallery 1 its 1,821 lux. The sky, the
+The fill changes only the picture, so the chart still gives gallery 1 its 1,823 lux. The sky, the
 background and all that's cut keep their colors. **The vault stays black,** since no fill reaches a
 sealed chamber. Without `--exposure`, a picture is exposed for its daylight alone, however little of
 it is in view, or for the fill if it shows no daylit surface.
