@@ -128,9 +128,9 @@ it is in view, or for the fill if it shows no daylit surface.
 
 Each exposed face is a patch, which is quartered where a shadow's edge crosses it or its view of the
 sky changes sharply (`--splits`). Its sunlight is what's left once the shadow of each stone has been
-cut out of it, so even a thin beam has its exact size. Each patch casts rays to find what it sees (`--rays`). Red, green
-and blue light are then passed along those rays, in whole units. The rays are a sample, so raise
-`--rays` if a room that is lit through a small opening looks blotchy.
+cut out of it, so even a thin beam has its exact size. Each patch casts rays to find what it sees
+(`--rays`). Red, green and blue light are then passed along those rays, in whole units. The rays are
+a sample, so raise `--rays` if a room that is lit through a small opening looks blotchy.
 
 A floor with a little sky straight above it gets a closer search of that sky. So at the default
 `--rays`, the floor of an open, straight shaft gets its skylight to within 10%, even if the shaft is

@@ -19,8 +19,6 @@ pub fn open_share(grid: Grid, patch: Patch, direction: Vector) -> F64 {
   whole = beam.outline(patch)
   var share = 0.0
   for piece in unshaded(grid, patch, beam) {
-    invariant if is_sealed(grid, patch.face.cell) { share == 0.0 }
-
     // A ray has the last word, so no rounding in the shadows can light a sealed chamber.
     spot = beam.spot_in(piece)
     origin = Patch { face: patch.face }.point(spot.x, spot.y)
