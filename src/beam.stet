@@ -1,6 +1,5 @@
 // Finds exactly how much of a patch is open to the light from one direction, by cutting the shadow
 // of each stone out of it. No beam is too thin for that, as it can be for a sample of rays.
-import arrays
 import vectors { Vec2, vec2 }
 import ./grid { Grid }
 import ./patch { Patch, face_width }
@@ -111,7 +110,8 @@ fn cell_span(offset: Vector, step: Cell) -> Span {
 
 fn Beam.cut_out(self, shadow: Piece, edit pieces: List<Piece>) {
   for at in reverse 0..pieces.size {
-    shaded = arrays.map([0, 1, 2], way => pieces[at][way].overlap(shadow[way]))
+    [u, v, strip] = pieces[at]
+    shaded = [u.overlap(shadow[0]), v.overlap(shadow[1]), strip.overlap(shadow[2])]
     if @area(shaded) <= sliver { continue }
 
     // What lies beyond each of the shadow's six sides in turn is a new piece.

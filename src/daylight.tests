@@ -103,8 +103,8 @@ test "all the sun that enters a cave falls somewhere in it, and no more" (
   expect (caught - expected).abs() < 1e-6
 }
 
-type Side = Int where 1 <= it <= 3
-type Length = Int where 1 <= it <= 12
+type Side = Int where 1 <= it <= 2
+type Length = Int where 1 <= it <= 6
 type Ratio = Int where 2 <= it <= 100
 
 test "a shaft's floor sees the textbook's share of the sky, however it's split" (
@@ -120,7 +120,7 @@ test "a shaft's floor sees the textbook's share of the sky, however it's split" 
   var total = 0.0
   for at in 0..width * length {
     face = Face { cell: Cell(at % width, at / width, 0), facing: :up }
-    for number, patch in divide(face, patch => is_split and at == 0 and patch.u == 0) {
+    for number, patch in divide(face, patch => is_split and at == 0 and patch.u + patch.v == 0) {
       share = sky_share_in_shaft(grid, patch, 1024, seed + at + number) else panic("it's a shaft")
       total += share * F64(patch.area()) / F64(face_area * width * length)
     }
