@@ -182,6 +182,7 @@ test "whatever stone or water a view shows, it looks the same in 10,000 times th
   structure = each(
     "block white 0..1 0..1 0..1",
     "block white 0..1 0..1 -9..9",
+    "stone black #000000\nblock black 0..1 0..1 -9..9",
     "stone black #000000\nblock black -2..2 -2..2 -1..0\nwater 1 #000000",
   )
   (dim, bright) = (solved("{structure}\nsky 2"), solved("{structure}\nsky 20000"))
@@ -202,4 +203,11 @@ test "a thin tower is exposed for all of it that's in view, wherever it is in th
     draw(solution, shot),
     draw(solution, Shot { ..shot, exposure: Meter(glows).well_lit() }),
   )
+}
+
+test "the sky behind daylit black stone is exposed for that daylight, and isn't blank white" {
+  solution = solved("stone black #000000\nblock black -9..0 0..1 0..9")
+  file = draw(solution, shot_of(solution, vec3(0.0, -5.0, 0.0), vec3(0.0, 0.0, 2.0)))
+  expect pixel(file, 3, 0) == (0, 0, 0)
+  expect pixel(file, 7, 0) is (red, green, blue) and 100 < red < green < blue < 250
 }
