@@ -47,7 +47,8 @@ None.
 - Each picture chooses its own exposure. To compare two views or sections, give both the same
   `--exposure`. A section's bars are always scaled to its own brightest landing.
 - A view that shows any daylit stone or water is exposed for that daylight, however few pixels it
-  covers, and even if it's only in a reflection. Pure black stone shows no daylight.
+  covers, and even if it's only in a reflection. If all of that stone is black, the view is exposed
+  for the daylight that falls on it.
 - Where a picture shows no daylit surface, only the fill is exposed as by `--exposure LUX`. The sky is
   drawn as it is without the fill.
 - The fill lights all that isn't sealed, even where no daylight comes. Air that water traps is sealed

@@ -77,6 +77,11 @@ pub fn Glow.at(self, hit: Hit) -> Rgb {
   corners[0].mix(corners[1], along_u).mix(corners[2].mix(corners[3], along_u), along_v)
 }
 
+// The lux of daylight that a surface receives, whatever its color.
+pub fn Glow.falling_on(self, hit: Hit) -> Rgb {
+  lux_on(@solution, @solution.mesh.struck_by(hit), light => light.sun + light.sky + light.bounced)
+}
+
 pub fn by_channel(level: fn(Channel) -> F64) -> Rgb {
   rgb(F32(level(:red)), F32(level(:green)), F32(level(:blue)))
 }

@@ -121,23 +121,29 @@ fn metered_exposure(glow: Glow, shot: Shot) -> F32? {
   glance = Meter(glows)
   if glance.count >= enough_lit_samples { return glance.well_lit() }
 
-  var meter = Meter([])
-  for row in parallel.filled_by(shot.height, y => meter_row(glow, shot, y)) { meter.add(row) }
-  meter.well_lit()
+  var shown = Meter([]), swallowed = Meter([])
+  for row in parallel.filled_by(shot.height, y => meter_row(glow, shot, y)) {
+    shown.add(row.0)
+    swallowed.add(row.1)
+  }
+
+  shown.well_lit() else swallowed.well_lit()
 }
 
-// Reflections count, since they're all that black water shows of the daylight.
-fn meter_row(glow: Glow, shot: Shot, y: Int) -> Meter {
-  var glows = List<Rgb>()
+// Meters the daylight that a row shows, and that which falls where it shows none, as on black
+// stone. Reflections count as shown, since they're all that black water gives back.
+fn meter_row(glow: Glow, shot: Shot, y: Int) -> (Meter, Meter) {
+  var shown = List<Rgb>(), swallowed = List<Rgb>()
   for x in 0..shot.width {
     for sample in 0..samples_per_pixel {
       ray = shot.sample_ray(x, y, sample)
       :surface(hit) = look(glow.solution.grid, shot.shown, ray) else continue
-      glows.push(with_reflection(glow, hit, ray.direction).daylight)
+      daylight = with_reflection(glow, hit, ray.direction).daylight
+      if daylight == black { swallowed.push(glow.falling_on(hit)) } else { shown.push(daylight) }
     }
   }
 
-  Meter(glows)
+  (Meter(shown), Meter(swallowed))
 }
 
 fn shade(glow: Glow, shot: Shot, exposure: Exposure, sky: Rgb, ray: Ray) -> Rgb {
