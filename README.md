@@ -142,6 +142,18 @@ which is when its cells × the share of the sky that they see × `--rays` is 400
 40 cells need to see 1% of the sky. With 20 such rays it can be a third out, and with one or two it
 can be missed altogether. The same limit applies to the walls of a shaft.
 
+## Known limits
+
+- A section prints a very long name over its landing's figure.
+- Water still mirrors what a cutaway has taken away.
+- A cut exactly at a floor's height draws that floor as cut stone from above. From below, it marks
+  the floor's landings on blank paper.
+- `mirror z` puts a landing's copy just under the mirrored ceiling, where it has no floor.
+- A scene's lines have to end in LF or CR LF. A lone CR doesn't end a comment.
+- A view of the sky alone is white unless you give it an `--exposure`.
+- If a day's `solve` is ended by SIGTERM, it leaves a hidden file beside LIGHT, whose name ends in
+  `.saving~`. You can delete it.
+
 ## What's proved, and what's only tested
 
 The proofs cover runs that don't crash. They start from the grid of cells, so reading a scene and
