@@ -1,9 +1,6 @@
 import ./patch { Patch }
-import ./samples { Hole, cube_with, design_of }
-import ./solve { Quality, solve }
+import ./samples { Hole, cube_with, solved }
 import ./space { Cell, Direction }
-
-fn solved(text: Str) -> Solution { solve(design_of(text), Quality { rays: 64, splits: 1 }).0 }
 
 fn Glow.on(self, cell: Cell, facing: Direction, u: F64, v: F64) -> Rgb {
   face = Face { cell, facing }
@@ -32,9 +29,10 @@ test "blending brings no light into a sealed cell from a lit one that touches it
 
 test "a shadow's edge is blended, but doesn't smear into the shade" {
   // The wall's shadow ends at y = 2.376.
-  design =
-    design_of("block white 0..1 0..4 -1..0\nblock white 0..1 0..1 0..1\nsky 0\nsun 180 36 1000")
-  (solution, _) = solve(design, Quality { rays: 64, splits: 3 })
+  solution = solved(
+    "block white 0..1 0..4 -1..0\nblock white 0..1 0..1 0..1\nsky 0\nsun 180 36 1000",
+    splits: 3,
+  )
   glow = Glow(solution)
   levels = [0.2, 0.34, 0.41, 0.8].map(v => glow.on(Cell(0, 2, 0), :up, 0.5, v).g)
   expect levels[0] < 0.05 * levels[3]

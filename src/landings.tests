@@ -1,11 +1,10 @@
-import ./samples { Cave, cube_with, design_of, is_walled_in }
+import ./samples { Cave, cube_with, is_walled_in, solved }
 import ./scene
-import ./solve { Quality, solve }
 
 const yard = "block white 0..4 0..4 -1..0\n"
 
 fn measured(text: Str, floor: Str) -> Measurement {
-  (solution, _) = solve(design_of(text), Quality { rays: 64, splits: 3 })
+  solution = solved(text, splits: 3)
   measure(solution, scene.parse("landing floor {floor}").landings[0])
 }
 
@@ -58,8 +57,7 @@ test "below the level, a landing is dry just if it has a floor and is all sealed
   cave: Cave,
   level: Level,
 ) {
-  (solution, _) =
-    solve(design_of(cube_with(cave.holes()) + "water {level}"), Quality { rays: 64, splits: 0 })
+  solution = solved(cube_with(cave.holes()) + "water {level}", splits: 0)
   for z in -1..level {
     for (west, east) in spans {
       for (south, north) in spans {

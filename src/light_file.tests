@@ -1,15 +1,11 @@
 import ./daylight { Splits }
 import ./design { Sun }
-import ./samples { Hole, cube_with, design_of, pit }
+import ./samples { Hole, cube_with, design_of, pit, solved }
 
 const sunny_pit = pit + "sun 200 50 1000\n"
 
-fn solved() -> Solution {
-  solve(design_of(sunny_pit), Quality { rays: 64, splits: 1 }).0
-}
-
 test "a solution reads back, whatever happens to the scene's comments and landings" {
-  solution = solved()
+  solution = solved(sunny_pit)
   loaded = decode(encode(solution), design_of(sunny_pit + "// new\nlanding floor 0..1 0..1 0"))
   expect loaded.light == solution.light and loaded.mesh.patches == solution.mesh.patches
 }
@@ -25,7 +21,7 @@ test "a solution that is up to date is accepted, however its faces were split" (
 }
 
 test "any change that the light depends on makes it invalid" {
-  file = encode(solved())
+  file = encode(solved(sunny_pit))
   expect decode(file, design_of(sunny_pit + "carve 1..2 1..2 0..1")) fails Unusable.blocks_changed
   recolored = sunny_pit.replace("block white", "stone cream #fffffe\nblock cream")
   expect decode(file, design_of(recolored)) fails Unusable.blocks_changed
@@ -35,14 +31,14 @@ test "any change that the light depends on makes it invalid" {
 }
 
 test "a file with a changed bit or a missing end is refused" (position: u16, is_cut: Bool) {
-  var file = encode(solved())
+  var file = encode(solved(sunny_pit))
   at = signature.size + Int(position) % (file.size - signature.size)
   if is_cut { file.truncate(at) } else { file[at] ^= 1 }
   expect decode(file, design_of(sunny_pit)) fails Unusable.damaged
 }
 
 test "a file whose patches don't cover the faces is refused, even with a good checksum" {
-  solution = solved()
+  solution = solved(sunny_pit)
   (patches, light) = (solution.mesh.patches, solution.light)
   short = Solution { ..solution, mesh: Mesh(patches[1..]), light: light[1..] }
   long = Solution { ..solution, mesh: Mesh(patches + patches), light: light + light }
@@ -56,7 +52,10 @@ test "a file that holds no solution is refused, even with a good checksum" {
 }
 
 test "a file from an earlier solver is refused" {
-  file = concat(["stepwell light {each(1..checksums.size)}\n", encode(solved())[signature.size..]])
+  file = concat([
+    "stepwell light {each(1..checksums.size)}\n",
+    encode(solved(sunny_pit))[signature.size..],
+  ])
   expect decode(file, design_of(sunny_pit)) fails Unusable.other_version
 }
 

@@ -10,7 +10,7 @@ import ./design { Lux }
 import ./grid { Grid }
 import ./options { Point }
 import ./ray { Vector, to_vector }
-import ./samples { Cave, cube_with }
+import ./samples { Cave, cube_with, differ_by_rounding }
 import ./space { Cell }
 
 const well = """
@@ -383,10 +383,6 @@ fn cell_at(point: Vector) -> Cell {
 
 fn aim(eye: Vector, heading: Vector) -> Text {
   "--from {Point { position: eye }} --to {Point { position: eye + heading }} --angle 120 --exposure 5000"
-}
-
-fn differ_by_rounding(a: [u8], b: [u8]) -> Bool {
-  List.filled_by(a.size, at => Int(a[at]) - b[at]).all(difference => difference.abs() <= 1)
 }
 
 const midwinter = """

@@ -1,13 +1,10 @@
 import vectors { vec3 }
 import ./camera { cut_away }
 import ./ray { to_vector }
-import ./samples { Cave, Hole, Place, cube_with, design_of }
-import ./solve { Quality, solve }
+import ./samples { Cave, Hole, Place, cube_with, differ_by_rounding, solved }
 import ./space { Direction }
 
 const header = "P6\n8 6\n255\n"
-
-fn solved(text: Str) -> Solution { solve(design_of(text), Quality { rays: 64, splits: 1 }).0 }
 
 fn shot_of(solution: Solution, eye: Vector, target: Vector) -> Shot {
   camera = Camera.aimed(eye, target, 60.0) else panic("the points differ")
@@ -171,10 +168,6 @@ fn hits_of(solution: Solution, shot: Shot) -> List<Hit> {
   hits
 }
 
-fn are_alike(a: [u8], b: [u8]) -> Bool {
-  List.filled_by(a.size, at => Int(a[at]) - b[at]).all(difference => difference.abs() <= 1)
-}
-
 test "whatever stone or water a view shows, it looks the same in 10,000 times the daylight" (
   distance: Distance,
   aim: [i8; 2],
@@ -188,7 +181,7 @@ test "whatever stone or water a view shows, it looks the same in 10,000 times th
   (dim, bright) = (solved("{structure}\nsky 2"), solved("{structure}\nsky 20000"))
   shot = far_shot(dim, distance, aim)
   if hits_of(dim, shot).is_empty() { return }
-  expect are_alike(draw(dim, shot), draw(bright, shot))
+  expect differ_by_rounding(draw(dim, shot), draw(bright, shot))
 }
 
 test "a thin tower is exposed for all of it that's in view, wherever it is in the picture" (
@@ -199,7 +192,7 @@ test "a thin tower is exposed for all of it that's in view, wherever it is in th
   shot = far_shot(solution, max(distance, 30), aim)
   glow = Glow(solution)
   glows = hits_of(solution, shot).map(hit => glow.at(hit))
-  expect are_alike(
+  expect differ_by_rounding(
     draw(solution, shot),
     draw(solution, Shot { ..shot, exposure: Meter(glows).well_lit() }),
   )

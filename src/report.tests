@@ -1,10 +1,9 @@
 import ./landings { Reading }
-import ./samples { design_of }
+import ./samples { solved }
 import ./scene
-import ./solve { Quality, solve }
 
 test "on an overcast day, a roof is as bright as open ground" {
-  (solution, _) = solve(design_of("block white 0..1 0..1 0..1"), Quality { rays: 64, splits: 0 })
+  solution = solved("block white 0..1 0..1 0..1", splits: 0)
   expect landings_table(solution, scene.parse("landing roof 0..1 0..1 1").landings) == """
     landing  height  brightness  of open ground   sun     sky  bounced
     roof          1  10,000 lux          100.0%  0.0%  100.0%     0.0%
@@ -22,7 +21,7 @@ test describe {
 const walled_yard = "block white 0..2 0..1 -1..0\nblock white 0..1 0..1 0..1\n"
 
 fn yard_row(daylight: Str) -> Text {
-  (solution, _) = solve(design_of(walled_yard + daylight), Quality { rays: 64, splits: 0 })
+  solution = solved(walled_yard + daylight, splits: 0)
   landings_table(solution, scene.parse("landing yard 1..2 0..1 0").landings).lines()[1]
 }
 

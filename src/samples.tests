@@ -1,10 +1,25 @@
-// Small structures that the tests of several modules share.
+// The small structures, and the helpers, that the tests of several modules share.
 import math { pi }
+import ./daylight { Splits }
 import ./design { Design }
-import ./scene
+import ./scene { Scene }
+import ./solve { Quality, Solution, solve }
 import ./space { Cell, Direction }
 
-pub fn design_of(text: Str) -> Design { scene.parse("stone white #ffffff\n{text}").design }
+// The text may use white stone without declaring it.
+pub fn scene_of(text: Str) -> Scene { scene.parse("stone white #ffffff\n{text}") }
+
+pub fn design_of(text: Str) -> Design { scene_of(text).design }
+
+// With the fewest rays, which is enough unless a test measures skylight or bounced light.
+pub fn solved(text: Str, splits: Splits = 1) -> Solution {
+  solve(design_of(text), Quality { rays: 64, splits }).0
+}
+
+// No byte of one picture is more than 1 from the other's.
+pub fn differ_by_rounding(a: [u8], b: [u8]) -> Bool {
+  List.filled_by(a.size, at => Int(a[at]) - b[at]).all(difference => difference.abs() <= 1)
+}
 
 // A hole of one cell, at the origin, in a slab whose top is at z = 1.
 pub const pit = "block white -1..2 -1..2 -1..1\ncarve 0..1 0..1 0..1\n"

@@ -1,59 +1,51 @@
 import ./camera { cut_away, distance_to }
 import ./landings { Reading }
-import ./samples { Cave, Hole, Place, cube_with, design_of, is_walled_in }
-import ./scene
-import ./solve { Quality, solve }
+import ./samples { Cave, Hole, Place, cube_with, design_of, is_walled_in, scene_of, solved }
 
-// The sheet is six cells each way, so a cell is 140 pixels and 16 dots.
-fn drawn(side: Direction, at: Int, landing: Str = "<vault> 2..3 2..3 2") -> Text {
-  (solution, _) =
-    solve(design_of(cube_with([Hole { x: 2, y: 2, z: 2 }])), Quality { rays: 64, splits: 0 })
-  landings = scene.parse("landing {landing}").landings
-  draw(
-    solution,
-    landings,
-    cut_away(solution.grid.bounds, side, at) else panic("some is left"),
-    side,
-  )
+fn section_of(text: Str, side: Direction, at: Int) -> Text {
+  solution = solved(text, splits: 0)
+  shown = cut_away(solution.grid.bounds, side, at) else panic("some is left")
+  draw(solution, scene_of(text).landings, shown, side)
 }
 
+// This cube's sheet is six cells each way, so a cell is 140 pixels and 16 dots.
+const hollow_cube = cube_with([Hole { x: 2, y: 2, z: 2 }])
+const vault = hollow_cube + "landing <vault> 2..3 2..3 2"
+
 test "a sealed vault is black, and is marked where it is seen from each side" {
-  from_west = drawn(:west, 2)
+  from_west = section_of(vault, :west, 2)
   expect from_west.contains(`<path fill="#000000" d="M32 32h16v1H32M32 33h16`)
   expect from_west.contains("translate(350 350)")
-  expect drawn(:east, 3).contains("translate(490 350)")
-  expect drawn(:up, 3).contains("translate(490 350)")
+  expect section_of(vault, :east, 3).contains("translate(490 350)")
+  expect section_of(vault, :up, 3).contains("translate(490 350)")
 }
 
 test "a landing that is hidden or cut away is in the chart, but isn't marked" {
-  svg = drawn(:west, each(0, 3))
+  svg = section_of(vault, :west, each(0, 3))
   expect svg.count("<circle") == 1
   expect svg.contains(">&lt;vault&gt;</text>") and svg.contains(">0 lux</text>")
 }
 
 test "a landing with only sky behind it is marked" {
-  expect drawn(:west, 2, "roof 0..4 0..4 4").contains("translate(490 70)")
+  expect section_of(hollow_cube + "landing roof 0..4 0..4 4", :west, 2)
+    .contains("translate(490 70)")
 }
 
 test "a landing under water isn't marked, even where it runs through a dry vault" {
   cube = cube_with([Hole { x: 2, y: 2, z: 2 }, Hole { x: 2, y: 0, z: 2 }])
-  (solution, _) = solve(design_of(cube + "water 4"), Quality { rays: 64, splits: 0 })
-  shown = cut_away(solution.grid.bounds, :west, 2) else panic("some is left")
   (span, circles) = each(("1..4", 2), ("0..4", 1))
-  landings = scene.parse("landing floor 2..3 {span} 2").landings
-  expect draw(solution, landings, shown, :west).count("<circle") == circles
+  svg = section_of("{cube}water 4\nlanding floor 2..3 {span} 2", :west, 2)
+  expect svg.count("<circle") == circles
 }
 
 test "a landing on a pool is marked just above the water" {
   cube = cube_with([Hole { x: 2, y: 2, z: 3 }, Hole { x: 2, y: 2, z: 2 }])
-  (solution, _) = solve(design_of(cube + "water 3"), Quality { rays: 64, splits: 0 })
-  shown = cut_away(solution.grid.bounds, :west, 2) else panic("some is left")
-  landings = scene.parse("landing pool 2..3 2..3 3").landings
-  expect draw(solution, landings, shown, :west).contains("translate(350 210)")
+  svg = section_of("{cube}water 3\nlanding pool 2..3 2..3 3", :west, 2)
+  expect svg.contains("translate(350 210)")
 }
 
 test "with no landings there is no chart, and no room is left for one" {
-  (solution, _) = solve(design_of(cube_with([])), Quality { rays: 64, splits: 0 })
+  solution = solved(cube_with([]), splits: 0)
   svg = draw(solution, [], solution.grid.bounds, :west)
   expect svg.contains(`viewBox="0 0 888 888"`) and not svg.contains("<text")
 }
@@ -74,8 +66,7 @@ test letters {
 }
 
 test "in a plan, terraces that ring a pit are each marked on their own floor" {
-  described = scene.parse("""
-    stone white #ffffff
+  described = scene_of("""
     block white -4..5 -4..5 -4..0
     carve -2..3 -2..3 -1..0
     carve -1..2 -1..2 -3..0
@@ -126,7 +117,7 @@ test "the fill is named below the page as it was, which is widened if it's too n
     (cube_with([]), "888 888", "888 912"),
     ("block white 0..1 0..1 0..82", "78 888", "208 912"),
   )
-  (solution, _) = solve(design_of(design), Quality { rays: 64, splits: 0 })
+  solution = solved(design, splits: 0)
   plain = draw(solution, [], solution.grid.bounds, :west)
   filled = draw(solution, [], solution.grid.bounds, :west, fill: 200_000)
   expect plain.contains("viewBox=\"0 0 {plain_size}\"") and not plain.contains("fill light")
@@ -140,8 +131,7 @@ test "at night the fill lights each surface that isn't walled in, and no other d
   side: Direction,
   fill: Lux,
 ) {
-  design = design_of("{cube_with(cave.holes())}water {level} #ffffff\nsky 0")
-  (solution, _) = solve(design, Quality { rays: 64, splits: 0 })
+  solution = solved("{cube_with(cave.holes())}water {level} #ffffff\nsky 0", splits: 0)
   grid = solution.grid
   sheet = Sheet(cut_away(grid.bounds, side, 2) else panic("half is left"), side)
   (unlit, filled) = (Glow(solution), Glow(solution, fill))
@@ -174,13 +164,6 @@ fn Printed.overlaps(self, other: Printed) -> Bool {
   @letters != other.letters and F64(@x - other.x).hypot(F64(@y - other.y)) < 18.0
 }
 
-fn section_of(text: Str, side: Direction, at: Int) -> Text {
-  described = scene.parse(text)
-  (solution, _) = solve(described.design, Quality { rays: 64, splits: 0 })
-  shown = cut_away(solution.grid.bounds, side, at) else panic("some is left")
-  draw(solution, described.landings, shown, side)
-}
-
 test "a far landing's mark doesn't hide a near one's" {
   text = """
     stone s #d9b382
@@ -207,14 +190,12 @@ test "each mark is clear of the rest, and on its floor or joined to it, and move
 ) {
   // A pole sets the scale, so that the cells are from 42 pixels apart down to 6.
   height = each(17, 43, 44, 137)
-  var text =
-    "stone white #ffffff\nblock white 0..4 0..4 -1..0\nblock white -1..0 -1..0 0..{height}\n"
+  var text = "block white 0..4 0..4 -1..0\nblock white -1..0 -1..0 0..{height}\n"
   for cell in cells {
     text.add("landing l {cell.x}..{cell.x + 1} {cell.y}..{cell.y + 1} 0\n")
   }
 
-  described = scene.parse(text)
-  (solution, _) = solve(described.design, Quality { rays: 64, splits: 0 })
+  (described, solution) = (scene_of(text), solved(text, splits: 0))
   sheet = Sheet(solution.grid.bounds, side)
   zoom = 840.0 / max(sheet.width, sheet.height)
   var floors = List<Printed>()

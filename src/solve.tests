@@ -1,11 +1,10 @@
 import random
 import ./light { brightness, to_lux }
 import ./patch { face_area }
-import ./samples { Hole, cube_with, design_of, pit, shaft, sky_down_a_shaft }
+import ./samples { Hole, cube_with, design_of, pit, shaft, sky_down_a_shaft, solved }
 import ./sight { TooManyLinks }
 import ./space { Cell, Face }
 
-const rough = Quality { rays: 64, splits: 1 }
 const pit_floor = Face { cell: Cell(0, 0, 0), facing: :up }
 
 fn lux_on(solution: Solution, face: Face) -> F64 {
@@ -21,15 +20,23 @@ fn lux_on(solution: Solution, face: Face) -> F64 {
   lux
 }
 
-fn is_near(found: F64, expected: F64, tolerance: F64) -> Bool {
-  (found / expected - 1.0).abs() <= tolerance
+fn is_within_percent(found: F64, expected: F64, percent: F64) -> Bool {
+  (found / expected - 1.0).abs() <= percent / 100.0
 }
 
 test "a lone block gets all of the sky on top, half on a side and none below" {
   (solution, _) =
     solve(design_of("block white 0..1 0..1 0..1\nsky 1000"), Quality { rays: 1024, splits: 2 })
-  expect is_near(lux_on(solution, Face { cell: Cell(0, 0, 1), facing: :up }), 1000.0, 1e-5)
-  expect is_near(lux_on(solution, Face { cell: Cell(1, 0, 0), facing: :east }), 500.0, 0.01)
+  expect is_within_percent(
+    lux_on(solution, Face { cell: Cell(0, 0, 1), facing: :up }),
+    1000.0,
+    0.001,
+  )
+  expect is_within_percent(
+    lux_on(solution, Face { cell: Cell(1, 0, 0), facing: :east }),
+    500.0,
+    1.0,
+  )
   expect lux_on(solution, Face { cell: Cell(0, 0, -1), facing: :down }) == 0.0
 }
 
@@ -38,8 +45,12 @@ test "a lone block gets all of the sky on top, half on a side and none below" {
 test "a cubic pit matches the textbook solution" {
   (solution, _) = solve(design_of(pit + "sky 1000"), Quality { rays: 4096, splits: 0 })
   expected = 200.0 / (1.0 - 0.9 * 0.8)
-  expect is_near(lux_on(solution, Face { cell: Cell(0, 0, 0), facing: :east }), expected, 0.01)
-  expect is_near(lux_on(solution, pit_floor), expected, 0.01)
+  expect is_within_percent(
+    lux_on(solution, Face { cell: Cell(0, 0, 0), facing: :east }),
+    expected,
+    1.0,
+  )
+  expect is_within_percent(lux_on(solution, pit_floor), expected, 1.0)
 }
 
 // Drops photons into the pit from a sun in the south, and follows each as it bounces. It has no
@@ -75,7 +86,7 @@ test "a sunlit pit with split patches agrees with a count of photons" {
   (solution, _) =
     solve(design_of(pit + "sky 0\nsun 180 30 2000"), Quality { rays: 4096, splits: 3 })
   expected = 1000.0 * floor_landings_per_photon(F64(30).to_radians())
-  expect is_near(lux_on(solution, pit_floor), expected, 0.03)
+  expect is_within_percent(lux_on(solution, pit_floor), expected, 3.0)
 }
 
 // The holes that daylight can't reach, found by spreading inward from the cube's surface.
@@ -92,7 +103,7 @@ fn sealed_cells(holes: [Hole]) -> List<Cell> {
 
 test "a sealed chamber gets no light, however the stone around it is carved" (holes: List<Hole>) {
   all_holes = holes + [Hole { x: 2, y: 2, z: 2 }, Hole { x: 3, y: 2, z: 3 }]
-  (solution, _) = solve(design_of(cube_with(all_holes) + "sun 90 45 200000"), rough)
+  solution = solved(cube_with(all_holes) + "sun 90 45 200000")
   sealed = sealed_cells(all_holes)
   for at, patch in solution.mesh.patches {
     if sealed.has(patch.face.cell) { expect solution.light[at] == [Received {}; 3] }
@@ -100,8 +111,7 @@ test "a sealed chamber gets no light, however the stone around it is carved" (ho
 }
 
 test "colored stone tints the light that it passes on" {
-  design = design_of("stone red #ff0000\nblock red -1..2 -1..2 -1..1\ncarve 0..1 0..1 0..1")
-  (solution, _) = solve(design, rough)
+  solution = solved("stone red #ff0000\nblock red -1..2 -1..2 -1..1\ncarve 0..1 0..1 0..1")
   expect solution.light.any(light => light[0].bounced > 0)
   expect solution.light.all(light => light[1].bounced == 0 and light[2].bounced == 0)
 }
@@ -113,7 +123,7 @@ test "a patch that every ray missed still passes its light on" {
 
   // White stone absorbs a tenth of all that falls on it.
   received = solution.light.sum(light => light[0].sun + light[0].bounced)
-  expect is_near(F64(accounts[0].ledger.absorbed), F64(received) / 10.0, 1e-6)
+  expect is_within_percent(F64(accounts[0].ledger.absorbed), F64(received) / 10.0, 0.0001)
 }
 
 // One solution with so few rays is out by several percent either way, so this adds up twelve.
@@ -149,5 +159,9 @@ test "the floor of a shaft of any shape gets the textbook's share of the sky, to
     lux += lux_on(solution, pit_floor.moved(at % width, at / width))
   }
 
-  expect is_near(lux / F64(width * length), 1000.0 * sky_down_a_shaft(width, length, depth), 0.1)
+  expect is_within_percent(
+    lux / F64(width * length),
+    1000.0 * sky_down_a_shaft(width, length, depth),
+    10.0,
+  )
 }
