@@ -26,10 +26,22 @@ const well = """
 
   """
 
-const solve_well = "solve well light --rays 64 --splits 1"
+const white_cube = "stone white #ffffff\nblock white 0..1 0..1 0..1\n"
 
-fn with_tool(steps: fn()) {
-  scenarios.run(main, autostart: false, files: [("well", well)], steps)
+const rough = "--rays 64 --splits 1"
+const solve_well = "solve well light {rough}"
+
+// Takes the steps on a machine whose file `well` holds this scene.
+fn with_scene(text: Str, steps: fn()) {
+  scenarios.run(main, autostart: false, files: [("well", text)], steps)
+}
+
+// The same, once that scene has been solved with these options and saved as `light`.
+fn with_solved(text: Str, options: Str = rough, steps: fn()) {
+  with_scene(text, () => {
+    expect run_command("solve well light {options}").exit_code == 0
+    steps()
+  })
 }
 
 fn refusal(message: Str) -> CommandResult {
@@ -37,21 +49,19 @@ fn refusal(message: Str) -> CommandResult {
 }
 
 test "solve says what became of the light" with scenarios {
-  with_tool(() => {
-    write_file("cube", "stone white #ffffff\nblock white 0..1 0..1 0..1")
-    expect run_command("solve cube light --rays 64").stdout == """
+  with_scene(white_cube, () => {
+    expect run_command("solve well light --rays 64").stdout == """
       Divided 6 faces into 6 patches.
       After 1 pass, 10.000% of the light is absorbed, 90.000% has escaped and 0.000% remains.
 
       """
-    write_file("night", "stone white #ffffff\nblock white 0..1 0..1 0..1\nsky 0")
+    write_file("night", white_cube + "sky 0")
     expect run_command("solve night light").stdout.ends_with("No daylight reaches them.\n")
   })
 }
 
 test "solving twice saves the same bytes" with scenarios {
-  with_tool(() => {
-    expect run_command(solve_well).exit_code == 0
+  with_solved(well, () => {
     first = read_file_bytes("light")
     expect run_command(solve_well).exit_code == 0
     expect first is not none and read_file_bytes("light") == first
@@ -59,7 +69,7 @@ test "solving twice saves the same bytes" with scenarios {
 }
 
 test "solve explains what it can't do, and saves nothing" with scenarios {
-  with_tool(() => {
+  with_scene(well, () => {
     write_file("typo", "\nblok")
     write_file("empty", "")
     expect run_command("solve typo light") == refusal("typo:2: unknown keyword blok")
@@ -73,13 +83,11 @@ test "solve explains what it can't do, and saves nothing" with scenarios {
 }
 
 test "whatever fails, a solution is saved whole or not at all" with scenarios {
-  with_tool(() => check_all_or_nothing(solve_well))
+  with_scene(well, () => check_all_or_nothing(solve_well))
 }
 
 test "landings prints each one's brightness" with scenarios {
-  with_tool(() => {
-    expect run_command(solve_well).exit_code == 0
-
+  with_solved(well, () => {
     // The rim gets 10,000 lux from the sky, and 80,000 times the sine of 60 degrees from the sun.
     expect run_command("landings well light").stdout == """
       landing  height   brightness  of open ground    sun    sky  bounced
@@ -96,8 +104,7 @@ test "landings prints each one's brightness" with scenarios {
 const view_well = "view well light --width 4 --height 3"
 
 test "moving the camera changes the picture, and never the saved light" with scenarios {
-  with_tool(() => {
-    expect run_command(solve_well).exit_code == 0
+  with_solved(well, () => {
     light = read_file_bytes("light")
     var pictures = Set<List<u8>>()
     for camera in [
@@ -106,8 +113,7 @@ test "moving the camera changes the picture, and never the saved light" with sce
       "--cut west",
       "--cut up --at 0 --exposure 9",
     ] {
-      expect run_command("{view_well} -o out {camera}") == CommandResult {}
-      pictures.add(read_file_bytes("out") else panic("no picture was saved"))
+      pictures.add(drawn_by("{view_well} {camera}"))
       expect read_file_bytes("light") == light
     }
 
@@ -121,8 +127,7 @@ test "moving the camera changes the picture, and never the saved light" with sce
 }
 
 test "view refuses a camera that can't see" with scenarios {
-  with_tool(() => {
-    expect run_command(solve_well).exit_code == 0
+  with_solved(well, () => {
     view = "{view_well} -o out"
     expect run_command("{view} --from 1.5,1.5,0") == refusal("the camera is inside stone or water")
     expect run_command("{view} --from 9,9,9 --to 9,9,9")
@@ -143,8 +148,7 @@ test "once the blocks change, nothing is shown until they're solved again" with 
     "view well light --width 4 --height 3 -o out",
     "section well light -o out",
   )
-  with_tool(() => {
-    expect run_command(solve_well).exit_code == 0
+  with_solved(well, () => {
     write_file("well", well + "carve 1..2 1..2 0..1")
     expect run_command(command) == refusal(
       "light is out of date, because the blocks or their colors have changed: solve the scene again"
@@ -168,17 +172,14 @@ test "two sections show which has more light only if they're given one exposure"
     (1000, "--exposure 4000", "#6c7d94"),
     (4000, "--exposure 4000", "#b8cce1"),
   )
-  with_tool(() => {
-    write_file("well", "stone white #ffffff\nblock white 0..1 0..1 0..1\nsky {sky}")
-    expect run_command(solve_well).exit_code == 0
+  with_solved("{white_cube}sky {sky}", () => {
     expect drawn_by("section well light --cut up --at 2 {options}").contains(color)
     expect run_command("section well light -o out --exposure 0").exit_code == 2
   })
 }
 
 test "a cut at the very bottom leaves nothing to draw" with scenarios {
-  with_tool(() => {
-    expect run_command(solve_well).exit_code == 0
+  with_solved(well, () => {
     expect run_command("section well light -o out --cut up --at -2")
       == refusal("that cut takes the whole structure away")
   })
@@ -213,17 +214,14 @@ const monsoon = """
 
 // The bytes of the pixels that a view of the well saves.
 fn pixels(options: Str) -> List<u8> {
-  expect run_command("{view_well} -o out {options}") == CommandResult {}
-  file = read_file_bytes("out") else panic("no picture was saved")
+  file = drawn_by("{view_well} {options}")
   file.strip_prefix("P6\n4 3\n255\n") else panic("the picture has the wrong header")
 }
 
 fn is_black(levels: [u8]) -> Bool { levels == List.filled(4 * 3 * 3, u8(0)) }
 
 test "a vault with no door stays dry and black beside a pool" with scenarios {
-  with_tool(() => {
-    write_file("well", monsoon)
-    expect run_command(solve_well).exit_code == 0
+  with_solved(monsoon, () => {
     expect is_black(pixels("--cut south --from 4,-1,-6.5 --to 4,2,-6.5"))
     expect pixels("--cut south --from -4,-1,-6.5 --to -4,2,-6.5")[..3] == [0x2f, 0x6b, 0x5e]
     expect run_command("landings well light").stdout.ends_with("vault        -8       0 lux\n")
@@ -237,25 +235,22 @@ test "a vault with no door stays dry and black beside a pool" with scenarios {
 }
 
 test "water fills a cellar off a pool, but not a nook that meets it along an edge" with scenarios {
-  with_tool(() => {
-    write_file(
-      "well",
-      """
-        stone white #ffffff
-        water 0 #ffffff
-        block white 0..9 0..4 -4..0
-        carve 1..2 1..2 -3..0   // a pool, full to the brim
-        carve 2..4 1..2 -3..-2  // a cellar that opens into it
-        carve 4..5 2..3 -3..-2  // a nook that meets the cellar only along an edge
-        carve 6..8 1..3 -3..-1  // a vault with no door
-        landing top 0..9 0..4 0
-        landing pool 1..2 1..2 -3
-        landing cellar 2..4 1..2 -3
-        landing nook 4..5 2..3 -3
-        landing vault 5..9 0..4 -3
-        landing all 0..9 0..4 -3
-        """,
-    )
+  text = """
+    stone white #ffffff
+    water 0 #ffffff
+    block white 0..9 0..4 -4..0
+    carve 1..2 1..2 -3..0   // a pool, full to the brim
+    carve 2..4 1..2 -3..-2  // a cellar that opens into it
+    carve 4..5 2..3 -3..-2  // a nook that meets the cellar only along an edge
+    carve 6..8 1..3 -3..-1  // a vault with no door
+    landing top 0..9 0..4 0
+    landing pool 1..2 1..2 -3
+    landing cellar 2..4 1..2 -3
+    landing nook 4..5 2..3 -3
+    landing vault 5..9 0..4 -3
+    landing all 0..9 0..4 -3
+    """
+  with_scene(text, () => {
     expect run_command("solve well light").stdout == """
       Divided 206 faces into 206 patches.
       After 1 pass, 10.000% of the light is absorbed, 90.000% has escaped and 0.000% remains.
@@ -290,8 +285,7 @@ const cistern = """
   """
 
 test "water rises behind a drowned door, but not in a vault at the same height" with scenarios {
-  with_tool(() => {
-    write_file("well", cistern)
+  with_scene(cistern, () => {
     expect run_command("solve well light").stdout == """
       Divided 242 faces into 242 patches.
       After 1 pass, 10.000% of the light is absorbed, 90.000% has escaped and 0.000% remains.
@@ -311,17 +305,12 @@ test "water rises behind a drowned door, but not in a vault at the same height" 
 
 test "a camera may back up against any wall of a room" with scenarios {
   eye = each("1,3.5,3.5", "5,3.5,3.5", "3.5,1,3.5", "3.5,5,3.5", "3.5,3.5,1", "3.5,3.5,5")
-  with_tool(() => {
-    write_file("well", "stone white #ffffff\nblock white 0..6 0..6 0..6\ncarve 1..5 1..5 1..5")
-    expect run_command(solve_well).exit_code == 0
-    expect is_black(pixels("--from {eye} --to 3,3,3"))
-  })
+  room = "stone white #ffffff\nblock white 0..6 0..6 0..6\ncarve 1..5 1..5 1..5"
+  with_solved(room, () => { expect is_black(pixels("--from {eye} --to 3,3,3")) })
 }
 
 test "a camera may stand in a corner or on an outer wall, but not a drowned one" with scenarios {
-  with_tool(() => {
-    write_file("well", cistern)
-    expect run_command(solve_well).exit_code == 0
+  with_solved(cistern, () => {
     expect is_black(pixels("--from 7,2,4 --to 5,1,1"))
     expect not is_black(pixels("--from 0,1.5,3.5 --to -5,1.5,3.5"))
     expect run_command("{view_well} -o out --from 3,1.5,1.5 --to 1,1.5,1.5")
@@ -345,9 +334,7 @@ test "a camera sees what it would from some air that it touches, and is refused 
     (grid.bounds, "")
   }
 
-  with_tool(() => {
-    write_file("well", text)
-    expect run_command(solve_well).exit_code == 0
+  with_solved(text, () => {
     var rng = random.new(seed)
     for facing in Direction.all {
       // By half cells, most places are on a face, an edge or a corner. The heading is askew, since
@@ -419,8 +406,7 @@ const bridged_tank = """
   """
 
 test "solve prints the sun, the sky and a summary for each hour of a day" with scenarios {
-  with_tool(() => {
-    write_file("well", midwinter)
+  with_scene(midwinter, () => {
     expect run_command("solve well light").stdout == """
       Hour 10: sun 153 3 18302, sky 4575
       Divided 200 faces into 200 patches.
@@ -444,8 +430,7 @@ test "solve prints the sun, the sky and a summary for each hour of a day" with s
 
 test "south of the tropics the sun goes by the north, and each hour has its own patches"
     with scenarios {
-  with_tool(() => {
-    write_file("well", bridged_tank)
+  with_scene(bridged_tank, () => {
     expect run_command("solve well light").stdout == """
       Hour 8: sun 54 9 35597, sky 0
       Divided 568 faces into 1,036 patches.
@@ -479,18 +464,15 @@ test "south of the tropics the sun goes by the north, and each hour has its own 
   })
 }
 
-const short_day = "stone white #ffffff\nblock white 0..1 0..1 0..1\nday 65 12-21 80000\n"
+const short_day = white_cube + "day 65 12-21 80000\n"
 
 test "whatever fails, a day is saved whole or not at all" with scenarios {
-  scenarios.run(main, autostart: false, files: [("well", short_day)], () => {
-    check_all_or_nothing(solve_well)
-  })
+  with_scene(short_day, () => check_all_or_nothing(solve_well))
 }
 
 test "a day that can't be solved leaves the old light as it was" with scenarios {
-  with_tool(() => {
+  with_scene("day 27 06-21 80000", () => {
     write_file("light", "stepwell light 1\nold")
-    write_file("well", "day 27 06-21 80000")
     expect run_command(solve_well) == refusal("the scene has no blocks")
     expect run_command("solve well ./well") == refusal("saving ./well would overwrite well")
     expect read_file("light") == "stepwell light 1\nold"
@@ -498,9 +480,7 @@ test "a day that can't be solved leaves the old light as it was" with scenarios 
 }
 
 test "a day is saved even if nobody reads what is printed" with scenarios {
-  with_tool(() => {
-    write_file("well", short_day)
-    expect run_command("solve well light").exit_code == 0
+  with_solved(short_day, options: "", () => {
     unread = start_command("solve well unread", has_piped_output: true)
     unread.close_output()
     expect unread.wait_for_exit(1m) == 2
@@ -509,9 +489,7 @@ test "a day is saved even if nobody reads what is printed" with scenarios {
 }
 
 test "any of a day's hours can be shown, and no other" with scenarios {
-  with_tool(() => {
-    write_file("well", midwinter)
-    expect run_command("solve well light").exit_code == 0
+  with_solved(midwinter, options: "", () => {
     light = read_file_bytes("light")
     expect run_command("landings well light --hour 10").stdout == """
       landing  height     brightness  of open ground    sun    sky  bounced
@@ -549,8 +527,7 @@ const showing_an_hour: List<Text> = [
 ]
 
 test "a scene with no day has no hours" with scenarios {
-  with_tool(() => {
-    expect run_command(solve_well).exit_code == 0
+  with_solved(well, () => {
     for command in showing_an_hour {
       expect run_command("{command} --hour 12") == refusal("--hour needs a scene with a day line")
     }
@@ -576,8 +553,7 @@ test "each hour is what its printed sun and sky give alone, and a vault is black
   day: Day,
   sky: Lux,
 ) with scenarios {
-  with_tool(() => {
-    write_file("well", "{tank_and_vault}{line_for(day)}sky {sky}")
+  with_scene("{tank_and_vault}{line_for(day)}sky {sky}", () => {
     printed = run_command(solve_well).stdout.split_text("Hour ").list()[1..]
     light = read_file_bytes("light") else panic("no day was saved")
     expect printed.size == day.hours().size
@@ -612,9 +588,7 @@ test "any change to a day's scene makes every hour out of date" with scenarios {
     ("day 65", "water 1\nday 65", "the water has"),
     ("#ffffff", "#fffffe", "the blocks or their colors have"),
   )
-  with_tool(() => {
-    write_file("well", short_day)
-    expect run_command(solve_well).exit_code == 0
+  with_solved(short_day, () => {
     write_file("well", short_day + "landing top 0..1 0..1 1  // new")
     expect run_command("landings well light").exit_code == 0
     write_file("well", short_day.replace(before, after) + "landing top 0..1 0..1 1")
@@ -628,11 +602,9 @@ test "any change to a day's scene makes every hour out of date" with scenarios {
 
 test "the light of a day and the light of its noon can't stand for each other" with scenarios {
   at_noon = short_day.replace("day 65 12-21 80000", "sun 180 2 14945\nsky 1868")
-  (solved, shown) = each((short_day, at_noon), (at_noon, short_day))
-  with_tool(() => {
-    write_file("well", solved)
-    expect run_command(solve_well).exit_code == 0
-    write_file("well", shown)
+  (before, after) = each((short_day, at_noon), (at_noon, short_day))
+  with_solved(before, () => {
+    write_file("well", after)
     expect run_command("{view_well} -o out")
       == refusal("light is out of date, because the day has changed: solve the scene again")
     expect run_command("landings well well") == refusal("well isn't a saved solution")
@@ -643,9 +615,7 @@ type Damage = flipped | cut_short | lengthened
 
 test "damage anywhere in a day's file is noticed at noon" (position: u16, damage: Damage)
     with scenarios {
-  with_tool(() => {
-    write_file("well", short_day)
-    expect run_command(solve_well).exit_code == 0
+  with_solved(short_day, () => {
     var file = read_file_bytes("light") else panic("no day was saved")
     at = Int(position) % file.size
     match damage {
@@ -663,9 +633,7 @@ test "damage anywhere in a day's file is noticed at noon" (position: u16, damage
 }
 
 test "day prints each landing's hours, and leaves the light as it was" with scenarios {
-  with_tool(() => {
-    write_file("well", midwinter)
-    expect run_command("solve well light").exit_code == 0
+  with_solved(midwinter, options: "", () => {
     light = read_file_bytes("light")
     expect run_command("day well light").stdout == """
       landing     10     11      12     13     14  lux-hours         sunlit
@@ -688,9 +656,7 @@ test "day prints each landing's hours, and leaves the light as it was" with scen
 }
 
 test "the sun crosses a pool and its step, and reaches under a bridge twice" with scenarios {
-  with_tool(() => {
-    write_file("well", bridged_tank)
-    expect run_command("solve well light").exit_code == 0
+  with_solved(bridged_tank, options: "", () => {
     expect run_command("day well light -o out").stdout == """
       landing      8       9      10      11      12      13      14      15     16  lux-hours  sunlit
       rim      5,569  15,460  26,122  33,266  34,718  33,266  26,122  15,460  5,569    195,552    8-16
@@ -710,9 +676,7 @@ test "the sun crosses a pool and its step, and reaches under a bridge twice" wit
 
 test "day needs a scene with a day and some landings" with scenarios {
   (text, problem) = each((well, "has no day line"), (short_day, "names no landings"))
-  with_tool(() => {
-    write_file("well", text)
-    expect run_command(solve_well).exit_code == 0
+  with_solved(text, () => {
     expect run_command("day well light") == refusal("well {problem}")
   })
 }
@@ -737,9 +701,7 @@ test "a view's fill adds white light to a wall and a floor, and leaves the saved
     ("{facing_north_wall} --fill 500", [u8(202), 202, 202]),
     ("{facing_north_wall} --fill 0", [u8(0), 0, 0]),
   )
-  with_tool(() => {
-    write_file("well", winter_slab)
-    expect run_command("solve well light").exit_code == 0
+  with_solved(winter_slab, options: "", () => {
     light = read_file_bytes("light")
     expect pixels(options).chunks(3).all(pixel => pixel == color)
     expect read_file_bytes("light") == light
@@ -753,9 +715,7 @@ fn chart_of(svg: [u8]) -> List<u8> {
 }
 
 test "a section names its fill, which changes no figure, no bar and no saved light" with scenarios {
-  with_tool(() => {
-    write_file("well", winter_slab)
-    expect run_command("solve well light").exit_code == 0
+  with_solved(winter_slab, options: "", () => {
     light = read_file_bytes("light")
     from_north = "section well light --cut north --at 5 --hour 14"
     filled = drawn_by("{from_north} --exposure 10000 --fill 2000")
@@ -773,9 +733,7 @@ test "a section names its fill, which changes no figure, no bar and no saved lig
 }
 
 test "a vault stays black under the fill, even when it's cut open" with scenarios {
-  with_tool(() => {
-    write_file("well", monsoon)
-    expect run_command(solve_well).exit_code == 0
+  with_solved(monsoon, () => {
     expect is_black(pixels("--cut south --from 4,-1,-6.5 --to 4,2,-6.5 --fill 200000"))
     expect drawn_by("section well light --cut south --fill 200000")
       .contains(`<path fill="#000000" d="M176 96h64v1H176`)
@@ -783,8 +741,7 @@ test "a vault stays black under the fill, even when it's cut open" with scenario
 }
 
 test "only a picture takes a fill, from 0 to 200,000, and 0 is the same as none" with scenarios {
-  with_tool(() => {
-    expect run_command(solve_well).exit_code == 0
+  with_solved(well, () => {
     var wrong = ["solve", "landings", "day"].map(command => "{command} well light --fill 2000")
     for command in [view_well, "section well light"] {
       expect drawn_by("{command} --fill 0") == drawn_by(command)
@@ -800,19 +757,15 @@ test "only a picture takes a fill, from 0 to 200,000, and 0 is the same as none"
   })
 }
 
-// The checksums are of today's light, as the program drew pictures before it had a fill light.
-test "with no fill, each picture is byte for byte as it was" with scenarios {
+// These change whenever the solver's answers do. Look at the new pictures before you pin them.
+test "two views and a section with no fill match their pinned checksums" with scenarios {
   wide = "view well light --width 40 --height 30 --angle 120"
   (command, checksum) = each(
     ("{wide} --from -6,-2,-3 --to -1,3,-2", 0xb046e900),
     ("{wide} --from 8,0,-11 --to 8,0,0", 0x8ffd9fa5),
     ("section well light --cut south", 0x8d4b35e7),
   )
-  with_tool(() => {
-    write_file("well", monsoon)
-    expect run_command(solve_well).exit_code == 0
-    expect Int(crc.crc32(0, drawn_by(command))) == checksum
-  })
+  with_solved(monsoon, () => { expect Int(crc.crc32(0, drawn_by(command))) == checksum })
 }
 
 fn is_overwrite_refused(outcome: CommandResult, name: Str) -> Bool {
@@ -824,7 +777,7 @@ fn is_overwrite_refused(outcome: CommandResult, name: Str) -> Bool {
 
 test "nothing is saved over another scene, and no picture over another scene's light"
     with scenarios {
-  with_tool(() => {
+  with_scene(well, () => {
     write_file("b.well", short_day)
     expect is_overwrite_refused(run_command("solve well b.well"), "b.well")
     expect run_command(solve_well).exit_code == 0
@@ -875,9 +828,8 @@ test "each command that saves replaces an empty file or its own kind, and leaves
     ("section well light -o target", Holds.picture),
     ("day day hours -o target", Holds.picture),
   )
-  with_tool(() => {
+  with_solved(well, () => {
     write_file("day", short_day + "landing top 0..1 0..1 1")
-    expect run_command(solve_well).exit_code == 0
     expect run_command("solve day hours --rays 64").exit_code == 0
     expect run_command(command).exit_code == 0
     fresh = read_file_bytes("target")
@@ -910,9 +862,7 @@ fn printed_lux(source: Str, options: Str = "") -> F64 {
 }
 
 test "a sunbeam in the corner of a pit is found at 13 as it is at 11" with scenarios {
-  with_tool(() => {
-    write_file("well", small_pit + "day 17 03-22 80000")
-    expect run_command("solve well light").exit_code == 0
+  with_solved(small_pit + "day 17 03-22 80000", options: "", () => {
     expect run_command("day well light").stdout.ends_with(" 11-13\n")
     for hour in [11, 13] {
       expect printed_lux("sun", "--hour {hour}").is_near(638.0, 6.0)
@@ -921,16 +871,13 @@ test "a sunbeam in the corner of a pit is found at 13 as it is at 11" with scena
 }
 
 test "a thin sunbeam is found along either side of a pit" with scenarios {
-  with_tool(() => {
-    write_file("well", small_pit + "sun {each(333, 27)} 70 80000")
-    expect run_command("solve well light").exit_code == 0
+  with_solved(small_pit + "sun {each(333, 27)} 70 80000", options: "", () => {
     expect printed_lux("sun").is_near(1027.0, 10.0)
   })
 }
 
 test "a sunbeam is found on a face that isn't split, however dim it is" with scenarios {
-  with_tool(() => {
-    write_file("well", small_pit.replace("#d9b382", "#000000") + "day 17 03-22 23\nsky 0")
+  with_scene(small_pit.replace("#d9b382", "#000000") + "day 17 03-22 23\nsky 0", () => {
     expect run_command("solve well light --splits 0").stdout.count("162 faces into 162 patches")
       == 11
     expect run_command("day well light").stdout == """
@@ -943,35 +890,26 @@ test "a sunbeam is found on a face that isn't split, however dim it is" with sce
 
 test "the floor of a deep shaft gets its skylight" with scenarios {
   (color, depth, lux) = each(("#d9b382", 20, 15.9), ("#000000", 15, 28.1))
-  with_tool(() => {
-    write_file(
-      "well",
-      """
-        stone s {color}
-        sun 200 55 80000
-        sky 20000
-        block s -2..5 -2..5 {-depth - 1}..0
-        carve 0..1 0..1 {-depth}..0
-        landing floor 0..1 0..1 {-depth}
-        """,
-    )
-    expect run_command("solve well light").exit_code == 0
-    expect printed_lux("sky").is_near(lux, lux / 10.0)
-  })
+  text = """
+    stone s {color}
+    sun 200 55 80000
+    sky 20000
+    block s -2..5 -2..5 {-depth - 1}..0
+    carve 0..1 0..1 {-depth}..0
+    landing floor 0..1 0..1 {-depth}
+    """
+  with_solved(text, options: "", () => { expect printed_lux("sky").is_near(lux, lux / 10.0) })
 }
 
 test "a floor that sees 0.0353% of the sky gets that much, unsplit" with scenarios {
-  with_tool(() => {
-    write_file(
-      "well",
-      """
-        stone black #000000
-        sky 11300
-        block black -1..2 -1..2 -31..0
-        carve 0..1 0..1 -30..0
-        landing floor 0..1 0..1 -30
-        """,
-    )
+  text = """
+    stone black #000000
+    sky 11300
+    block black -1..2 -1..2 -31..0
+    carve 0..1 0..1 -30..0
+    landing floor 0..1 0..1 -30
+    """
+  with_scene(text, () => {
     expect run_command("solve well light --splits 0").stdout == """
       Divided 510 faces into 510 patches.
       After 1 pass, 100.000% of the light is absorbed, 0.000% has escaped and 0.000% remains.
@@ -986,17 +924,13 @@ test "a floor that sees 0.0353% of the sky gets that much, unsplit" with scenari
 }
 
 test "a narrow well fades from sunlit to dark brown, from near or far" with scenarios {
-  with_tool(() => {
-    write_file(
-      "well",
-      """
-        stone s #d9b382
-        sun 200 55 80000
-        block s -20..20 -20..20 -12..0
-        carve -1..1 -1..1 -10..0
-        """,
-    )
-    expect run_command("solve well light --rays 256").exit_code == 0
+  text = """
+    stone s #d9b382
+    sun 200 55 80000
+    block s -20..20 -20..20 -12..0
+    carve -1..1 -1..1 -10..0
+    """
+  with_solved(text, options: "--rays 256", () => {
     for distance in [90, 100] {
       camera = "--cut south --from 0,-{distance},-6 --to 0,0,-6 --width 240 --height 180"
       file = drawn_by("view well light {camera}")
