@@ -1,4 +1,4 @@
-// These tests run the real main on a simulated machine.
+// Runs the real main on a simulated machine. The tests that do so are in commands/, by topic.
 import crc
 import random
 import server/scenarios {
@@ -6,6 +6,7 @@ import server/scenarios {
   write_file,
 }
 import vectors { vec3 }
+import ./commands/scenes { bridged_tank, cistern, midwinter, monsoon, short_day, well, white_cube }
 import ./design { Lux }
 import ./grid { Grid }
 import ./options { Point }
@@ -13,40 +14,46 @@ import ./ray { Vector, to_vector }
 import ./samples { Cave, cube_with, differ_by_rounding }
 import ./space { Cell }
 
-const well = """
-  stone sand #d9b382
-  block sand -1..2 -1..2 -2..1
-  repeat 2 0 0 -1
-    carve 0..1 0..1 0..1
-  end
-  water 0
-  sun 180 60 80000
-  landing rim -1..2 -1..0 1
-  landing floor 0..1 0..1 -1
-
-  """
-
-const white_cube = "stone white #ffffff\nblock white 0..1 0..1 0..1\n"
-
 const rough = "--rays 64 --splits 1"
-const solve_well = "solve well light {rough}"
+pub const solve_well = "solve well light {rough}"
+pub const view_well = "view well light --width 4 --height 3"
+
+pub const showing_an_hour: List<Text> = [
+  "landings well light",
+  "{view_well} -o out",
+  "section well light -o out",
+]
 
 // Takes the steps on a machine whose file `well` holds this scene.
-fn with_scene(text: Str, steps: fn()) {
+pub fn with_scene(text: Str, steps: fn()) {
   scenarios.run(main, autostart: false, files: [("well", text)], steps)
 }
 
 // The same, once that scene has been solved with these options and saved as `light`.
-fn with_solved(text: Str, options: Str = rough, steps: fn()) {
+pub fn with_solved(text: Str, options: Str = rough, steps: fn()) {
   with_scene(text, () => {
     expect run_command("solve well light {options}").exit_code == 0
     steps()
   })
 }
 
-fn refusal(message: Str) -> CommandResult {
+pub fn refusal(message: Str) -> CommandResult {
   CommandResult { exit_code: 1, stderr: "stepwell: {message}\n" }
 }
+
+// What a command that succeeds in silence saves as `out`.
+pub fn drawn_by(command: Str) -> List<u8> {
+  expect run_command("{command} -o out") == CommandResult {}
+  read_file_bytes("out") else panic("no drawing was saved")
+}
+
+// The bytes of the pixels that a view of the well saves.
+pub fn pixels(options: Str) -> List<u8> {
+  file = drawn_by("{view_well} {options}")
+  file.strip_prefix("P6\n4 3\n255\n") else panic("the picture has the wrong header")
+}
+
+pub fn is_black(levels: [u8]) -> Bool { levels == List.filled(4 * 3 * 3, u8(0)) }
 
 test "solve says what became of the light" with scenarios {
   with_scene(white_cube, () => {
@@ -100,8 +107,6 @@ test "landings prints each one's brightness" with scenarios {
     expect run_command("landings well well") == refusal("well isn't a saved solution")
   })
 }
-
-const view_well = "view well light --width 4 --height 3"
 
 test "moving the camera changes the picture, and never the saved light" with scenarios {
   with_solved(well, () => {
@@ -159,12 +164,6 @@ test "once the blocks change, nothing is shown until they're solved again" with 
   })
 }
 
-// What a command that succeeds in silence saves as `out`.
-fn drawn_by(command: Str) -> List<u8> {
-  expect run_command("{command} -o out") == CommandResult {}
-  read_file_bytes("out") else panic("no drawing was saved")
-}
-
 test "two sections show which has more light only if they're given one exposure" with scenarios {
   (sky, options, color) = each(
     (1000, "", "#7a8da4"),
@@ -200,107 +199,6 @@ test "from any side, a cut is refused just when it leaves no stone" {
   } else {
     expect cut(grid.bounds, side, at) fails Refusal { .. }
   }
-}
-
-const monsoon = """
-  stone s #d9b382
-  sun 200 55 80000
-  water -4
-  block s -8..8 -4..4 -10..0
-  carve -7..-1 -3..3 -8..0
-  carve 2..6 -2..2 -8..-5
-  landing vault 2..6 -2..2 -8
-  """
-
-// The bytes of the pixels that a view of the well saves.
-fn pixels(options: Str) -> List<u8> {
-  file = drawn_by("{view_well} {options}")
-  file.strip_prefix("P6\n4 3\n255\n") else panic("the picture has the wrong header")
-}
-
-fn is_black(levels: [u8]) -> Bool { levels == List.filled(4 * 3 * 3, u8(0)) }
-
-test "a vault with no door stays dry and black beside a pool" with scenarios {
-  with_solved(monsoon, () => {
-    expect is_black(pixels("--cut south --from 4,-1,-6.5 --to 4,2,-6.5"))
-    expect pixels("--cut south --from -4,-1,-6.5 --to -4,2,-6.5")[..3] == [0x2f, 0x6b, 0x5e]
-    expect run_command("landings well light").stdout.ends_with("vault        -8       0 lux\n")
-
-    // It's marked in the drawing, as well as in the chart.
-    expect run_command("section well light -o out --cut south") == CommandResult {}
-    expect read_file("out") is some(svg)
-      and svg.contains(`<path fill="#000000" d="M176 96h64v1H176`)
-      and svg.count("<circle") == 2
-  })
-}
-
-test "water fills a cellar off a pool, but not a nook that meets it along an edge" with scenarios {
-  text = """
-    stone white #ffffff
-    water 0 #ffffff
-    block white 0..9 0..4 -4..0
-    carve 1..2 1..2 -3..0   // a pool, full to the brim
-    carve 2..4 1..2 -3..-2  // a cellar that opens into it
-    carve 4..5 2..3 -3..-2  // a nook that meets the cellar only along an edge
-    carve 6..8 1..3 -3..-1  // a vault with no door
-    landing top 0..9 0..4 0
-    landing pool 1..2 1..2 -3
-    landing cellar 2..4 1..2 -3
-    landing nook 4..5 2..3 -3
-    landing vault 5..9 0..4 -3
-    landing all 0..9 0..4 -3
-    """
-  with_scene(text, () => {
-    expect run_command("solve well light").stdout == """
-      Divided 206 faces into 206 patches.
-      After 1 pass, 10.000% of the light is absorbed, 90.000% has escaped and 0.000% remains.
-
-      """
-    expect run_command("landings well light").stdout == """
-      landing  height   brightness  of open ground   sun     sky  bounced
-      top           0   10,000 lux          100.0%  0.0%  100.0%     0.0%
-      pool         -3  under water
-      cellar       -3  under water
-      nook         -3        0 lux
-      vault        -3        0 lux
-      all          -3  under water
-
-      """
-  })
-}
-
-const cistern = """
-  stone white #ffffff
-  water 2 #ffffff
-  block white 0..10 0..3 0..5
-  carve 0..1 1..2 1..2  // a drowned door in the west side
-  carve 1..3 1..2 1..4  // a cistern behind it
-  carve 3..4 1..2 3..4  // a ledge in its trapped air
-  carve 5..7 1..2 1..4  // a vault with no door, which the water level passes through
-  carve 8..9 1..2 0..4  // a shaft that is open only underneath
-  landing roof 0..10 0..3 5
-  landing cistern 1..3 1..2 1
-  landing ledge 3..4 1..2 3
-  landing vault 5..7 1..2 1
-  """
-
-test "water rises behind a drowned door, but not in a vault at the same height" with scenarios {
-  with_scene(cistern, () => {
-    expect run_command("solve well light").stdout == """
-      Divided 242 faces into 242 patches.
-      After 1 pass, 10.000% of the light is absorbed, 90.000% has escaped and 0.000% remains.
-
-      """
-    expect run_command("landings well light").stdout == """
-      landing  height   brightness  of open ground   sun     sky  bounced
-      roof          5   10,000 lux          100.0%  0.0%  100.0%     0.0%
-      cistern       1  under water
-      ledge         3        0 lux
-      vault         1        0 lux
-
-      """
-    expect is_black(pixels("--from 5.5,1.5,1.5 --to 7,1.5,1.5"))
-  })
 }
 
 test "a camera may back up against any wall of a room" with scenarios {
@@ -372,39 +270,6 @@ fn aim(eye: Vector, heading: Vector) -> Text {
   "--from {Point { position: eye }} --to {Point { position: eye + heading }} --angle 120 --exposure 5000"
 }
 
-const midwinter = """
-  stone white #ffffff
-  day 60 12-21 80000
-  sky 20000
-  water 0 #ffffff
-  block white 0..9 0..4 -4..0
-  carve 1..3 1..3 -3..0   // a pool, full to the brim
-  carve 6..8 1..3 -3..-1  // a vault with no door
-  landing top 0..9 0..4 0
-  landing pool 1..3 1..3 0
-  landing bed 1..3 1..3 -3
-  landing vault 6..8 1..3 -3
-  landing air 0..9 0..4 2
-
-  """
-
-const bridged_tank = """
-  stone black #000000
-  day -35 06-05 90000
-  sky 0
-  water -2 #000000
-  block black -7..7 -4..4 -5..0
-  carve -6..6 -3..3 -4..0        // a tank
-  block black 4..6 -3..3 -4..-2  // a step at its east end, level with the water
-  block black -2..2 -4..4 -1..0  // a bridge
-  landing rim 6..7 -4..4 0
-  landing step 4..6 -1..1 -2
-  landing pool 2..4 -1..1 -2
-  landing both 2..6 -1..1 -2
-  landing arch -1..1 -1..1 -2
-
-  """
-
 test "solve prints the sun, the sky and a summary for each hour of a day" with scenarios {
   with_scene(midwinter, () => {
     expect run_command("solve well light").stdout == """
@@ -464,8 +329,6 @@ test "south of the tropics the sun goes by the north, and each hour has its own 
   })
 }
 
-const short_day = white_cube + "day 65 12-21 80000\n"
-
 test "whatever fails, a day is saved whole or not at all" with scenarios {
   with_scene(short_day, () => check_all_or_nothing(solve_well))
 }
@@ -519,12 +382,6 @@ test "any of a day's hours can be shown, and no other" with scenarios {
     expect read_file_bytes("light") == light
   })
 }
-
-const showing_an_hour: List<Text> = [
-  "landings well light",
-  "{view_well} -o out",
-  "section well light -o out",
-]
 
 test "a scene with no day has no hours" with scenarios {
   with_solved(well, () => {
