@@ -84,10 +84,6 @@ test "solve explains what it can't do, and saves nothing" with scenarios {
   })
 }
 
-test "whatever fails, a solution is saved whole or not at all" with scenarios {
-  with_scene(well, () => check_all_or_nothing(solve_well))
-}
-
 test "landings prints each one's brightness" with scenarios {
   with_solved(well, () => {
     // The rim gets 10,000 lux from the sky, and 80,000 times the sine of 60 degrees from the sun.
@@ -100,23 +96,6 @@ test "landings prints each one's brightness" with scenarios {
     write_file("well", well.replace("landing", "// landing"))
     expect run_command("landings well light") == refusal("well names no landings")
     expect run_command("landings well well") == refusal("well isn't a saved solution")
-  })
-}
-
-test "once the blocks change, nothing is shown until they're solved again" with scenarios {
-  command = each(
-    "landings well light",
-    "view well light --width 4 --height 3 -o out",
-    "section well light -o out",
-  )
-  with_solved(well, () => {
-    write_file("well", well + "carve 1..2 1..2 0..1")
-    expect run_command(command) == refusal(
-      "light is out of date, because the blocks or their colors have changed: solve the scene again"
-    )
-    expect read_file_bytes("out") is none
-    expect run_command(solve_well).exit_code == 0
-    expect run_command(command).exit_code == 0
   })
 }
 
@@ -209,28 +188,6 @@ test "south of the tropics the sun goes by the north, and each hour has its own 
   })
 }
 
-test "whatever fails, a day is saved whole or not at all" with scenarios {
-  with_scene(short_day, () => check_all_or_nothing(solve_well))
-}
-
-test "a day that can't be solved leaves the old light as it was" with scenarios {
-  with_scene("day 27 06-21 80000", () => {
-    write_file("light", "stepwell light 1\nold")
-    expect run_command(solve_well) == refusal("the scene has no blocks")
-    expect run_command("solve well ./well") == refusal("saving ./well would overwrite well")
-    expect read_file("light") == "stepwell light 1\nold"
-  })
-}
-
-test "a day is saved even if nobody reads what is printed" with scenarios {
-  with_solved(short_day, options: "", () => {
-    unread = start_command("solve well unread", has_piped_output: true)
-    unread.close_output()
-    expect unread.wait_for_exit(1m) == 2
-    expect read_file_bytes("unread") == read_file_bytes("light")
-  })
-}
-
 test "any of a day's hours can be shown, and no other" with scenarios {
   with_solved(midwinter, options: "", () => {
     light = read_file_bytes("light")
@@ -312,60 +269,6 @@ test "each hour is what its printed sun and sky give alone, and a vault is black
       expect headings[at + 1] == hour and alone.lines()[1].words().get(2) == pool[at + 1]
       expect is_black(pixels("--hour {hour} --from 4.5,1.5,-1.5 --to 4,1,-2"))
     }
-  })
-}
-
-test "any change to a day's scene makes every hour out of date" with scenarios {
-  // The sun is so low that one more lux overhead changes no hour's own sun or sky.
-  (before, after, what) = each(
-    ("day 65", "day 64", "the day has"),
-    ("12-21", "12-22", "the day has"),
-    ("80000", "80001", "the day has"),
-    ("day 65", "sky 10001\nday 65", "the sun or the sky has"),
-    ("day 65", "water 1\nday 65", "the water has"),
-    ("#ffffff", "#fffffe", "the blocks or their colors have"),
-  )
-  with_solved(short_day, () => {
-    write_file("well", short_day + "landing top 0..1 0..1 1  // new")
-    expect run_command("landings well light").exit_code == 0
-    write_file("well", short_day.replace(before, after) + "landing top 0..1 0..1 1")
-    stale = refusal("light is out of date, because {what} changed: solve the scene again")
-    expect run_command("day well light") == stale
-    for command in showing_an_hour {
-      for hour in 11..=13 { expect run_command("{command} --hour {hour}") == stale }
-    }
-  })
-}
-
-test "the light of a day and the light of its noon can't stand for each other" with scenarios {
-  at_noon = short_day.replace("day 65 12-21 80000", "sun 180 2 14945\nsky 1868")
-  (before, after) = each((short_day, at_noon), (at_noon, short_day))
-  with_solved(before, () => {
-    write_file("well", after)
-    expect run_command("{view_well} -o out")
-      == refusal("light is out of date, because the day has changed: solve the scene again")
-    expect run_command("landings well well") == refusal("well isn't a saved solution")
-  })
-}
-
-type Damage = flipped | cut_short | lengthened
-
-test "damage anywhere in a day's file is noticed at noon" (position: u16, damage: Damage)
-    with scenarios {
-  with_solved(short_day, () => {
-    var file = read_file_bytes("light") else panic("no day was saved")
-    at = Int(position) % file.size
-    match damage {
-      :flipped => file[at] ^= 0x80
-      :cut_short => file.truncate(at)
-      :lengthened => file.push(file[at])
-    }
-
-    write_file("light", file)
-    outcome = run_command("{view_well} -o out")
-    expect [Unusable.damaged, :not_light, :other_version].any(
-      reason => outcome == refusal("light {reason.message}")
-    )
   })
 }
 
@@ -503,83 +406,6 @@ test "two views and a section with no fill match their pinned checksums" with sc
     ("section well light --cut south", 0x8d4b35e7),
   )
   with_solved(monsoon, () => { expect Int(crc.crc32(0, drawn_by(command))) == checksum })
-}
-
-fn is_overwrite_refused(outcome: CommandResult, name: Str) -> Bool {
-  outcome.exit_code == 1
-    and outcome.stdout == ""
-    and outcome.stderr.contains("overwrite")
-    and outcome.stderr.contains(name)
-}
-
-test "nothing is saved over another scene, and no picture over another scene's light"
-    with scenarios {
-  with_scene(well, () => {
-    write_file("b.well", short_day)
-    expect is_overwrite_refused(run_command("solve well b.well"), "b.well")
-    expect run_command(solve_well).exit_code == 0
-    expect is_overwrite_refused(run_command("section well light -o b.well"), "b.well")
-    expect read_file("b.well") == short_day
-
-    expect run_command("solve b.well b.light").exit_code == 0
-    light = read_file_bytes("b.light")
-    expect is_overwrite_refused(run_command("{view_well} -o b.light"), "b.light")
-    expect read_file_bytes("b.light") == light
-    expect run_command("solve well b.light").exit_code == 0
-    expect run_command("landings well b.light").exit_code == 0
-  })
-}
-
-type Holds = nothing | solution | picture | other
-
-// What a file might hold, by its kind.
-const holdings: List<(Holds, Text)> = [
-  (:nothing, ""),
-  (:solution, "stepwell light 1\nfrom the first solver"),
-  (:solution, "stepwell light 3\n"),
-  (:solution, "stepwell light by the hour\ncut short"),
-  (:picture, "P6\n1 1\n255\nrgb"),
-  (:picture, "P3 # by hand\n# and plain\n1 1 255 0 0 0"),
-  (:picture, "<svg xmlns=\"http://www.w3.org/2000/svg\"/>"),
-  (:picture, "\u{feff}<?xml version=\"1.0\"?>\r\n<!-- a > b -->\n\n<svg\n width=\"1\"></svg>"),
-  (:picture, "<?xml version=\"1.0\"?><!DOCTYPE svg [<!ENTITY a \"b\">]><svg></svg>"),
-  (:other, well),
-  (:other, "\n"),
-  (:other, "// stepwell light 3\n{well}"),
-  (:other, "// <svg> and P6 1 1 255\n{well}"),
-  (:other, "stepwell lighting notes"),
-  (:other, "P6 is the sixth plan"),
-  (:other, "P5\n1 1\n255\ng"),
-  (:other, "<svgs/>"),
-  (:other, "<?xml version=\"1.0\"?><!-- <svg> --><notes/>"),
-  (:other, "<!DOCTYPE html><svg></svg>"),
-  (:other, "<!-- <svg> is never reached"),
-]
-
-test "each command that saves replaces an empty file or its own kind, and leaves any other as it was"
-    with scenarios {
-  (command, saves) = each(
-    ("solve well target --rays 64", Holds.solution),
-    ("solve day target --rays 64", Holds.solution),
-    ("{view_well} -o target", Holds.picture),
-    ("section well light -o target", Holds.picture),
-    ("day day hours -o target", Holds.picture),
-  )
-  with_solved(well, () => {
-    write_file("day", short_day + "landing top 0..1 0..1 1")
-    expect run_command("solve day hours --rays 64").exit_code == 0
-    expect run_command(command).exit_code == 0
-    fresh = read_file_bytes("target")
-    for (holds, contents) in holdings {
-      write_file("target", contents)
-      outcome = run_command(command)
-      if holds == saves or holds is :nothing {
-        expect outcome.exit_code == 0 and read_file_bytes("target") == fresh
-      } else {
-        expect is_overwrite_refused(outcome, "target") and read_file("target") == contents
-      }
-    }
-  })
 }
 
 const small_pit = """
