@@ -1,11 +1,7 @@
 // Runs the real main on a simulated machine. The tests that do so are in commands/, by topic.
-import server/scenarios {
-  CommandResult, check_all_or_nothing, read_file, read_file_bytes, run_command, start_command,
-  write_file,
-}
-import ./commands/scenes { bridged_tank, cistern, midwinter, monsoon, short_day, well, white_cube }
+import server/scenarios { CommandResult, read_file_bytes, run_command }
+import ./commands/scenes { well }
 import ./grid { Grid }
-import ./space { Cell }
 
 const rough = "--rays 64 --splits 1"
 pub const solve_well = "solve well light {rough}"

@@ -3,7 +3,7 @@ import parallel
 import ./account { Account }
 import ./daylight { Splits, make_patches, sky_share_in_shaft, sunlight }
 import ./design { Design }
-import ./exchange { is_cut_off, is_unlit, settle }
+import ./exchange { is_cut_off, settle }
 import ./grid { Grid }
 import ./light { Channel, Flux, PatchLight, Received, reflectance, to_flux }
 import ./mesh { Mesh }

@@ -10,8 +10,9 @@ test "solve says what became of the light" with scenarios {
       After 1 pass, 10.000% of the light is absorbed, 90.000% has escaped and 0.000% remains.
 
       """
-    write_file("night", white_cube + "sky 0")
-    expect run_command("solve night light").stdout.ends_with("No daylight reaches them.\n")
+    write_file("night", "stone white #ffffff\nsky 0\nblock white 0..2 0..1 0..1\n")
+    expect run_command("solve night light").stdout
+      == "Divided 10 faces into 10 patches.\nNo daylight reaches them.\n"
   })
 }
 
@@ -26,8 +27,10 @@ test "solving twice saves the same bytes" with scenarios {
 test "solve explains what it can't do, and saves nothing" with scenarios {
   with_scene(well, () => {
     write_file("typo", "\nblok")
+    write_file("granite", "stone black #000000\n\nblock granite 0..1 0..1 0..1\n")
     write_file("empty", "")
     expect run_command("solve typo light") == refusal("typo:2: unknown keyword blok")
+    expect run_command("solve granite light") == refusal("granite:3: no stone is named granite")
     expect run_command("solve empty light") == refusal("the scene has no blocks")
     expect run_command("solve well ./well") == refusal("saving ./well would overwrite well")
     expect run_command("solve lost light")
@@ -49,6 +52,58 @@ test "landings prints each one's brightness" with scenarios {
     write_file("well", well.replace("landing", "// landing"))
     expect run_command("landings well light") == refusal("well names no landings")
     expect run_command("landings well well") == refusal("well isn't a saved solution")
+  })
+}
+
+test "copied landings are numbered, and can be changed without solving again" with scenarios {
+  court = """
+    stone black #000000
+    sun 180 45 10000
+    sky 0
+    block black -4..4 -4..4 -1..0
+    around 4
+      block black 2..3 2..3 0..1  // a post, whose shadow is the cell to its north
+      landing beside 2..3 3..4 0
+    end
+    mirror x
+      repeat 2 0 1 0
+        landing strip 1..3 -2..-1 0
+      end
+    end
+
+    """
+  with_scene(court, () => {
+    expect run_command("solve well light --splits 0").stdout == """
+      Divided 176 faces into 176 patches.
+      After 1 pass, 100.000% of the light is absorbed, 0.000% has escaped and 0.000% remains.
+
+      """
+    expect run_command("landings well light").stdout == """
+      landing   height  brightness  of open ground     sun   sky  bounced
+      beside 1       0       0 lux
+      beside 2       0   7,071 lux          100.0%  100.0%  0.0%     0.0%
+      beside 3       0   7,071 lux          100.0%  100.0%  0.0%     0.0%
+      beside 4       0   7,071 lux          100.0%  100.0%  0.0%     0.0%
+      strip 1        0   3,536 lux           50.0%  100.0%  0.0%     0.0%
+      strip 2        0   7,071 lux          100.0%  100.0%  0.0%     0.0%
+      strip 3        0   3,536 lux           50.0%  100.0%  0.0%     0.0%
+      strip 4        0   7,071 lux          100.0%  100.0%  0.0%     0.0%
+
+      """
+    write_file("renamed", court.replace("landing", "// landing") + "landing court -4..4 -4..4 0")
+    expect run_command("landings renamed light").stdout == """
+      landing  height  brightness  of open ground     sun   sky  bounced
+      court         0   6,600 lux           93.3%  100.0%  0.0%     0.0%
+
+      """
+    write_file("taller", court.replace("2..3 0..1", "2..3 0..2"))
+    expect run_command("landings taller light") == refusal(
+      "light is out of date, because the blocks or their colors have changed: solve the scene again"
+    )
+    expect run_command("section well light -o out --cut up --at -1")
+      == refusal("that cut takes the whole structure away")
+    expect run_command("landings well light --hour 12")
+      == refusal("--hour needs a scene with a day line")
   })
 }
 
