@@ -1,6 +1,6 @@
 // Where a picture is taken from, and what its rays meet.
 import vectors { vec3 }
-import ./grid { Fill, Grid }
+import ./grid { Material, Grid }
 import ./ray { Hit, Ray, Vector, cast, to_vector }
 import ./sealed { is_sealed }
 import ./space { Cell, Direction, Region }
@@ -112,7 +112,7 @@ pub fn cut_away(region: Region, side: Direction, at: Int) -> Region? {
 
 pub type Seen =
   | surface(Hit)
-  | cut(Fill)  // stone or water that a cutaway has sliced through
+  | cut(Material)  // stone or water that a cutaway has sliced through
   | nothing
 
 pub spec fn Seen.is_sealed_in(self, grid: Grid) -> Bool {
@@ -129,7 +129,7 @@ pub fn look(grid: Grid, shown: Region, ray: Ray) -> Seen {
     entry.y.floor().to_int_clamped(shown.low.y, shown.high.y - 1),
     entry.z.floor().to_int_clamped(shown.low.z, shown.high.z - 1),
   )
-  if not grid.is_open(cell) { return :cut(grid.fill_at(cell)) }
+  if not grid.is_open(cell) { return :cut(grid.material_at(cell)) }
 
   hit = cast(grid, cell, Ray { ..ray, origin: entry }) else return :nothing
   if shown.has(hit.face.cell_behind()) { :surface(hit) } else { :nothing }

@@ -1,7 +1,7 @@
 // Turns the lux that leaves a surface into a color on the screen.
 import shading { Rgb, black }
 import ./design { Color, Lux }
-import ./grid { Fill }
+import ./grid { Material }
 import ./light { Channel, to_linear }
 
 pub const paper = shading.srgb(0xf4f0e8)
@@ -9,8 +9,8 @@ pub const paper = shading.srgb(0xf4f0e8)
 // A flat color that can't be mistaken for a shadow or a dark room.
 const cut_stone = shading.srgb(0x4d5560)
 
-pub fn cut_color(fill: Fill) -> Rgb {
-  if fill is :water(color) { to_linear(color) } else { cut_stone }
+pub fn cut_color(material: Material) -> Rgb {
+  if material is :water(color) { to_linear(color) } else { cut_stone }
 }
 
 // What comes to the eye along one ray.

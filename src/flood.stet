@@ -18,7 +18,7 @@ fn Grid.flood(edit self, pool: Region, color: Color) {
 
   spec before = self
   strides = strides_of(@bounds)
-  is_sealed = find_sealed(@fills.map(fill => fill is :air), strides)
+  is_sealed = find_sealed(@materials.map(material => material is :air), strides)
   @pour(pool, color, is_sealed)
 
   // Pouring moves no stone, so the vaults and the ways in are those that the search saw.
@@ -39,11 +39,11 @@ fn Grid.flood(edit self, pool: Region, color: Color) {
 }
 
 fn Grid.pour(edit self, pool: Region, color: Color, is_sealed: [Bool]) {
-  proved require is_sealed.size == @fills.size
+  proved require is_sealed.size == @materials.size
 
-  claim @bounds == old @bounds and is_poured_from(@fills, old @fills, color, is_sealed)
+  claim @bounds == old @bounds and is_poured_from(@materials, old @materials, color, is_sealed)
   claim every cell: Cell {
-    if pool.has(cell) { is_settled(@fills, is_sealed, index_of(@bounds, cell)) }
+    if pool.has(cell) { is_settled(@materials, is_sealed, index_of(@bounds, cell)) }
   }
 
   Region { low, high } = pool
@@ -53,7 +53,7 @@ fn Grid.pour(edit self, pool: Region, color: Color, is_sealed: [Bool]) {
 
       for x in low.x..high.x {
         at = index_in(@bounds, Cell(x, y, z))
-        if @fills[at] is :air and not is_sealed[at] { @fills[at] = :water(color) }
+        if @materials[at] is :air and not is_sealed[at] { @materials[at] = :water(color) }
       }
     }
   }
@@ -70,22 +70,29 @@ spec fn Grid.is_settled_up_to(
   every cell: Cell {
     if pool.has(cell)
         and (cell.z < z or (cell.z == z and (cell.y < y or (cell.y == y and cell.x < x)))) {
-      is_settled(@fills, is_sealed, index_of(@bounds, cell))
+      is_settled(@materials, is_sealed, index_of(@bounds, cell))
     }
   }
 }
 
 // All that has changed is that some unsealed air has become water.
-spec fn is_poured_from(fills: [Fill], before: [Fill], color: Color, is_sealed: [Bool]) -> Bool {
-  fills.size == before.size and fills.size == is_sealed.size and every at in 0..fills.size {
-    fills[at] == before[at]
-      or (before[at] is :air and not is_sealed[at] and fills[at] == :water(color))
-  }
+spec fn is_poured_from(
+  materials: [Material],
+  before: [Material],
+  color: Color,
+  is_sealed: [Bool],
+) -> Bool {
+  materials.size == before.size
+    and materials.size == is_sealed.size
+    and every at in 0..materials.size {
+      materials[at] == before[at]
+        or (before[at] is :air and not is_sealed[at] and materials[at] == :water(color))
+    }
 }
 
 // The cell has no air left, unless it's sealed.
-spec fn is_settled(fills: [Fill], is_sealed: [Bool], at: Int) -> Bool {
-  fills.get(at) is not some(:air) or is_sealed.get(at) is some(true)
+spec fn is_settled(materials: [Material], is_sealed: [Bool], at: Int) -> Bool {
+  materials.get(at) is not some(:air) or is_sealed.get(at) is some(true)
 }
 
 pub spec fn Grid.has_dry_vaults(self) -> Bool {

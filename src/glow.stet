@@ -50,7 +50,7 @@ pub fn Glow.shine_at(self, hit: Hit) -> Shine {
     result == Shine {}
   }
 
-  Shine { daylight: @at(hit), fill: @fill_reflected_by(hit.face) }
+  Shine { daylight: @daylight_at(hit), fill: @fill_reflected_by(hit.face) }
 }
 
 fn Glow.fill_reflected_by(self, face: Face) -> Rgb {
@@ -61,8 +61,8 @@ fn Glow.fill_reflected_by(self, face: Face) -> Rgb {
   by_channel(channel => F64(reflectance(color, channel)) / 1000.0)
 }
 
-// The daylight alone, in lux.
-pub fn Glow.at(self, hit: Hit) -> Rgb {
+// The lux that leaves a surface, without the fill.
+pub fn Glow.daylight_at(self, hit: Hit) -> Rgb {
   // Blending brings no light into a sealed chamber.
   claim if @solution.is_black_where_sealed() and is_sealed(@solution.grid, hit.face.cell) {
     result == black

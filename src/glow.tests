@@ -4,7 +4,7 @@ import ./space { Cell, Direction }
 
 fn Glow.on(self, cell: Cell, facing: Direction, u: F64, v: F64) -> Rgb {
   face = Face { cell, facing }
-  @at(Hit { face, point: Patch { face }.point(u, v) })
+  @daylight_at(Hit { face, point: Patch { face }.point(u, v) })
 }
 
 test "white stone under an open sky gives back nine tenths of it" {

@@ -1,4 +1,4 @@
-// The built structure: what fills each cell once all the blocks have been laid and carved.
+// The built structure: what each cell holds once all the blocks have been laid and carved.
 part flood, sealed_air, proofs/indexes
 
 import ./design { Color, Design }
@@ -6,10 +6,10 @@ import ./maze { Strides, find_sealed, is_pocket }
 import ./sealed { has_no_way_out, is_sealed, is_stone, is_vault, is_way_in, share_a_wall }
 import ./space { Cell, Direction, Face, Region }
 
-pub type Fill = air | stone(Color) | water(Color)
+pub type Material = air | stone(Color) | water(Color)
 
 // `bounds` leaves one cell of air around the structure, so every exposed face's cell is inside it.
-pub type Grid { pub readonly bounds: Region, fills: List<Fill> }
+pub type Grid { pub readonly bounds: Region, materials: List<Material> }
 
 pub table GridError | message: Str {
   no_blocks         | "the scene has no blocks"
@@ -39,12 +39,13 @@ pub fn Grid.new(design: Design) -> Grid {
   site = site_of(design) else fail GridError.no_blocks
   bounds = site.grown(1)
   cells = cell_count(bounds) else fail GridError.too_many_cells
-  var grid = Grid { bounds, fills: List.filled(cells, Fill.air) }
+  var grid = Grid { bounds, materials: List.filled(cells, Material.air) }
   for block in design.blocks {
-    invariant every laid in grid.fills { laid is not :water(_) }
+    invariant every laid in grid.materials { laid is not :water(_) }
 
-    fill: Fill = if block.stone is some(color) { :stone(color) } else { :air }
-    block.region.overlap(site).each_cell(cell => { grid.fills[index_in(bounds, cell)] = fill })
+    material: Material = if block.stone is some(color) { :stone(color) } else { :air }
+    block.region.overlap(site)
+      .each_cell(cell => { grid.materials[index_in(bounds, cell)] = material })
   }
 
   proof no_water_is_dry(grid)
@@ -55,25 +56,25 @@ pub fn Grid.new(design: Design) -> Grid {
   grid
 }
 
-pub fn Grid.fill_at(self, cell: Cell) -> Fill {
-  if @bounds.has(cell) { @fills[index_in(@bounds, cell)] } else { :air }
+pub fn Grid.material_at(self, cell: Cell) -> Material {
+  if @bounds.has(cell) { @materials[index_in(@bounds, cell)] } else { :air }
 }
 
 pub fn Grid.is_open(self, cell: Cell) -> Bool {
   claim result == @has_air_at(cell)
 
-  @fill_at(cell) is :air
+  @material_at(cell) is :air
 }
 
 // What `is_open` means, in a form that claims can ask of any cell.
 pub spec fn Grid.has_air_at(self, cell: Cell) -> Bool {
   opaque
-  not @bounds.has(cell) or @fills.get(index_of(@bounds, cell)) is some(:air)
+  not @bounds.has(cell) or @materials.get(index_of(@bounds, cell)) is some(:air)
 }
 
 // What is stored for a cell, if anything.
-pub spec fn Grid.held_at(self, cell: Cell) -> Fill? {
-  if @bounds.has(cell) { @fills.get(index_of(@bounds, cell)) } else { none }
+pub spec fn Grid.held_at(self, cell: Cell) -> Material? {
+  if @bounds.has(cell) { @materials.get(index_of(@bounds, cell)) } else { none }
 }
 
 spec fn index_of(bounds: Region, cell: Cell) -> Int {
@@ -94,7 +95,7 @@ pub fn Grid.is_exposed(self, face: Face) -> Bool {
 }
 
 pub fn Grid.color_of(self, face: Face) -> Color {
-  match @fill_at(face.cell_behind()) {
+  match @material_at(face.cell_behind()) {
     :stone(color) | :water(color) => color
     :air => panic("only an exposed face has a color")
   }

@@ -12,18 +12,18 @@ test "later blocks replace earlier ones, and carving outside the stone adds noth
     block blue 1..3 0..1 0..1
     carve 2..99 -99..99 0..1
     """))
-  expect [0, 1, 2].map(x => grid.fill_at(Cell(x, 0, 0))) == [:stone(white), :stone(blue), :air]
+  expect [0, 1, 2].map(x => grid.material_at(Cell(x, 0, 0))) == [:stone(white), :stone(blue), :air]
   expect grid.bounds == Region { low: Cell(-1, -1, -1), high: Cell(4, 2, 2) }
   expect grid.exposed_faces().size == 10
 }
 
 test "water fills the open cells below its level, and its surface is a face" {
   grid = Grid(design_of(pit + "water 1 #0000ff"))
-  expect grid.fill_at(Cell(0, 0, 0)) == :water(blue)
-  expect grid.fill_at(Cell(1, 0, 0)) == :stone(white)
+  expect grid.material_at(Cell(0, 0, 0)) == :water(blue)
+  expect grid.material_at(Cell(1, 0, 0)) == :stone(white)
   expect grid.color_of(Face { cell: Cell(0, 0, 1), facing: :up }) == blue
   expect Grid(design_of(pit + "water -9")).is_open(Cell(0, 0, 0))
-  expect Grid(design_of(pit + "water 9 #0000ff")).fill_at(Cell(1, 1, 8)) == :water(blue)
+  expect Grid(design_of(pit + "water 9 #0000ff")).material_at(Cell(1, 1, 8)) == :water(blue)
 }
 
 test "each stone cell shows six faces, less one for each stone beside it" (holes: List<Hole>) {
@@ -51,7 +51,7 @@ fn plain_stone(pieces: [Piece], place: [Int; 3]) -> Color? {
 }
 
 // Works out one cell from the rules in README.md and NOTES.md, with no regions and no indexes.
-fn plain_fill(pieces: [Piece], water_level: Int?, place: [Int; 3]) -> Fill {
+fn plain_material(pieces: [Piece], water_level: Int?, place: [Int; 3]) -> Material {
   if plain_stone(pieces, place) is some(color) { return :stone(color) }
 
   stones = pieces.filter(piece => piece.stone is not none)
@@ -85,9 +85,9 @@ test "each cell holds what the last block put there, or else water or air" (
   grid = Grid(Design { blocks, water: water_level.map(level => Water { level, color: blue }) })
   for at in 0..1000 {
     (x, y, z) = (at % 10 - 4, at / 10 % 10 - 4, at / 100 - 4)
-    fill = plain_fill(pieces, water_level, [x, y, z])
-    expect grid.fill_at(Cell(x, y, z)) == fill
-    expect fill is :air or grid.bounds.grown(-1).has(Cell(x, y, z))
+    material = plain_material(pieces, water_level, [x, y, z])
+    expect grid.material_at(Cell(x, y, z)) == material
+    expect material is :air or grid.bounds.grown(-1).has(Cell(x, y, z))
   }
 }
 
@@ -117,7 +117,7 @@ test "below its level, water fills all of a maze but its sealed chambers" (
   grid = Grid(Design { blocks, water: Water { level, color: blue } })
   pool = Region { ..box, high: Cell { ..box.high, z: level } }
   box.grown(2).each_cell(cell => {
-    expected: Fill = if stones.has(cell) {
+    expected: Material = if stones.has(cell) {
       :stone(white)
     } else if pool.has(cell) and not is_walled_in(cell, at => stones.has(at)) {
       :water(blue)
@@ -125,7 +125,7 @@ test "below its level, water fills all of a maze but its sealed chambers" (
       :air
     }
 
-    expect grid.fill_at(cell) == expected
+    expect grid.material_at(cell) == expected
   })
 }
 
@@ -137,7 +137,7 @@ test "one opening lets the water in, whichever side it's in" {
     carve {door.x}..{door.x + 1} {door.y}..{door.y + 1} {door.z}..{door.z + 1}
     water 2 #0000ff
     """))
-  expect grid.fill_at(Cell(1, 1, 1)) == :water(blue)
+  expect grid.material_at(Cell(1, 1, 1)) == :water(blue)
 }
 
 test "the sealed air is just what stone and water wall in" (cave: Cave, level: Level) {

@@ -57,7 +57,7 @@ pub fn is_under_water(solution: Solution, region: Region) -> Bool {
   // Below the level, all air is sealed but that around the structure.
   grid = solution.grid
   region.overlap(grid.bounds.grown(-1)) != region
-    or region.find_cell(cell => grid.fill_at(cell) is :water(_)) is not none
+    or region.find_cell(cell => grid.material_at(cell) is :water(_)) is not none
     or floor_cells(grid, region).is_empty()
 }
 

@@ -72,10 +72,10 @@ test "below the level, a landing is dry just if it has a floor and is all sealed
 fn plain_measure_below_level(grid: Grid, region: Region) -> Measurement {
   var open = List<Cell>()
   region.each_cell(cell => {
-    if grid.fill_at(cell) is not :stone(_) { open.push(cell) }
+    if grid.material_at(cell) is not :stone(_) { open.push(cell) }
   })
 
-  is_dry = open.any(cell => grid.fill_at(cell.minus(Cell(0, 0, 1))) is :stone(_))
-    and open.all(cell => is_walled_in(cell, at => grid.fill_at(at) is :stone(_)))
+  is_dry = open.any(cell => grid.material_at(cell.minus(Cell(0, 0, 1))) is :stone(_))
+    and open.all(cell => is_walled_in(cell, at => grid.material_at(at) is :stone(_)))
   if is_dry { :dry(Reading { sun: 0.0, sky: 0.0, bounced: 0.0 }) } else { :under_water }
 }

@@ -50,7 +50,7 @@ test "from any side, a cut is refused just when it leaves no stone" {
   var has_stone = false
   if cut_away(grid.bounds, side, at) is some(left) {
     left.each_cell(cell => {
-      if grid.fill_at(cell) is :stone(_) { has_stone = true }
+      if grid.material_at(cell) is :stone(_) { has_stone = true }
     })
   }
 

@@ -115,7 +115,9 @@ fn metered_exposure(glow: Glow, shot: Shot) -> F32? {
   for sample in 0..meter_samples_across * meter_samples_across {
     (right, down) = lattice_point(sample, meter_samples_across)
     ray = shot.ray(right * F64(shot.width), down * F64(shot.height))
-    if look(glow.solution.grid, shot.shown, ray) is :surface(hit) { glows.push(glow.at(hit)) }
+    if look(glow.solution.grid, shot.shown, ray) is :surface(hit) {
+      glows.push(glow.daylight_at(hit))
+    }
   }
 
   glance = Meter(glows)
@@ -157,7 +159,7 @@ fn shade(glow: Glow, shot: Shot, exposure: Exposure, sky: Rgb, ray: Ray) -> Rgb 
       color = develop(with_reflection(glow, hit, ray.direction), exposure)
       if shot.outlines_patches and is_on_outline(glow.solution, hit) { color * 0.15 } else { color }
     }
-    :cut(fill) => cut_color(fill)
+    :cut(material) => cut_color(material)
     :nothing => {
       above_horizon = shading.smoothstep(0.0, 0.25, F32(ray.direction.z))
       paper.mix(sky, above_horizon)
@@ -173,7 +175,7 @@ fn with_reflection(glow: Glow, hit: Hit, direction: Vector) -> Shine {
   }
 
   grid = glow.solution.grid
-  if hit.face.facing is not :up or grid.fill_at(hit.face.cell_behind()) is not :water(_) {
+  if hit.face.facing is not :up or grid.material_at(hit.face.cell_behind()) is not :water(_) {
     return glow.shine_at(hit)
   }
 

@@ -191,7 +191,7 @@ test "a thin tower is exposed for all of it that's in view, wherever it is in th
   solution = solved("stone dark #202020\nblock white 0..1 0..1 0..5\nblock dark 0..1 0..1 -5..0")
   shot = far_shot(solution, max(distance, 30), aim)
   glow = Glow(solution)
-  glows = hits_of(solution, shot).map(hit => glow.at(hit))
+  glows = hits_of(solution, shot).map(hit => glow.daylight_at(hit))
   expect differ_by_rounding(
     draw(solution, shot),
     draw(solution, Shot { ..shot, exposure: Meter(glows).well_lit() }),

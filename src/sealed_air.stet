@@ -10,7 +10,7 @@ pub fn Grid.sealed_air(self) -> SealedAir {
   claim result.misses_none_in(self)
 
   strides = strides_of(@bounds)
-  by_index = find_sealed(@fills.map(fill => fill is :air), strides)
+  by_index = find_sealed(@materials.map(material => material is :air), strides)
   prove every room: Set<Cell>, cell: Cell {
     if has_no_way_out(self, room) and room.has(cell) and @has_air_at(cell) {
       by_index.get(index_of(@bounds, cell)) is some(true)

@@ -163,7 +163,7 @@ fn paint(solution: Solution, sheet: Sheet, chosen_exposure: F32?, fill: Lux) -> 
 
 fn metered_exposure(glow: Glow, rows: [List<Seen>]) -> F32? {
   glows = rows.flat_map(row => row.filter_map(seen => if seen is :surface(hit) {
-    some(glow.at(hit))
+    some(glow.daylight_at(hit))
   } else {
     none
   }))
@@ -184,7 +184,7 @@ fn color_of(seen: Seen, glow: Glow, exposure: Exposure) -> Color {
 
   to_color(match seen {
     :surface(hit) => develop(glow.shine_at(hit), exposure)
-    :cut(fill) => cut_color(fill)
+    :cut(material) => cut_color(material)
     :nothing => paper
   })
 }

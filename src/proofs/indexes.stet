@@ -3,7 +3,8 @@ part of grid
 
 // Each cell of the bounds holds stone or air.
 spec fn Grid.is_unflooded(self) -> Bool {
-  @fills.size == volume_of(@bounds) and every fill in @fills { fill is not :water(_) }
+  @materials.size == volume_of(@bounds)
+    and every material in @materials { material is not :water(_) }
 }
 
 spec fn volume_of(bounds: Region) -> Int {
@@ -18,10 +19,10 @@ spec fn are_strides_of(bounds: Region, strides: Strides) -> Bool {
     and strides.layer == strides.row * (bounds.high.y - bounds.low.y)
 }
 
-spec fn Grid.openings(self) -> [Bool] { @fills.map(fill => fill is :air) }
+spec fn Grid.openings(self) -> [Bool] { @materials.map(material => material is :air) }
 
 spec fn Grid.indexes_in(self, room: Set<Cell>) -> [Bool] {
-  range_list(0, @fills.size).map(at => has_index(@bounds, room, at))
+  range_list(0, @materials.size).map(at => has_index(@bounds, room, at))
 }
 
 spec fn has_index(bounds: Region, room: Set<Cell>, at: Int) -> Bool {
@@ -77,7 +78,7 @@ proof fn a_vault_is_a_pocket(grid: Grid, strides: Strides, room: Set<Cell>) {
   claim is_pocket(grid.indexes_in(room), grid.openings(), strides)
 
   prove every cell in room {
-    0 < index_of(grid.bounds, cell) < grid.fills.size
+    0 < index_of(grid.bounds, cell) < grid.materials.size
       and grid.openings()[index_of(grid.bounds, cell)]
   } by {
     index_is_in_range(grid.bounds, cell)
@@ -85,7 +86,7 @@ proof fn a_vault_is_a_pocket(grid: Grid, strides: Strides, room: Set<Cell>) {
 
   prove every cell: Cell, at: Int {
     if room.has(cell)
-        and 0 <= at < grid.fills.size
+        and 0 <= at < grid.materials.size
         and strides.join(index_of(grid.bounds, cell), at)
         and grid.openings()[at] {
       has_index(grid.bounds, room, at)
@@ -97,7 +98,7 @@ proof fn a_vault_is_a_pocket(grid: Grid, strides: Strides, room: Set<Cell>) {
 
 // A room may take in some stone or water, which a pocket can't.
 spec fn Grid.indexes_of_air_in(self, room: Set<Cell>) -> [Bool] {
-  range_list(0, @fills.size).map(at => @fills[at] is :air and has_index(@bounds, room, at))
+  range_list(0, @materials.size).map(at => @materials[at] is :air and has_index(@bounds, room, at))
 }
 
 // The grid has only air beyond its bounds, so a cell at their edge has a way out.
@@ -128,7 +129,7 @@ proof fn sealed_air_is_a_pocket(grid: Grid, strides: Strides, room: Set<Cell>) {
 
   prove every cell: Cell, at: Int {
     if room.has(cell)
-        and 0 <= at < grid.fills.size
+        and 0 <= at < grid.materials.size
         and strides.join(index_of(grid.bounds, cell), at)
         and grid.openings()[at] {
       has_index(grid.bounds, room, at)
