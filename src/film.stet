@@ -23,16 +23,22 @@ pub fn Shine.mix(self, other: Shine, amount: F32) -> Shine {
   Shine { daylight: @daylight.mix(other.daylight, amount), fill: @fill.mix(other.fill, amount) }
 }
 
+// The light that should look well lit in a picture. The user chooses it, or else a Meter does.
+pub data WellLit { lux: F32 }
+
+pub fn WellLit.new(lux: F64) -> WellLit { WellLit { lux: F32(lux) } }
+
+// How the daylight and the fill are each scaled when a picture is developed.
 pub type Exposure {
-  well_lit: F32,  // in lux
-  fill: F32,      // as a multiple of `well_lit`
+  well_lit: WellLit,
+  fill: F32,  // as a multiple of `well_lit`
 }
 
 // `well_lit` is none if the meter found no daylight. The fill is then what looks well lit. Daylight
 // keeps the exposure that it has with no fill, or adding fill would darken the sky.
-pub fn Exposure.new(well_lit: F32?, fill: Lux) -> Exposure {
-  lux = well_lit else return Exposure { well_lit: 1.0, fill: 1.0 }
-  Exposure { well_lit: lux, fill: F32(fill) / lux }
+pub fn Exposure.new(well_lit: WellLit?, fill: Lux) -> Exposure {
+  found = well_lit else return Exposure { well_lit: WellLit(1.0), fill: 1.0 }
+  Exposure { well_lit: found, fill: F32(fill) / found.lux }
 }
 
 // What a light meter has found: how many lit points, and the sum of their brightnesses' logarithms.
@@ -53,15 +59,15 @@ pub fn Meter.add(edit self, other: Meter) {
 }
 
 // Chooses an exposure as an eye would, so that the typical lit surface comes out as a middle tone.
-pub fn Meter.well_lit(self) -> F32? {
-  if @count == 0 { none } else { F32((@total / F64(@count)).exp() / 0.3) }
+pub fn Meter.well_lit(self) -> WellLit? {
+  if @count == 0 { none } else { WellLit((@total / F64(@count)).exp() / 0.3) }
 }
 
 // Stone that is well lit looks about its own color. Brighter light fades smoothly toward white.
 pub fn develop(shine: Shine, exposure: Exposure) -> Rgb {
   claim if shine == Shine {} { result == black }
 
-  daylight = shine.daylight.map(lux => if lux == 0.0 { 0.0 } else { lux / exposure.well_lit })
+  daylight = shine.daylight.map(lux => if lux == 0.0 { 0.0 } else { lux / exposure.well_lit.lux })
   fill = shine.fill.map(share => if share == 0.0 { 0.0 } else { share * exposure.fill })
   (daylight + fill).map(level => if level == 0.0 { 0.0 } else { 1.0 - shading.exp(-level) })
 }

@@ -8,6 +8,7 @@ import ./day_chart
 import ./day_file
 import ./design { Design }
 import ./file_kind { FileKind, beginning_size, kind_of }
+import ./film { WellLit }
 import ./glow { Glow }
 import ./grid { GridError }
 import ./landings { measure }
@@ -216,7 +217,7 @@ fn run_view(options: ViewOptions) {
     shown,
     width: options.width,
     height: options.height,
-    exposure: options.exposure.map(lux => F32(lux)),
+    well_lit: options.exposure.map(lux => WellLit(lux)),
     fill: options.fill,
     outlines_patches: options.patches,
   }
@@ -228,9 +229,9 @@ fn run_section(options: SectionOptions) {
   described = read_scene(options.scene)
   solution = load(options.light, described, options.hour)
   shown = cut(solution.grid.bounds, options.cut, options.at)
-  exposure = options.exposure.map(lux => F32(lux))
+  well_lit = options.exposure.map(lux => WellLit(lux))
   save_drawing(options.out, options.scene, options.light, () => {
-    section.draw(solution, described.landings, shown, options.cut, exposure, options.fill)
+    section.draw(solution, described.landings, shown, options.cut, well_lit, options.fill)
       .into_bytes()
   })
 }

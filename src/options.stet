@@ -59,18 +59,18 @@ pub LandingsOptions is cli.Cli { scene as "SCENE", light as "LIGHT", hour as "--
 pub data ViewOptions {
   scene: cli.File,
   light: cli.File,
-  out: cli.File,         // where to save the picture
-  eye: Point?,           // where the camera stands (default: far enough away to see everything)
-  target: Point?,        // what it looks at (default: the middle)
-  angle: Angle = 40,     // degrees across the picture's shorter side
-  cut: Direction?,       // cut away this side of the structure
-  at: Int?,              // where to cut (default: the middle)
-  width: Pixels = 1200,  // in pixels
-  height: Pixels = 900,  // in pixels
-  exposure: Exposure?,   // the lux that should look well lit (default: measured from the view)
-  fill: Lux = 0,         // draw all that isn't sealed as if this much more white light fell on it
-  patches: Bool,         // outline the patches
-  hour: Hour?,           // which hour of the scene's day (default: 12)
+  out: cli.File,          // where to save the picture
+  eye: Point?,            // where the camera stands (default: far enough away to see everything)
+  target: Point?,         // what it looks at (default: the middle)
+  angle: Angle = 40,      // degrees across the picture's shorter side
+  cut: Direction?,        // cut away this side of the structure
+  at: Int?,               // where to cut (default: the middle)
+  width: Pixels = 1200,   // in pixels
+  height: Pixels = 900,   // in pixels
+  exposure: WellLitLux?,  // the lux that should look well lit (default: measured from the view)
+  fill: Lux = 0,          // draw all that isn't sealed as if this much more white light fell on it
+  patches: Bool,          // outline the patches
+  hour: Hour?,            // which hour of the scene's day (default: 12)
 } where at is none or cut is not none, "--at needs --cut"
 
 pub ViewOptions is cli.Cli {
@@ -91,7 +91,7 @@ pub data SectionOptions {
   out: cli.File,           // where to save the drawing
   cut: Direction = :west,  // cut away this side of the structure
   at: Int?,                // where to cut (default: the middle)
-  exposure: Exposure?,     // the lux that should look well lit (default: measured from the drawing)
+  exposure: WellLitLux?,   // the lux that should look well lit (default: measured from the drawing)
   fill: Lux = 0,           // draw all that isn't sealed as if this much more white light fell on it
   hour: Hour?,             // which hour of the scene's day (default: 12)
 }
@@ -115,7 +115,7 @@ pub data DayOptions {
 pub DayOptions is cli.Cli { scene as "SCENE", light as "LIGHT", out as "-o --out FILE" }
 
 pub type Angle = Int where 1 <= it <= 179
-pub type Exposure = F64 where 0.001 <= it <= 1e9, "has to be from 0.001 to 1000000000"
+pub type WellLitLux = F64 where 0.001 <= it <= 1e9, "has to be from 0.001 to 1000000000"
 
 pub data Point { position: Vector }
 

@@ -4,7 +4,7 @@ import shading { Rgb, black }
 import ./camera { Camera, look }
 import ./design { Color, Lux }
 import ./fan { lattice_point }
-import ./film { Exposure, Meter, Shine, cut_color, develop, paper, to_color }
+import ./film { Exposure, Meter, Shine, WellLit, cut_color, develop, paper, to_color }
 import ./glow { Glow, by_channel }
 import ./patch { position_on }
 import ./ray { Hit, Ray, Vector, cast }
@@ -19,7 +19,7 @@ pub data Shot {
   shown: Region,
   width: Pixels,
   height: Pixels,
-  exposure: F32? = none,
+  well_lit: WellLit? = none,  // metered from the view, if it's none
   fill: Lux = 0,
   outlines_patches: Bool = false,
 }
@@ -40,7 +40,7 @@ pub fn draw(solution: Solution, shot: Shot) -> List<u8> {
   }
 
   glow = Glow(solution, shot.fill)
-  exposure = Exposure(shot.exposure else metered_exposure(glow, shot), shot.fill)
+  exposure = Exposure(shot.well_lit else meter_view(glow, shot), shot.fill)
   sky = develop(sky_shine(solution), exposure)
   rows = parallel.filled_by(shot.height, y => draw_row(glow, shot, exposure, sky, y))
 
@@ -110,7 +110,7 @@ fn draw_pixel(glow: Glow, shot: Shot, exposure: Exposure, sky: Rgb, x: Int, y: I
 }
 
 // A glance at the view is enough if much of it is lit. If not, each of its rays is metered.
-fn metered_exposure(glow: Glow, shot: Shot) -> F32? {
+fn meter_view(glow: Glow, shot: Shot) -> WellLit? {
   var glows = List<Rgb>()
   for sample in 0..meter_samples_across * meter_samples_across {
     (right, down) = lattice_point(sample, meter_samples_across)

@@ -31,8 +31,12 @@ test "a sealed chamber is exactly black from inside, at any exposure" {
   holes = [Hole { x: 2, y: 2, z: 2 }, Hole { x: 3, y: 3, z: 2 }, Hole { x: 3, y: 2, z: 3 }]
   solution = solved(cube_with(holes) + "sun 90 45 200000")
   shot = shot_of(solution, vec3(2.1, 2.1, 2.1), vec3(3.0, 3.0, each(2.0, 3.0)))
-  file =
-    draw(solution, Shot { ..shot, exposure: each(none, some(F32(0.001))), fill: each(0, 200_000) })
+  file = draw(solution, Shot {
+    ..shot,
+    well_lit: each(none, some(WellLit(0.001))),
+    fill: each(0, 200_000),
+  })
+
   expect file[header.size..].all(level => level == 0)
 }
 
@@ -54,7 +58,7 @@ test "a chamber that stone or water seals is black from anywhere in it, whicheve
     """)
   eye: Vector = vec3(F64(place[0]), F64(place[1]), F64(place[2])).scale(0.25)
   target = eye + vec3(F64(heading[0]), F64(heading[1]), F64(heading[2]) - 0.5)
-  file = draw(solution, Shot { ..shot_of(solution, eye, target), exposure: 0.001, fill })
+  file = draw(solution, Shot { ..shot_of(solution, eye, target), well_lit: WellLit(0.001), fill })
   expect file[header.size..].all(level => level == 0)
 }
 
@@ -76,9 +80,14 @@ test "black water mirrors a red wall" {
 
 test "exposing for less light is brighter, and outlines are darker" {
   solution = solved("block white -4..4 -4..4 -1..0")
-  shot = Shot { ..shot_of(solution, vec3(0.0, -1.0, 3.0), vec3(0.0, 0.0, 0.0)), exposure: 10_000.0 }
+  shot = Shot {
+    ..shot_of(solution, vec3(0.0, -1.0, 3.0), vec3(0.0, 0.0, 0.0)),
+    well_lit: WellLit(10_000.0),
+  }
+
   plain = draw(solution, shot).sum(level => Int(level))
-  expect draw(solution, Shot { ..shot, exposure: 5_000.0 }).sum(level => Int(level)) > plain
+  expect draw(solution, Shot { ..shot, well_lit: WellLit(5_000.0) }).sum(level => Int(level))
+    > plain
   expect draw(solution, Shot { ..shot, outlines_patches: true }).sum(level => Int(level)) < plain
 }
 
@@ -87,7 +96,7 @@ test "the fill lights a stone in its own color, whichever way it faces" {
   shot = shot_of(solution, to_vector(each(Direction.all).normal).scale(1.5), Vector.zero())
 
   // It reflects 0.624, 0.406 and 0.201, and half of that is developed by 1 - exp(-x) into sRGB.
-  file = draw(solution, Shot { ..shot, exposure: 4000.0, fill: 2000 })
+  file = draw(solution, Shot { ..shot, well_lit: WellLit(4000.0), fill: 2000 })
   expect file[header.size..].chunks(3).all(color => color == [141, 119, 87])
 }
 
@@ -105,7 +114,7 @@ test "with no daylight in the scene, a picture is exposed for its fill" (fill: L
   solution =
     solved(colors + "block red -4..4 -8..1 -2..-1\nblock blue -4..4 0..1 -1..6\nwater 0\nsky 0")
   shot = Shot { ..shot_of(solution, vec3(0.0, -7.0, 1.0), vec3(0.0, 0.0, 0.0)), fill }
-  expect draw(solution, shot) == draw(solution, Shot { ..shot, exposure: F32(fill) })
+  expect draw(solution, shot) == draw(solution, Shot { ..shot, well_lit: WellLit(F64(fill)) })
 }
 
 test "the sky keeps its color beside a stone on which the meter finds no daylight" {
@@ -122,7 +131,7 @@ test "a picture chooses its exposure without the fill" {
   shot = Shot { ..shot_of(solution, vec3(0.0, 0.0, 1.0), vec3(0.0, 0.0, 0.0)), fill: 5000 }
 
   // The floor gives back 900 lux of daylight, which is shown as 0.3 of what is well lit.
-  expect draw(solution, shot) == draw(solution, Shot { ..shot, exposure: 3000.0 })
+  expect draw(solution, shot) == draw(solution, Shot { ..shot, well_lit: WellLit(3000.0) })
 }
 
 test "more fill makes no pixel darker" (
@@ -140,7 +149,7 @@ test "more fill makes no pixel darker" (
   shot = Shot {
     ..shot_of(solution, eye, vec3(2.0, 2.0, 2.0)),
     shown: cut_away(solution.grid.bounds, side, 2) else panic("half is left"),
-    exposure: exposure.map(lux => F32(lux) + 0.001),
+    well_lit: exposure.map(lux => WellLit(F64(lux) + 0.001)),
     outlines_patches,
   }
 
@@ -194,7 +203,7 @@ test "a thin tower is exposed for all of it that's in view, wherever it is in th
   glows = hits_of(solution, shot).map(hit => glow.daylight_at(hit))
   expect differ_by_rounding(
     draw(solution, shot),
-    draw(solution, Shot { ..shot, exposure: Meter(glows).well_lit() }),
+    draw(solution, Shot { ..shot, well_lit: Meter(glows).well_lit() }),
   )
 }
 

@@ -2,7 +2,7 @@
 import markup
 import ./camera { Seen, center_of, look }
 import ./design { Color, Lux }
-import ./film { Exposure, Meter, cut_color, develop, hex, paper, to_color }
+import ./film { Exposure, Meter, WellLit, cut_color, develop, hex, paper, to_color }
 import ./glow { Glow }
 import ./grid { Grid }
 import ./landings { Measurement, floor_cells, is_under_water, measure }
@@ -31,7 +31,7 @@ pub fn draw(
   landings: [Landing],
   shown: Region,
   side: Direction,
-  exposure: F32? = none,
+  well_lit: WellLit? = none,
   fill: Lux = 0,
 ) -> Text {
   sheet = Sheet(shown, side)
@@ -56,7 +56,7 @@ pub fn draw(
     <svg xmlns="http://www.w3.org/2000/svg" width="{width}" height="{height}" viewBox="0 0 {width} {height}" font-family="sans-serif" font-size="13">
     <rect width="{width}" height="{height}" fill="{hex(to_color(paper))}"/>
     <g transform="translate({margin} {margin})">
-    <g transform="scale({zoom / sheet.dots_per_cell})" shape-rendering="crispEdges">{paint(solution, sheet, exposure, fill)}</g>
+    <g transform="scale({zoom / sheet.dots_per_cell})" shape-rendering="crispEdges">{paint(solution, sheet, well_lit, fill)}</g>
     {marks}{caption}
     <g transform="translate({chart_left} 0)">{chart(solution, landings)}</g>
     </g>
@@ -138,14 +138,14 @@ fn Sheet.locate(self, grid: Grid, region: Region) -> (F64, F64)? {
 
 // Makes one path for each color, with a rectangle for each run of dots in that color. Strokes would
 // be shorter, but a browser draws thin ones as translucent, and black would turn gray.
-fn paint(solution: Solution, sheet: Sheet, chosen_exposure: F32?, fill: Lux) -> List<Html> {
+fn paint(solution: Solution, sheet: Sheet, well_lit: WellLit?, fill: Lux) -> List<Html> {
   glow = Glow(solution, fill)
   rows = dot_centers(sheet.height, sheet.dots_per_cell).map(y => {
     dot_centers(sheet.width, sheet.dots_per_cell)
       .map(x => look(solution.grid, sheet.shown, sheet.ray(x, y)))
   })
 
-  exposure = Exposure(chosen_exposure else metered_exposure(glow, rows), fill)
+  exposure = Exposure(well_lit else meter_dots(glow, rows), fill)
   var outlines = Map<Color, Text>()
   for y, row in rows {
     var x = 0
@@ -161,7 +161,7 @@ fn paint(solution: Solution, sheet: Sheet, chosen_exposure: F32?, fill: Lux) -> 
   paths
 }
 
-fn metered_exposure(glow: Glow, rows: [List<Seen>]) -> F32? {
+fn meter_dots(glow: Glow, rows: [List<Seen>]) -> WellLit? {
   glows = rows.flat_map(row => row.filter_map(seen => if seen is :surface(hit) {
     some(glow.daylight_at(hit))
   } else {

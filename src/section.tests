@@ -205,7 +205,7 @@ test "each mark is clear of the rest, and on its floor or joined to it, and move
     floors.push(Printed { letters: letters(position), x: across, y: down })
   }
 
-  svg = draw(solution, described.landings, solution.grid.bounds, side, exposure: 1.0)
+  svg = draw(solution, described.landings, solution.grid.bounds, side, well_lit: WellLit(1.0))
   (marks, lines) = (marks_in(svg), lines_in(svg))
   expect marks.map(mark => mark.letters) == floors.map(floor => floor.letters)
   for at, mark in marks {
