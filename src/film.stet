@@ -2,7 +2,7 @@
 import shading { Rgb, black }
 import ./design { Color, Lux }
 import ./grid { Material }
-import ./light { Channel, to_linear }
+import ./light { brightness, to_linear }
 
 pub const paper = shading.srgb(0xf4f0e8)
 
@@ -46,7 +46,8 @@ pub type Meter { pub readonly count: Size = 0, total: F64 = 0.0 }
 
 pub fn Meter.new(glows: [Rgb]) -> Meter {
   var meter = Meter {}
-  for level in glows.map(luminance) {
+  for glow in glows {
+    level = brightness(channel => F64(channel.level_in(glow)))
     if level > 0.0 { meter.add(Meter { count: 1, total: level.ln() }) }
   }
 
@@ -82,9 +83,3 @@ pub fn to_color(developed: Rgb) -> Color {
 pub fn hex(color: Color) -> Text { "#{color.red.hex(2)}{color.green.hex(2)}{color.blue.hex(2)}" }
 
 fn to_byte(level: F32) -> u8 { u8((level * 255.0).round().to_int_clamped(0, 255)) }
-
-fn luminance(glow: Rgb) -> F64 {
-  Channel.red.weight * F64(glow.r)
-    + Channel.green.weight * F64(glow.g)
-    + Channel.blue.weight * F64(glow.b)
-}

@@ -27,17 +27,19 @@ pub table Channel | weight: F64 | sun_tint: F64 | sky_tint: F64 {
   blue            | 0.0722      | 0.84          | 1.55
 }
 
+pub fn Channel.level_in(self, color: shading.Rgb) -> F32 {
+  match self {
+    :red => color.r
+    :green => color.g
+    :blue => color.b
+  }
+}
+
 // The thousandths of its light that a surface gives back. Even the whitest stone keeps a tenth.
 pub type Reflectance = Int where 0 <= it <= 900
 
 pub fn reflectance(color: Color, channel: Channel) -> Reflectance {
-  linear = to_linear(color)
-  level = match channel {
-    :red => linear.r
-    :green => linear.g
-    :blue => linear.b
-  }
-
+  level = channel.level_in(to_linear(color))
   (level * 900.0).round().to_int() else panic("a color's levels are from 0 to 1")
 }
 

@@ -109,8 +109,13 @@ fn draw_pixel(glow: Glow, shot: Shot, exposure: Exposure, sky: Rgb, x: Int, y: I
   to_color(total * (1.0 / F32(samples_per_pixel)))
 }
 
-// A glance at the view is enough if much of it is lit. If not, each of its rays is metered.
 fn meter_view(glow: Glow, shot: Shot) -> WellLit? {
+  glance = meter_at_a_glance(glow, shot)
+  if glance.count >= enough_lit_samples { glance.well_lit() } else { meter_every_ray(glow, shot) }
+}
+
+// This is quick, but it's enough only if much of the view is lit.
+fn meter_at_a_glance(glow: Glow, shot: Shot) -> Meter {
   var glows = List<Rgb>()
   for sample in 0..meter_samples_across * meter_samples_across {
     (right, down) = lattice_point(sample, meter_samples_across)
@@ -120,21 +125,27 @@ fn meter_view(glow: Glow, shot: Shot) -> WellLit? {
     }
   }
 
-  glance = Meter(glows)
-  if glance.count >= enough_lit_samples { return glance.well_lit() }
+  Meter(glows)
+}
 
+data Meters {
+  shown: Meter,      // the daylight that the picture shows
+  swallowed: Meter,  // the daylight that falls where it shows none, as on black stone
+}
+
+// This misses no daylight in the view, but takes as long as drawing it.
+fn meter_every_ray(glow: Glow, shot: Shot) -> WellLit? {
   var shown = Meter([]), swallowed = Meter([])
   for row in parallel.filled_by(shot.height, y => meter_row(glow, shot, y)) {
-    shown.add(row.0)
-    swallowed.add(row.1)
+    shown.add(row.shown)
+    swallowed.add(row.swallowed)
   }
 
   shown.well_lit() else swallowed.well_lit()
 }
 
-// Meters the daylight that a row shows, and that which falls where it shows none, as on black
-// stone. Reflections count as shown, since they're all that black water gives back.
-fn meter_row(glow: Glow, shot: Shot, y: Int) -> (Meter, Meter) {
+// Reflections count as shown, since they're all that black water gives back.
+fn meter_row(glow: Glow, shot: Shot, y: Int) -> Meters {
   var shown = List<Rgb>(), swallowed = List<Rgb>()
   for x in 0..shot.width {
     for sample in 0..samples_per_pixel {
@@ -145,7 +156,7 @@ fn meter_row(glow: Glow, shot: Shot, y: Int) -> (Meter, Meter) {
     }
   }
 
-  (Meter(shown), Meter(swallowed))
+  Meters { shown: Meter(shown), swallowed: Meter(swallowed) }
 }
 
 fn shade(glow: Glow, shot: Shot, exposure: Exposure, sky: Rgb, ray: Ray) -> Rgb {
