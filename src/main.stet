@@ -7,14 +7,15 @@ import ./day { Day, Hour, noon }
 import ./day_chart
 import ./day_file
 import ./design { Design }
-import ./file_kind { FileKind, beginning_size, kind_of }
 import ./film { WellLit }
 import ./glow { Glow }
 import ./grid { GridError }
 import ./landings { measure }
 import ./light_file { Unusable }
 import ./options { Command, DayOptions, LandingsOptions, SectionOptions, SolveOptions, ViewOptions }
+import ./overwrite { FileKind, require_different, require_replaceable }
 import ./picture { Shot }
+import ./refusal { Refusal }
 import ./report
 import ./scene { Scene }
 import ./section
@@ -22,11 +23,6 @@ import ./sight { TooManyLinks }
 import ./solve { Quality, Solution, max_links, solve }
 import ./space { Direction, Region }
 import ./timetable { Timetable }
-
-// Something that the user can put right.
-data Refusal { message: Text }
-
-fn Refusal.new(message: Str) -> Refusal { Refusal { message } }
 
 fn main() -> u8 {
   command = cli.read<Command>("stepwell") catch e { return cli.report(e) }
@@ -163,7 +159,7 @@ fn run_solve(options: SolveOptions) {
   claim if succeeds { io.save returned _ or day_file.save returned _ }
 
   described = read_scene(options.scene)
-  protect(options.scene, options.light)
+  require_different(options.scene, options.light)
   require_replaceable(options.light, :solution)
   quality = Quality { rays: options.rays, splits: options.splits }
   if described.day is some(day) {
@@ -285,8 +281,8 @@ fn save_drawing(out: cli.File, scene_file: cli.File, light: cli.File, draw: fn()
 
   claim never uses files except [files.read, io.save_or_print]
 
-  protect(scene_file, out)
-  protect(light, out)
+  require_different(scene_file, out)
+  require_different(light, out)
   require_replaceable(out, :picture)
   drawing = draw()
 
@@ -324,27 +320,4 @@ fn read_light(path: Path, described: Scene, chosen: Hour?) -> Solution {
 fn read_scene(file: cli.File) -> Scene {
   text = io.read_text(file.path())
   scene.parse(text) catch e { fail Refusal("{file.text()}:{e.line_number}: {e.message}") }
-}
-
-fn protect(input: cli.File, output: cli.File) {
-  if io.is_same_file(input.path(), output.path()) {
-    fail Refusal("saving {output.text()} would overwrite {input.text()}")
-  }
-}
-
-// These are added to and never replaced, even when the shell has sent them to a file.
-const standard_streams: [Str; 4] = ["/dev/stdout", "/dev/stderr", "/dev/fd/1", "/dev/fd/2"]
-
-// Refuses a file that holds anything but the kind of thing that is about to be saved in it. A pipe
-// or a device holds nothing, and mustn't be read.
-fn require_replaceable(output: cli.File, kind: FileKind) {
-  if standard_streams.has(output.text()) { return }
-  stat = io.stat(output.path()) else return
-  if stat.kind is not :file or stat.size == 0 { return }
-
-  var beginning = List<u8>()
-  io.open(output.path()).read_with(max_bytes: beginning_size, chunk => beginning.extend(chunk))
-  if kind_of(beginning) != kind {
-    fail Refusal("won't overwrite {output.text()}, which isn't {kind.description}")
-  }
 }
