@@ -7,7 +7,6 @@ import ./design { Design }
 import ./light_file {
   Unusable, check_unchanged, checked_body, day_signature, with_checksum, wrong_signature,
 }
-import ./solve { Solution }
 
 // Two days can round to the same sun and sky at some hour, so the hours alone wouldn't show every
 // change to the scene.
@@ -15,12 +14,12 @@ data Heading { design: Design, day: Day }
 
 Heading is Bytes { is_saved = true }
 
-// If any hour fails, the file stays as it was.
+// `solve_hour` returns an hour's light file. If any hour fails, the file at `path` stays as it was.
 pub fn save<E>(
   path: Path,
   design: Design,
   day: Day,
-  solve_hour: fn(Hour, Design) -> Solution fails E,
+  solve_hour: fn(Hour, Design) -> List<u8> fails E,
 ) {
   claim never uses files except [io.save_with, solve_hour]
   claim before io.save_with(target, _, _) { identical(target, path) }
@@ -32,7 +31,7 @@ pub fn save<E>(
     add_piece(heading(design, day), add)
     for hour in 0..24 {
       lit = day.design_at(design, hour) else continue
-      add_piece(light_file.encode(solve_hour(hour, lit)), add)
+      add_piece(solve_hour(hour, lit), add)
     }
   })
 }

@@ -166,28 +166,36 @@ fn run_solve(options: SolveOptions) {
     return solve_day(options.light, described.design, day, quality)
   }
 
-  (solution, accounts) = solve(described.design, quality)
-  file = light_file.encode(solution)
-
-  // Solving takes long enough for something else to have been saved there.
-  require_replaceable(options.light, :solution)
+  var summary = ""
+  file = solve_for(options.light, described.design, quality, solved => { summary = solved })
   io.save(options.light.path(), file)
-  io.write_stdout(report.summary(solution, accounts.map(account => account.ledger)))
+  io.write_stdout(summary)
 }
 
 // A day can take minutes, so each hour is reported as it's solved. If the output is lost, as it is
 // after `| head`, the day is still saved.
 fn solve_day(light: cli.File, design: Design, day: Day, quality: Quality) {
   var lost_output: io.Error? = none
+
+  // The file is put in place as soon as the last hour returns, so `light` has to be checked inside
+  // that hour. Checking it in the others too stops a day that could never be saved.
   day_file.save(light.path(), design, day, (hour, lit) => {
-    (solution, accounts) = solve(lit, quality)
-    summary = report.summary(solution, accounts.map(account => account.ledger))
-    io.write_stdout(report.daylight(hour, lit) + summary) catch e { lost_output = e }
-    require_replaceable(light, :solution)
-    solution
+    solve_for(light, lit, quality, summary => {
+      io.write_stdout(report.daylight(hour, lit) + summary) catch e { lost_output = e }
+    })
   })
 
   if lost_output is some(problem) { fail problem }
+}
+
+// Solves a design, passes on its summary, and returns the bytes to save in `light`. Solving takes
+// long enough for something else to have been saved there, so it ends by checking that file again.
+fn solve_for(light: cli.File, design: Design, quality: Quality, on_summary: fn(Text)) -> List<u8> {
+  (solution, accounts) = solve(design, quality)
+  on_summary(report.summary(solution, accounts.map(account => account.ledger)))
+  file = light_file.encode(solution)
+  require_replaceable(light, :solution)
+  file
 }
 
 fn run_landings(options: LandingsOptions) {
