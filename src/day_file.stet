@@ -5,7 +5,8 @@ import io
 import ./day { Day, Hour }
 import ./design { Design }
 import ./light_file {
-  Unusable, check_unchanged, checked_body, day_signature, with_checksum, wrong_signature,
+  Unusable, check_unchanged, checked_body, day_signature, with_signature_and_checksum,
+  why_signature_differs,
 }
 
 // Two days can round to the same sun and sky at some hour, so the hours alone wouldn't show every
@@ -37,7 +38,7 @@ pub fn save<E>(
 }
 
 fn heading(design: Design, day: Day) -> List<u8> {
-  with_checksum(bytes.encode(Heading { design, day }))
+  with_signature_and_checksum(bytes.encode(Heading { design, day }))
 }
 
 fn add_piece(piece: [u8], add: fn([u8]) fails io.Error) {
@@ -69,7 +70,7 @@ pub fn each_hour<E>(
 
   var reader = Reader { file: io.open(path) }
   start = reader.read(day_signature.size) else fail Unusable.not_light
-  if start != day_signature.bytes { fail wrong_signature(start) }
+  if start != day_signature.bytes { fail why_signature_differs(start) }
   check_heading(reader.read_piece(), design, day)
 
   for hour in 0..24 {

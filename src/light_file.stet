@@ -32,14 +32,14 @@ pub table Unusable | message: Str {
 }
 
 pub fn encode(solution: Solution) -> List<u8> {
-  with_checksum(bytes.encode(Saved {
+  with_signature_and_checksum(bytes.encode(Saved {
     design: solution.design,
     patches: solution.mesh.patches,
     light: solution.light,
   }))
 }
 
-pub fn with_checksum(body: [u8]) -> List<u8> {
+pub fn with_signature_and_checksum(body: [u8]) -> List<u8> {
   concat([signature, crc.crc32(0, body).be_bytes(), body])
 }
 
@@ -97,17 +97,20 @@ fn read_saved(file: [u8]) -> Saved {
   bytes.try_decode<Saved>(checked_body(file)) else fail Unusable.damaged
 }
 
-// Undoes `with_checksum`.
+// Undoes `with_signature_and_checksum`.
 pub fn checked_body(file: [u8]) -> [u8] {
-  rest = file.strip_prefix(signature) else fail wrong_signature(file)
+  rest = file.strip_prefix(signature) else fail why_signature_differs(file)
   checksum = rest.be32(0) else fail Unusable.damaged
   if crc.crc32(0, rest[4..]) != checksum { fail Unusable.damaged }
   rest[4..]
 }
 
 // Why a file can't be used, if it doesn't have the signature that its scene calls for.
-pub fn wrong_signature(file: [u8]) -> Unusable {
+pub fn why_signature_differs(file: [u8]) -> Unusable {
+  // A good signature is then the other kind's: one sun's where a day's was wanted, or the reverse.
+  // So the scene has gained or lost its day line since it was solved.
   if file.starts_with(signature) or file.starts_with(day_signature) { return :day_changed }
+
   if file.starts_with(any_signature) { :other_version } else { :not_light }
 }
 
