@@ -1,20 +1,17 @@
-// The light that comes straight from the sun and the sky, and where it changes sharply.
+// The light that comes straight from the sun, and where the daylight changes sharply.
 import parallel
 import vectors { vec3 }
 import ./beam { open_share }
 import ./design { Design, Sun }
-import ./fan { Fan }
 import ./grid { Grid }
 import ./patch { Offset, Patch, area_on, divide, face_area, face_width, layers_at, tile }
-import ./ray { Ray, Vector, cast, to_vector }
+import ./ray { Vector, to_vector }
 import ./sealed { is_sealed }
+import ./skylight { has_sky_edge }
 import ./space { Face }
 
 // How many times a face may be quartered.
 pub type Splits = Int where 0 <= it <= 4
-
-// Every probe of the sky uses the same rays, so a difference between two points isn't noise.
-const sky_probe = Fan(64, 0)
 
 // Divides the exposed faces into patches, which are smallest along sharp changes in the daylight.
 pub fn make_patches(grid: Grid, design: Design, splits: Splits) -> List<Patch> {
@@ -60,71 +57,12 @@ pub fn sunlight(grid: Grid, sun: Sun, patch: Patch) -> F64 {
   if lit == 0.0 { 0.0 } else { F64(sun.lux) * slant(sun, patch) * lit }
 }
 
-// The share of the sky that a shaft's floor sees, which is too little for an even fan of rays to
-// measure. It's none for any other patch.
-pub fn sky_share_in_shaft(grid: Grid, patch: Patch, rays: Size, seed: Int) -> F64? {
-  claim if is_sealed(grid, patch.face.cell) { result is none }
-
-  if not is_shaft_floor(grid, patch) { return none }
-
-  // Each of these is a whole beam, and tells far more than a ray does.
-  fan = Fan(rays / 2, seed)
-  height = grid.bounds.high.z - patch.face.cell.z
-  var total = 0.0
-  for number in 0..fan.count {
-    (direction, share) = fan.overhead(height, number) else continue
-    total += share * open_share(grid, patch, direction)
-  }
-
-  total
-}
-
-// True of a floor that has the sky straight above it, but sees under three tenths of the whole sky.
-fn is_shaft_floor(grid: Grid, patch: Patch) -> Bool {
-  claim if is_sealed(grid, patch.face.cell) { not result }
-
-  if patch.face.facing is not :up { return false }
-  origin = patch.point(0.5, 0.5)
-  if cast(grid, patch.face.cell, Ray { origin, direction: vec3(0.0, 0.0, 1.0) }) is not none {
-    return false
-  }
-
-  var seen = 0
-  for number in 0..sky_probe.count {
-    if probe_finds_sky(grid, patch.face, origin, number) { seen += 1 }
-    if 10 * seen >= 3 * sky_probe.count { return false }
-  }
-
-  true
-}
-
 fn changes_sharply(grid: Grid, design: Design, patch: Patch) -> Bool {
   if design.sun is some(sun) and sun.lux > 0 and 0.0 < open_share(grid, patch, toward(sun)) < 1.0 {
     return true
   }
 
   design.sky > 0 and has_sky_edge(grid, patch)
-}
-
-// True if one quarter sees half as much sky again as another, and a tenth of the whole sky more.
-fn has_sky_edge(grid: Grid, patch: Patch) -> Bool {
-  var least = sky_probe.count, most = 0
-  for quarter in patch.split() {
-    origin = quarter.point(0.5, 0.5)
-    var seen = 0
-    for number in 0..sky_probe.count {
-      if probe_finds_sky(grid, patch.face, origin, number) { seen += 1 }
-    }
-
-    (least, most) = (min(least, seen), max(most, seen))
-  }
-
-  2 * most >= 3 * least and 10 * (most - least) >= sky_probe.count
-}
-
-fn probe_finds_sky(grid: Grid, face: Face, origin: Vector, number: Size) -> Bool {
-  direction = sky_probe.direction(face.facing, number)
-  direction.z > 0.0 and cast(grid, face.cell, Ray { origin, direction }) is none
 }
 
 // The cosine of the sun's angle from the patch's normal.

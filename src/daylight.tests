@@ -1,6 +1,5 @@
 import ./design { Bearing, Elevation }
-import ./samples { Cave, cube_with, design_of, shaft, sky_down_a_shaft }
-import ./space { Cell }
+import ./samples { Cave, cube_with, design_of }
 
 // A wall one cell high stands across a yard, between y = 0 and y = 1.
 const yard = "block white -2..2 -3..4 -1..0\nblock white -2..2 0..1 0..1\nsky 0\n"
@@ -101,30 +100,4 @@ test "all the sun that enters a cave falls somewhere in it, and no more" (
   (turn, rise) = (F64(bearing).to_radians(), F64(elevation).to_radians())
   expected = 36.0 * rise.sin() + 30.0 * rise.cos() * (turn.sin().abs() + turn.cos().abs())
   expect (caught - expected).abs() < 1e-6
-}
-
-type Side = Int where 1 <= it <= 2
-type Length = Int where 1 <= it <= 6
-type Ratio = Int where 2 <= it <= 100
-
-test "a shaft's floor sees the textbook's share of the sky, however it's split" (
-  width: Side,
-  length: Length,
-  ratio: Ratio,
-  is_split: Bool,
-  seed: u32,
-) {
-  set_time_limit(120s)
-  depth = ratio * min(width, length)
-  grid = Grid(design_of(shaft(width, length, depth)))
-  var total = 0.0
-  for at in 0..width * length {
-    face = Face { cell: Cell(at % width, at / width, 0), facing: :up }
-    for number, patch in divide(face, patch => is_split and at == 0 and patch.u + patch.v == 0) {
-      share = sky_share_in_shaft(grid, patch, 1024, seed + at + number) else panic("it's a shaft")
-      total += share * F64(patch.area()) / F64(face_area * width * length)
-    }
-  }
-
-  expect (total / sky_down_a_shaft(width, length, depth)).is_near(1.0, 0.05)
 }

@@ -3,7 +3,6 @@ import parallel
 import shading { Rgb, black }
 import ./camera { Camera, look }
 import ./design { Color, Lux }
-import ./fan { lattice_point }
 import ./film { Exposure, Meter, Shine, WellLit, cut_color, develop, paper, to_color }
 import ./glow { Glow, by_channel }
 import ./patch { position_on }
@@ -213,6 +212,11 @@ fn is_on_outline(solution: Solution, hit: Hit) -> Bool {
 fn Shot.sample_ray(self, x: Int, y: Int, sample: Int) -> Ray {
   (right, down) = lattice_point(sample, samples_across)
   @ray(F64(x) + right, F64(y) + down)
+}
+
+// The middle of one tile, when a unit square is tiled `across` by `across`.
+fn lattice_point(number: Int, across: Int) -> (F64, F64) {
+  ((F64(number % across) + 0.5) / F64(across), (F64(number / across) + 0.5) / F64(across))
 }
 
 // The ray through a point of the picture, in pixels from its top left corner.

@@ -1,4 +1,4 @@
-// Finds what each patch can see: which other patches, and how much of the sky.
+// Finds what each patch can see: which other patches, and roughly how much of the sky.
 //
 // Rays start at the receiver, so a dim gallery is sampled as well as a sunlit stair. They're then
 // filed under the patch that they end on, which divides its light among them. That way the shares
@@ -19,7 +19,10 @@ pub type Rays = Int
 
 pub data Sight {
   outlooks: List<Outlook>,
-  sky_shares: List<F64>,  // 1 for open, level ground
+
+  // The share of each patch's rays that reach the sky. `skylight.sky_share` has the last word,
+  // since these are too rough for a shaft's floor.
+  sky_estimates: List<F64>,
 }
 
 pub data TooManyLinks {}
@@ -33,8 +36,8 @@ pub spec fn is_shut_in(grid: Grid, mesh: Mesh, position: Int) -> Bool {
 
 // A patch in a sealed chamber sees no sky, and only another such patch has a link to it.
 pub spec fn Sight.keeps_seals(self, grid: Grid, mesh: Mesh) -> Bool {
-  sees_no_sky = every at in 0..@sky_shares.size {
-    if is_shut_in(grid, mesh, at) { @sky_shares[at] == 0.0 }
+  sees_no_sky = every at in 0..@sky_estimates.size {
+    if is_shut_in(grid, mesh, at) { @sky_estimates[at] == 0.0 }
   }
 
   sees_no_sky and every sender in 0..@outlooks.size {
@@ -55,9 +58,9 @@ pub fn survey(grid: Grid, mesh: Mesh, rays: Rays, max_links: Size) -> Sight {
   }
 
   count = mesh.patches.size
-  var sight = Sight { outlooks: List.filled(count, Outlook()), sky_shares: [] }, links = 0
-  while sight.sky_shares.size < count {
-    first = sight.sky_shares.size
+  var sight = Sight { outlooks: List.filled(count, Outlook()), sky_estimates: [] }, links = 0
+  while sight.sky_estimates.size < count {
+    first = sight.sky_estimates.size
     views = parallel.filled_by(
       min(batch_size, count - first),
       at => look_around(grid, mesh, first + at, rays),
@@ -65,7 +68,7 @@ pub fn survey(grid: Grid, mesh: Mesh, rays: Rays, max_links: Size) -> Sight {
     links += views.sum(view => view.seen.size)
     if links > max_links { fail TooManyLinks {} }
     for at, view in views {
-      invariant sight.keeps_seals(grid, mesh) and sight.sky_shares.size == first + at
+      invariant sight.keeps_seals(grid, mesh) and sight.sky_estimates.size == first + at
 
       sight.add(view)
     }
@@ -146,15 +149,16 @@ fn View.to_outlook(self) -> Outlook {
 
 // Files the view of the next patch.
 fn Sight.add(edit self, view: View) {
-  claim @sky_shares.size == (old @sky_shares).size + 1
+  claim @sky_estimates.size == (old @sky_estimates).size + 1
   claim every grid: Grid, mesh: Mesh {
-    if (old self).keeps_seals(grid, mesh) and view.keeps_seals(grid, mesh, (old @sky_shares).size) {
+    if (old self).keeps_seals(grid, mesh)
+        and view.keeps_seals(grid, mesh, (old @sky_estimates).size) {
       @keeps_seals(grid, mesh)
     }
   }
 
-  receiver = @sky_shares.size
-  @sky_shares.push(
+  receiver = @sky_estimates.size
+  @sky_estimates.push(
     if view.sky == 0 { 0.0 } else { F64(view.sky) / F64(view.seen.size + view.outside) }
   )
   @outlooks[receiver].add_outside(view.outside * view.weight)

@@ -1,7 +1,7 @@
 // Solves the light in a structure, from its blocks to what each patch receives.
 import parallel
 import ./account { Account }
-import ./daylight { Splits, make_patches, sky_share_in_shaft, sunlight }
+import ./daylight { Splits, make_patches, sunlight }
 import ./design { Design }
 import ./exchange { is_cut_off, settle }
 import ./grid { Grid }
@@ -10,6 +10,7 @@ import ./mesh { Mesh }
 import ./patch { Patch, tile }
 import ./sealed { is_sealed, is_vault }
 import ./sight { Rays, Sight, is_shut_in, survey }
+import ./skylight { sky_share }
 import ./space { Cell }
 
 pub data Solution { design: Design, grid: Grid, mesh: Mesh, light: List<PatchLight> }
@@ -105,8 +106,7 @@ fn illuminate(
 
   sky_lux = parallel.filled_by(mesh.patches.size, at => {
     if design.sky == 0 { return 0.0 }
-    share = sky_share_in_shaft(grid, mesh.patches[at], rays, at) else sight.sky_shares[at]
-    share * F64(design.sky)
+    sky_share(grid, mesh.patches[at], sight.sky_estimates[at], rays, at) * F64(design.sky)
   })
 
   channels = parallel.map(
