@@ -1,6 +1,6 @@
-import ./daylight { Splits }
 import ./design { Sun }
 import ./samples { Hole, cube_with, design_of, pit, solved }
+import ./splitting { Splits }
 
 const sunny_pit = pit + "sun 200 50 1000\n"
 

@@ -2,12 +2,12 @@
 import cli
 import vectors { vec3 }
 import ./day { Hour }
-import ./daylight { Splits }
 import ./design { Lux }
 import ./picture { Pixels }
 import ./ray { Vector }
 import ./sight { Rays }
 import ./space { Direction }
+import ./splitting { Splits }
 
 // Bounces daylight down a stepwell. Solve the light once, and look at it as often as you like.
 pub type Command =

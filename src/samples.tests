@@ -1,10 +1,10 @@
 // The small structures, and the helpers, that the tests of several modules share.
 import math { pi }
-import ./daylight { Splits }
 import ./design { Design }
 import ./scene { Scene }
 import ./solve { Quality, Solution, solve }
 import ./space { Cell, Direction }
+import ./splitting { Splits }
 
 // The text may use white stone without declaring it.
 pub fn scene_of(text: Str) -> Scene { scene.parse("stone white #ffffff\n{text}") }

@@ -1,7 +1,6 @@
 // Solves the light in a structure, from its blocks to what each patch receives.
 import parallel
 import ./account { Account }
-import ./daylight { Splits, make_patches, sunlight }
 import ./design { Design }
 import ./exchange { is_cut_off, settle }
 import ./grid { Grid }
@@ -12,6 +11,8 @@ import ./sealed { is_sealed, is_vault }
 import ./sight { Rays, Sight, is_shut_in, survey }
 import ./skylight { sky_share }
 import ./space { Cell }
+import ./splitting { Splits, make_patches }
+import ./sunlight { sunlight }
 
 pub data Solution { design: Design, grid: Grid, mesh: Mesh, light: List<PatchLight> }
   where light.size == mesh.patches.size

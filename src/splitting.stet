@@ -1,19 +1,15 @@
-// The light that comes straight from the sun, and where the daylight changes sharply.
+// Divides the exposed faces into patches, which are smallest along sharp changes in the daylight.
 import parallel
-import vectors { vec3 }
-import ./beam { open_share }
-import ./design { Design, Sun }
+import ./design { Design }
 import ./grid { Grid }
 import ./patch { Offset, Patch, area_on, divide, face_area, face_width, layers_at, tile }
-import ./ray { Vector, to_vector }
-import ./sealed { is_sealed }
 import ./skylight { has_sky_edge }
 import ./space { Face }
+import ./sunlight { has_shadow_edge }
 
 // How many times a face may be quartered.
 pub type Splits = Int where 0 <= it <= 4
 
-// Divides the exposed faces into patches, which are smallest along sharp changes in the daylight.
 pub fn make_patches(grid: Grid, design: Design, splits: Splits) -> List<Patch> {
   claim if succeeds { tile(result, grid) }
 
@@ -49,30 +45,7 @@ pub fn make_patches(grid: Grid, design: Design, splits: Splits) -> List<Patch> {
   patches
 }
 
-// The average lux that the sun casts on a patch.
-pub fn sunlight(grid: Grid, sun: Sun, patch: Patch) -> F64 {
-  claim if is_sealed(grid, patch.face.cell) { result == 0.0 }
-
-  lit = open_share(grid, patch, toward(sun))
-  if lit == 0.0 { 0.0 } else { F64(sun.lux) * slant(sun, patch) * lit }
-}
-
 fn changes_sharply(grid: Grid, design: Design, patch: Patch) -> Bool {
-  if design.sun is some(sun) and sun.lux > 0 and 0.0 < open_share(grid, patch, toward(sun)) < 1.0 {
-    return true
-  }
-
+  if design.sun is some(sun) and has_shadow_edge(grid, sun, patch) { return true }
   design.sky > 0 and has_sky_edge(grid, patch)
-}
-
-// The cosine of the sun's angle from the patch's normal.
-fn slant(sun: Sun, patch: Patch) -> F64 { toward(sun).dot(to_vector(patch.face.facing.normal)) }
-
-fn toward(sun: Sun) -> Vector {
-  (bearing, elevation) = (F64(sun.bearing).to_radians(), F64(sun.elevation).to_radians())
-  direction =
-    vec3(bearing.sin() * elevation.cos(), bearing.cos() * elevation.cos(), elevation.sin())
-
-  // The sine of 180 degrees comes out just above 0, but a sun due south doesn't light east walls.
-  direction.map(part => if part.abs() < 1e-12 { 0.0 } else { part })
 }

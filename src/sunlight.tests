@@ -1,10 +1,7 @@
-import ./design { Bearing, Elevation }
+import ./design { Bearing, Design, Elevation }
+import ./patch { face_area }
 import ./samples { Cave, cube_with, design_of }
-
-// A wall one cell high stands across a yard, between y = 0 and y = 1.
-const yard = "block white -2..2 -3..4 -1..0\nblock white -2..2 0..1 0..1\nsky 0\n"
-
-fn is_floor(patch: Patch) -> Bool { patch.face.facing is :up and patch.face.cell.z == 0 }
+import ./splitting { Splits, is_floor, make_patches, yard }
 
 test "a wall's shadow is as long as trigonometry says, on the side away from the sun" {
   design = design_of(yard + "sun 180 30 1000")
@@ -25,21 +22,6 @@ test "a morning sun lights the walls that face east" {
   sun = Sun { bearing: 90, elevation: 20, lux: 1000 }
   lit = make_patches(grid, design, 0).filter(patch => sunlight(grid, sun, patch) > 0.0)
   expect lit.map(patch => patch.face.facing) == [:east, :up]
-}
-
-test "only the faces under a shadow's edge are split, and no finer than was asked" {
-  splits = each(1..4)
-  design = design_of(yard + "sun 180 36 1000")
-  split = make_patches(Grid(design), design, splits).filter(patch => patch.width < face_width)
-  expect split.all(patch => is_floor(patch) and patch.face.cell.y == 2)
-  expect split.map(patch => patch.width).min() == face_width >> splits
-}
-
-test "with no sun, faces are split where the sky is cut off" {
-  design = design_of("block white -3..3 -3..3 -1..0\nblock white -3..3 0..3 1..2")
-  split = make_patches(Grid(design), design, 3).filter(patch => patch.width < face_width)
-  expect not split.is_empty()
-  expect split.all(patch => is_floor(patch) and patch.face.cell.y >= 0)
 }
 
 // The share of the sunlight entering a shaft, one cell wide, that reaches the hall's floor below.
