@@ -48,7 +48,7 @@ pub fn Grid.new(design: Design) -> Grid {
       .each_cell(cell => { grid.materials[index_in(bounds, cell)] = material })
   }
 
-  proof no_water_is_dry(grid)
+  proof vaults_start_dry(grid)
   if design.water is some(water) {
     grid.flood(Region { ..site, high: Cell { ..site.high, z: water.level } }, water.color)
   }

@@ -1,4 +1,5 @@
-// Finds the air that stone or water seals, once the water has been poured.
+// Finds the air that's sealed. Before the water is poured, that's the vaults, which stone alone
+// seals. Afterward it also takes in the air that water traps.
 part of grid
 
 pub type SealedAir { bounds: Region, by_index: List<Bool> }
@@ -8,6 +9,7 @@ pub fn Grid.sealed_air(self) -> SealedAir {
   require has_cells_below(@bounds)
 
   claim result.misses_none_in(self)
+  claim result.bounds == @bounds and is_pocket(result.by_index, @openings(), strides_of(@bounds))
 
   strides = strides_of(@bounds)
   by_index = find_sealed(@materials.map(material => material is :air), strides)

@@ -21,10 +21,6 @@ spec fn are_strides_of(bounds: Region, strides: Strides) -> Bool {
 
 spec fn Grid.openings(self) -> [Bool] { @materials.map(material => material is :air) }
 
-spec fn Grid.indexes_in(self, room: Set<Cell>) -> [Bool] {
-  range_list(0, @materials.size).map(at => has_index(@bounds, room, at))
-}
-
 spec fn has_index(bounds: Region, room: Set<Cell>, at: Int) -> Bool {
   any cell in room { index_of(bounds, cell) == at }
 }
@@ -62,7 +58,8 @@ proof fn only_neighbors_are_joined(grid: Grid, strides: Strides, cell: Cell, at:
   prove share_a_wall(cell, found) and index_of(grid.bounds, found) == at
 }
 
-proof fn no_water_is_dry(grid: Grid) {
+// Until the water is poured, all that isn't stone is air.
+proof fn vaults_start_dry(grid: Grid) {
   require grid.is_unflooded()
 
   claim grid.has_dry_vaults()
@@ -72,28 +69,12 @@ proof fn no_water_is_dry(grid: Grid) {
   }
 }
 
-proof fn a_vault_is_a_pocket(grid: Grid, strides: Strides, room: Set<Cell>) {
-  require grid.is_unflooded(), are_strides_of(grid.bounds, strides), is_vault(grid, room)
+proof fn a_vault_is_sealed(grid: Grid, room: Set<Cell>, cell: Cell) {
+  require is_vault(grid, room), room.has(cell)
 
-  claim is_pocket(grid.indexes_in(room), grid.openings(), strides)
+  claim is_sealed(grid, cell)
 
-  prove every cell in room {
-    0 < index_of(grid.bounds, cell) < grid.materials.size
-      and grid.openings()[index_of(grid.bounds, cell)]
-  } by {
-    index_is_in_range(grid.bounds, cell)
-  }
-
-  prove every cell: Cell, at: Int {
-    if room.has(cell)
-        and 0 <= at < grid.materials.size
-        and strides.join(index_of(grid.bounds, cell), at)
-        and grid.openings()[at] {
-      has_index(grid.bounds, room, at)
-    }
-  } by {
-    only_neighbors_are_joined(grid, strides, cell, at)
-  }
+  prove has_no_way_out(grid, room)
 }
 
 // A room may take in some stone or water, which a pocket can't.
