@@ -1,17 +1,15 @@
 // Draws a cutaway to scale as an SVG file, with a chart of the landings beside it.
 import markup
-import ./camera { Seen, center_of, look }
-import ./design { Color, Lux }
-import ./film { Exposure, Meter, WellLit, cut_color, develop, hex, paper, to_color }
-import ./glow { Glow }
-import ./grid { Grid }
-import ./landings { Measurement, floor_cells, is_under_water, measure }
+import ./design { Lux }
+import ./dots
+import ./film { WellLit, hex, paper, to_color }
+import ./landings { Measurement, is_under_water, measure }
 import ./marks { Spot, arrange, radius }
-import ./ray { Ray, Vector, to_vector }
 import ./report { describe }
 import ./scene { Landing }
+import ./sheet { Sheet }
 import ./solve { Solution }
-import ./space { Cell, Direction, Region }
+import ./space { Direction, Region }
 
 // These are in the page's pixels.
 const margin = 24.0
@@ -21,9 +19,6 @@ const row_height = 40.0
 const indent = 28.0
 const caption_width = 160.0
 const caption_height = 24.0
-
-// The drawing has about this many dots along its longer side, and at least one for each cell.
-const dots = 900.0
 
 // `side` has been cut away to leave `shown`, and is where the viewer stands.
 pub fn draw(
@@ -56,7 +51,7 @@ pub fn draw(
     <svg xmlns="http://www.w3.org/2000/svg" width="{width}" height="{height}" viewBox="0 0 {width} {height}" font-family="sans-serif" font-size="13">
     <rect width="{width}" height="{height}" fill="{hex(to_color(paper))}"/>
     <g transform="translate({margin} {margin})">
-    <g transform="scale({zoom / sheet.dots_per_cell})" shape-rendering="crispEdges">{paint(solution, sheet, well_lit, fill)}</g>
+    {dots.paint(solution, sheet, zoom, well_lit, fill)}
     {marks}{caption}
     <g transform="translate({chart_left} 0)">{chart(solution, landings)}</g>
     </g>
@@ -95,98 +90,6 @@ fn mark_landings(
 
 fn to_pixels(length: F64) -> Int {
   length.round().to_int() else panic("it's within the drawing")
-}
-
-// The flat window through which the structure is seen. It's measured in cells, from its top left.
-data Sheet { shown: Region, right: Vector, up: Vector, width: F64, height: F64, dots_per_cell: F64 }
-
-fn Sheet.new(shown: Region, side: Direction) -> Sheet {
-  up = to_vector(side.v)
-  right = up.cross(to_vector(side.normal))
-  extent = to_vector(shown.extent())
-  (width, height) = (extent.dot(right).abs(), extent.dot(up))
-  Sheet {
-    shown,
-    right,
-    up,
-    width,
-    height,
-    dots_per_cell: (dots / max(width, height)).floor().clamp(1.0, 16.0),
-  }
-}
-
-fn Sheet.ray(self, x: F64, y: F64) -> Ray {
-  direction = @up.cross(@right)
-  middle = center_of(@shown) + @right.scale(x - @width / 2.0) + @up.scale(@height / 2.0 - y)
-  Ray { origin: middle - direction.times(to_vector(@shown.extent())), direction }
-}
-
-// Where to mark a landing: on the cell of its floor that is nearest its middle, of those in view.
-fn Sheet.locate(self, grid: Grid, region: Region) -> (F64, F64)? {
-  left = region.overlap(@shown)
-  toward_viewer = @right.cross(@up)
-  spots = floor_cells(grid, left)
-    .map(cell => center_of(Region { low: cell, high: cell.plus(Cell(1, 1, 1)) }))
-    .sorted_by(spot => (spot - center_of(left)).length())
-  spot = try spots.first_where(
-    origin => look(grid, @shown, Ray { origin, direction: toward_viewer }) is :nothing
-  )
-
-  offset = spot - center_of(@shown)
-  (@width / 2.0 + offset.dot(@right), @height / 2.0 - offset.dot(@up))
-}
-
-// Makes one path for each color, with a rectangle for each run of dots in that color. Strokes would
-// be shorter, but a browser draws thin ones as translucent, and black would turn gray.
-fn paint(solution: Solution, sheet: Sheet, well_lit: WellLit?, fill: Lux) -> List<Html> {
-  glow = Glow(solution, fill)
-  rows = dot_centers(sheet.height, sheet.dots_per_cell).map(y => {
-    dot_centers(sheet.width, sheet.dots_per_cell)
-      .map(x => look(solution.grid, sheet.shown, sheet.ray(x, y)))
-  })
-
-  exposure = Exposure(well_lit else meter_dots(glow, rows), fill)
-  var outlines = Map<Color, Text>()
-  for y, row in rows {
-    var x = 0
-    colors = row.map(seen => color_of(seen, glow, exposure))
-    for run in colors.chunks_by(color => color) {
-      outlines.get_or_insert(run[0], "").add("M{x} {y}h{run.size}v1H{x}")
-      x += run.size
-    }
-  }
-
-  var paths = List<Html>()
-  for color, path in outlines { paths.push("<path fill=\"{hex(color)}\" d=\"{path}\"/>\n") }
-  paths
-}
-
-fn meter_dots(glow: Glow, rows: [List<Seen>]) -> WellLit? {
-  glows = rows.flat_map(row => row.filter_map(seen => if seen is :surface(hit) {
-    some(glow.daylight_at(hit))
-  } else {
-    none
-  }))
-
-  Meter(glows).well_lit()
-}
-
-fn dot_centers(cells: F64, per_cell: F64) -> List<F64> {
-  count = (cells * per_cell).to_int() else panic("both are whole numbers")
-  List.filled_by(count, dot => (F64(dot) + 0.5) / per_cell)
-}
-
-fn color_of(seen: Seen, glow: Glow, exposure: Exposure) -> Color {
-  // A dot that shows a sealed chamber is pure black.
-  claim if glow.solution.is_black_where_sealed() and seen.is_sealed_in(glow.solution.grid) {
-    result == Color { red: 0, green: 0, blue: 0 }
-  }
-
-  to_color(match seen {
-    :surface(hit) => develop(glow.shine_at(hit), exposure)
-    :cut(material) => cut_color(material)
-    :nothing => paper
-  })
 }
 
 table Source | color: Str {

@@ -1,6 +1,6 @@
-import ./camera { cut_away, distance_to }
+import ./camera { cut_away }
 import ./landings { Reading }
-import ./samples { Cave, Hole, Place, cube_with, design_of, is_walled_in, scene_of, solved }
+import ./samples { Hole, cube_with, scene_of, solved }
 
 fn section_of(text: Str, side: Direction, at: Int) -> Text {
   solution = solved(text, splits: 0)
@@ -65,53 +65,6 @@ test letters {
   702 => "AAA"
 }
 
-test "in a plan, terraces that ring a pit are each marked on their own floor" {
-  described = scene_of("""
-    block white -4..5 -4..5 -4..0
-    carve -2..3 -2..3 -1..0
-    carve -1..2 -1..2 -3..0
-    block white 0..1 0..1 -3..-2
-    landing terrace -2..3 -2..3 -1
-    landing around_the_pillar -1..2 -1..2 -3
-    """)
-  grid = Grid(described.design)
-  sheet = Sheet(grid.bounds, :up)
-  for landing in described.landings {
-    (x, y) = sheet.locate(grid, landing.region) else panic("{landing.name} isn't marked")
-    expect look(grid, grid.bounds, sheet.ray(x, y)) is :surface(hit)
-      and landing.region.has(hit.face.cell)
-  }
-}
-
-// Steps from a cell toward the viewer, with no rays.
-fn is_floor_in_view(grid: Grid, shown: Region, side: Direction, cell: Cell) -> Bool {
-  line = List.filled_by(6, steps => cell.plus(side.normal.times(steps)))
-  shown.has(cell)
-    and not grid.is_open(cell.minus(Cell(0, 0, 1)))
-    and line.all(next => grid.is_open(next) or not shown.has(next))
-}
-
-test "a landing is marked if some of its floor is in view, and only on such a part" (
-  holes: List<Hole>,
-  side: Direction,
-  at: Place,
-  below: Place,
-) {
-  grid = Grid(design_of(cube_with(holes)))
-  shown = cut_away(grid.bounds, side, at) else panic("some is left")
-  in_view = List
-    .filled_by(16, number => Cell(number % 4, number / 4, below + 1))
-    .filter(cell => is_floor_in_view(grid, shown, side, cell))
-  sheet = Sheet(shown, side)
-  mark = sheet.locate(grid, Region { low: Cell(0, 0, below + 1), high: Cell(4, 4, below + 2) })
-  expect (mark is none) == in_view.is_empty()
-  if mark is some((x, y)) {
-    expect in_view.any(cell => {
-      distance_to(Region { low: cell, high: cell.plus(Cell(1, 1, 1)) }, sheet.ray(x, y)) is not none
-    })
-  }
-}
-
 test "the fill is named below the page as it was, which is widened if it's too narrow" {
   (design, plain_size, filled_size) = each(
     (cube_with([]), "888 888", "888 912"),
@@ -123,26 +76,6 @@ test "the fill is named below the page as it was, which is widened if it's too n
   expect plain.contains("viewBox=\"0 0 {plain_size}\"") and not plain.contains("fill light")
   expect filled.contains("viewBox=\"0 0 {filled_size}\"")
   expect filled.contains(`<text y="876">fill light 200,000 lux</text>`)
-}
-
-test "at night the fill lights each surface that isn't walled in, and no other dot" (
-  cave: Cave,
-  level: Place,
-  side: Direction,
-  fill: Lux,
-) {
-  solution = solved("{cube_with(cave.holes())}water {level} #ffffff\nsky 0", splits: 0)
-  grid = solution.grid
-  sheet = Sheet(cut_away(grid.bounds, side, 2) else panic("half is left"), side)
-  (unlit, filled) = (Glow(solution), Glow(solution, fill))
-  for at in 0..36 {
-    seen = look(grid, sheet.shown, sheet.ray(F64(at % 6) + 0.5, F64(at / 6) + 0.5))
-    is_lit = fill > 0
-      and seen is :surface(hit)
-      and not is_walled_in(hit.face.cell, cell => not grid.is_open(cell))
-    expected = if is_lit { "#cacaca" } else { hex(color_of(seen, unlit, Exposure(none, 0))) }
-    expect hex(color_of(seen, filled, Exposure(none, fill))) == expected
-  }
 }
 
 data Printed { letters: Text, x: Int, y: Int }
