@@ -1,107 +1,65 @@
-// Decides where the marks go in a section, so that none hides another. All is in the page's pixels.
+// Draws the lettered marks that show where the landings are in a section.
+import markup
+import ./landings { is_under_water }
+import ./mark_places { Spot, arrange, radius }
+import ./scene { Landing }
+import ./sheet { Sheet }
+import ./solve { Solution }
 
-pub const radius = 9
-
-// A mark that moves leaves a gap beside the others, and goes far enough for its line to show.
-const spacing = 2 * radius + 4
-const shortest_move = 3 * radius
-
-// It may go this far into the margin, and tries places that are this far apart.
-const overhang = 12
-const step = 4
-
-pub data Spot { x: Int, y: Int }
-
-fn Spot.squared_distance(self, other: Spot) -> Int {
-  (@x - other.x) * (@x - other.x) + (@y - other.y) * (@y - other.y)
-}
-
-fn Spot.is_within(self, distance: Int, other: Spot) -> Bool {
-  claim if distance == 18 {
-    result == overlap(self, other) and result == overlap(other, self)
+// A mark may move anywhere across the drawing, and as far down the page as `height`.
+pub fn mark_landings(
+  solution: Solution,
+  landings: [Landing],
+  sheet: Sheet,
+  zoom: F64,
+  height: F64,
+) -> List<Html> {
+  var positions = List<Size>(), floors = List<Spot>()
+  for position, landing in landings {
+    if is_under_water(solution, landing.region) { continue }
+    (x, y) = sheet.locate(solution.grid, landing.region) else continue
+    positions.push(position)
+    floors.push(Spot { x: to_pixels(x * zoom), y: to_pixels(y * zoom) })
   }
 
-  claim if distance >= 18 and not result { not overlap(self, other) and not overlap(other, self) }
-
-  @squared_distance(other) < distance * distance
-}
-
-spec fn overlap(a: Spot, b: Spot) -> Bool {
-  opaque
-  (a.x - b.x) * (a.x - b.x) + (a.y - b.y) * (a.y - b.y) < 18 * 18
-}
-
-spec fn are_apart(places: [Spot?]) -> Bool {
-  every first in 0..places.size, second in 0..first {
-    if places[first] is some(a) and places[second] is some(b) { not overlap(a, b) }
-  }
-}
-
-// A mark stays on its floor unless an earlier one's would overlap it there.
-spec fn stay_if_clear(floors: [Spot], places: [Spot?]) -> Bool {
-  every at in 0..places.size {
-    places[at] == floors[at] or any other in 0..at { overlap(floors[at], floors[other]) }
-  }
-}
-
-// Gives each mark a place, from the spot on its floor. It stays there unless an earlier one is in
-// the way. Those that can't then take the nearest free places in turn, and get none once there are
-// none.
-pub fn arrange(floors: [Spot], width: Size, height: Size) -> List<Spot?> {
-  claim result.size == floors.size and are_apart(result)
-
-  claim stay_if_clear(floors, result)
-
-  var places = List<Spot?>(), staying = List<Spot>()
-  for at, floor in floors {
-    invariant places.size == at and are_apart(places) and stay_if_clear(floors, places)
-    invariant every place in places {
-      if place is some(spot) { staying.has(spot) }
-    }
-
-    invariant every spot in staying { floors[..at].has(spot) }
-
-    stays = not staying.any(other => floor.is_within(2 * radius, other))
-    if stays { staying.push(floor) }
-    places.push(if stays { floor } else { none })
+  var lines = List<Html>(), marks = List<Html>()
+  for at, place in arrange(floors, to_pixels(sheet.width * zoom), to_pixels(height)) {
+    spot = place else continue
+    if spot != floors[at] { lines.push(leader(floors[at], spot)) }
+    marks.push(marker(positions[at], spot))
   }
 
-  if staying.size == floors.size { return places }
-
-  var free = all_spots(width, height)
-  free.retain(spot => not staying.any(other => spot.is_within(spacing, other)))
-  for at, floor in floors {
-    invariant places.size == floors.size and are_apart(places) and stay_if_clear(floors, places)
-    invariant every spot in free, place in places {
-      if place is some(taken) { not overlap(spot, taken) and not overlap(taken, spot) }
-    }
-
-    if places[at] is not none { continue }
-    nearest = free.min_by(
-      spot => (spot.is_within(shortest_move, floor), spot.squared_distance(floor))
-    ) else break
-    places[at] = nearest
-    free.retain(spot => not spot.is_within(spacing, nearest))
-  }
-
-  places
+  // No line is drawn over a mark.
+  lines + marks
 }
 
-fn all_spots(width: Size, height: Size) -> List<Spot> {
-  var spots = List<Spot>()
-  for y in -overhang..=height + overhang by step {
-    for x in -overhang..=width + overhang by step { spots.push(Spot { x, y }) }
-  }
-
-  spots
+fn to_pixels(length: F64) -> Int {
+  length.round().to_int() else panic("it's within the drawing")
 }
 
-test "marks that share a floor all find a place while there's room, and the last go without" {
-  floors = List.filled(100, Spot { x: 30, y: 30 })
-  expect arrange(floors, 840, 60).all(place => place is not none)
+// It's red, so that it shows on paper, on cut stone and in a black vault.
+fn leader(floor: Spot, mark: Spot) -> Html {
+  """
+    <line x1="{floor.x}" y1="{floor.y}" x2="{mark.x}" y2="{mark.y}" stroke="#f0302a" stroke-width="2"/>
+    """
+}
 
-  places = arrange(floors + [Spot { x: 60, y: 60 }], 60, 60)
-  placed = places[..100].count(place => place is not none)
-  expect placed >= 9 and places[..placed].all(place => place is not none)
-  expect places[99] is none and places[100] == Spot { x: 60, y: 60 }
+pub fn marker(position: Size, spot: Spot) -> Html {
+  """
+    <g transform="translate({spot.x} {spot.y})"><circle r="{radius}" fill="white" stroke="#333"/>
+    <text y="4" font-size="11" text-anchor="middle">{letters(position)}</text></g>
+    """
+}
+
+// Counts as a spreadsheet's columns do. Numbers would clash with those in the landings' names.
+pub fn letters(position: Size) -> Text {
+  last = Char(u8('A' + position % 26))
+  if position < 26 { "{last}" } else { "{letters(position / 26 - 1)}{last}" }
+}
+
+test letters {
+  0   => "A"
+  25  => "Z"
+  26  => "AA"
+  702 => "AAA"
 }

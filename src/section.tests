@@ -1,5 +1,5 @@
 import ./camera { cut_away }
-import ./landings { Reading }
+import ./marks { letters }
 import ./samples { Hole, cube_with, scene_of, solved }
 
 fn section_of(text: Str, side: Direction, at: Int) -> Text {
@@ -48,21 +48,6 @@ test "with no landings there is no chart, and no room is left for one" {
   solution = solved(cube_with([]), splits: 0)
   svg = draw(solution, [], solution.grid.bounds, :west)
   expect svg.contains(`viewBox="0 0 888 888"`) and not svg.contains("<text")
-}
-
-test "a bar stacks the sun, the sky and the bounced light to one scale" {
-  pieces = bar(:dry(Reading { sun: 500.0, sky: 0.0, bounced: 250.0 }), 1000.0)
-  expect pieces.map(piece => piece.text()) == [
-    `<rect x="28.00" y="18" width="176.00" height="10" fill="#f2b01e"/>`,
-    `<rect x="204.00" y="18" width="88.00" height="10" fill="#b5583a"/>`,
-  ]
-}
-
-test letters {
-  0   => "A"
-  25  => "Z"
-  26  => "AA"
-  702 => "AAA"
 }
 
 test "the fill is named below the page as it was, which is widened if it's too narrow" {
