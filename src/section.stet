@@ -1,4 +1,4 @@
-// Draws a cutaway to scale as an SVG file, with a chart of the landings beside it.
+// Lays out the SVG page of a section: a cutaway to scale, with a chart of the landings beside it.
 import markup
 import ./bar_chart
 import ./design { Lux }
@@ -27,21 +27,13 @@ pub fn draw(
   fill: Lux = 0,
 ) -> Text {
   sheet = Sheet(shown, side)
-  zoom = drawing_size / max(sheet.width, sheet.height)
-  content_height = max(sheet.height * zoom, bar_chart.height(landings.size))
+  Layout { zoom, content_height, chart_left, caption_y, width, height } =
+    Layout(sheet, landings.size, has_caption: fill > 0)
   marks = mark_landings(solution, landings, sheet, zoom, min(content_height, drawing_size))
-
-  chart_left = sheet.width * zoom + margin
-  var width =
-    (margin + chart_left + if landings.is_empty() { 0.0 } else { bar_chart.width + margin }).ceil()
-  var height = (2.0 * margin + content_height).ceil()
-
-  // The page grows to hold the caption, so nothing is covered or moved.
-  var caption: Html = ""
-  if fill > 0 {
-    caption = "<text y=\"{height - margin + 12.0}\">fill light {fill.with_commas()} lux</text>"
-    width = max(width, caption_width + 2.0 * margin)
-    height += caption_height
+  caption: Html = if caption_y is some(y) {
+    "<text y=\"{y}\">fill light {fill.with_commas()} lux</text>"
+  } else {
+    ""
   }
 
   page: Html = """
@@ -56,4 +48,32 @@ pub fn draw(
 
     """
   page.text()
+}
+
+data Layout {
+  zoom: F64,            // pixels for each cell
+  content_height: F64,  // of the drawing or the chart, whichever is taller
+  chart_left: F64,
+  caption_y: F64?,
+  width: F64,
+  height: F64,
+}
+
+// A caption has a line of its own at the foot of the page, so it covers and moves nothing.
+fn Layout.new(sheet: Sheet, landing_count: Size, has_caption: Bool) -> Layout {
+  zoom = drawing_size / max(sheet.width, sheet.height)
+  chart_left = sheet.width * zoom + margin
+  chart_room = if landing_count == 0 { 0.0 } else { bar_chart.width + margin }
+  least_width = if has_caption { caption_width + 2.0 * margin } else { 0.0 }
+
+  content_height = max(sheet.height * zoom, bar_chart.height(landing_count))
+  foot = (2.0 * margin + content_height).ceil()
+  Layout {
+    zoom,
+    content_height,
+    chart_left,
+    caption_y: if has_caption { foot - margin + 12.0 } else { none },
+    width: max((margin + chart_left + chart_room).ceil(), least_width),
+    height: if has_caption { foot + caption_height } else { foot },
+  }
 }

@@ -50,7 +50,7 @@ test "with no landings there is no chart, and no room is left for one" {
   expect svg.contains(`viewBox="0 0 888 888"`) and not svg.contains("<text")
 }
 
-test "the fill is named below the page as it was, which is widened if it's too narrow" {
+test "the fill is named on a line at the foot of the page, which is widened if it's too narrow" {
   (design, plain_size, filled_size) = each(
     (cube_with([]), "888 888", "888 912"),
     ("block white 0..1 0..1 0..82", "78 888", "208 912"),
