@@ -17,15 +17,25 @@ fn Spot.squared_distance(self, other: Spot) -> Int {
 }
 
 fn Spot.is_within(self, distance: Int, other: Spot) -> Bool {
-  claim if distance == 18 {
-    result == overlap(self, other) and result == overlap(other, self)
-  }
-
-  claim if distance >= 18 and not result { not overlap(self, other) and not overlap(other, self) }
-
   @squared_distance(other) < distance * distance
 }
 
+// A mark here would hide some of the other.
+fn Spot.covers(self, other: Spot) -> Bool {
+  claim result == overlap(self, other) and result == overlap(other, self)
+
+  @is_within(2 * radius, other)
+}
+
+// A mark that moved here would leave too small a gap beside the other.
+fn Spot.crowds(self, other: Spot) -> Bool {
+  claim if not result { not overlap(self, other) and not overlap(other, self) }
+
+  @is_within(spacing, other)
+}
+
+// A mark is 18 pixels across, so two overlap if their middles are nearer than that. The figure is
+// from NOTES.md and not from `radius`, so that a slip in the code can't change the claims too.
 spec fn overlap(a: Spot, b: Spot) -> Bool {
   opaque
   (a.x - b.x) * (a.x - b.x) + (a.y - b.y) * (a.y - b.y) < 18 * 18
@@ -61,7 +71,7 @@ pub fn arrange(floors: [Spot], width: Size, height: Size) -> List<Spot?> {
 
     invariant every spot in staying { floors[..at].has(spot) }
 
-    stays = not staying.any(other => floor.is_within(2 * radius, other))
+    stays = not staying.any(other => floor.covers(other))
     if stays { staying.push(floor) }
     places.push(if stays { floor } else { none })
   }
@@ -69,7 +79,7 @@ pub fn arrange(floors: [Spot], width: Size, height: Size) -> List<Spot?> {
   if staying.size == floors.size { return places }
 
   var free = all_spots(width, height)
-  free.retain(spot => not staying.any(other => spot.is_within(spacing, other)))
+  free.retain(spot => not staying.any(other => spot.crowds(other)))
   for at, floor in floors {
     invariant places.size == floors.size and are_apart(places) and stay_if_clear(floors, places)
     invariant every spot in free, place in places {
@@ -81,7 +91,7 @@ pub fn arrange(floors: [Spot], width: Size, height: Size) -> List<Spot?> {
       spot => (spot.is_within(shortest_move, floor), spot.squared_distance(floor))
     ) else break
     places[at] = nearest
-    free.retain(spot => not spot.is_within(spacing, nearest))
+    free.retain(spot => not spot.crowds(nearest))
   }
 
   places
