@@ -4,7 +4,6 @@ import ./bar_chart
 import ./design { Lux }
 import ./dots
 import ./film { WellLit, hex, paper, to_color }
-import ./landings
 import ./marks { mark_landings }
 import ./scene { Landing }
 import ./sheet { Sheet }
