@@ -4,6 +4,8 @@
 // A step off the grid's side comes back on the opposite one. That does no harm, since both are in
 // the air around the structure.
 
+import hint
+
 pub data Strides { row: Size, layer: Size }
 
 // Cells with consecutive indexes. Searching by these reads memory in order, which is several times
@@ -41,6 +43,9 @@ pub fn find_sealed(take is_open: List<Bool>, strides: Strides) -> List<Bool> {
   }
 
   claim is_pocket(result, old is_open, strides)
+
+  // Inlined into its one caller, this loads the largest flooded scene about 5% more slowly.
+  hint.no_inline()
 
   var is_unreached = is_open, waiting = Deque.of([Run { start: 0, end: 1 }])
   while waiting.pop_front() is some(beside) {
