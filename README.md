@@ -1,15 +1,46 @@
 # Daylight Down a Stepwell
 
-`stepwell` bounces daylight between the steps, walls and galleries of a deep structure. It solves
-the light once and saves it. From that it draws any number of views and cutaways, and reports the
-brightness of each landing.
+A stepwell is a deep well, of a kind built across India, that's lined with stairs and galleries so
+that people can walk down to the water. `stepwell` is a command for teachers of architecture who want
+to show how daylight reaches the bottom of one.
+
+You describe the well in a text file, called a scene. The command bounces daylight between its steps,
+walls and galleries, and saves that light. From the saved light it draws any number of views and
+cutaways, and reports the brightness of each landing, which is any piece of floor that you've named.
+
+## A first run
+
+The project comes with a scene, examples/baori.well, that's modeled on Chand Baori. From the top of
+the project, these commands build the program, solve that scene's light and measure its landings:
 
     stet build -o tmp/stepwell
     cd tmp
     well=../examples/baori.well
 
-    ./stepwell solve $well baori.light       # about 13 seconds on four cores
+    ./stepwell solve $well baori.light       # about 15 seconds on four cores
     ./stepwell landings $well baori.light
+
+The table says how bright each landing is, and how the light got there. The vault has no door.
+
+    landing    height  brightness  of open ground    sun    sky  bounced
+    ground          0  75,160 lux          100.0%  73.4%  26.6%     0.1%
+    terrace 1      -7  15,621 lux           20.8%   0.0%  78.2%    21.8%
+    terrace 2     -14  15,034 lux           20.0%   0.0%  72.4%    27.6%
+    terrace 3     -21  14,337 lux           19.1%   0.0%  67.1%    32.9%
+    terrace 4     -28  13,393 lux           17.8%   0.0%  57.9%    42.1%
+    terrace 5     -35  12,426 lux           16.5%   0.0%  51.5%    48.5%
+    terrace 6     -42  10,564 lux           14.1%   0.0%  44.9%    55.1%
+    gallery 1      -7   7,470 lux            9.9%  58.0%  13.6%    28.3%
+    gallery 2     -14   7,338 lux            9.8%  59.1%  11.6%    29.3%
+    gallery 3     -21   7,176 lux            9.5%  60.4%   8.7%    30.9%
+    gallery 4     -28   7,012 lux            9.3%  61.8%   5.9%    32.3%
+    gallery 5     -35   6,871 lux            9.1%  63.1%   3.8%    33.1%
+    gallery 6     -42   6,734 lux            9.0%  63.9%   2.3%    33.8%
+    pool          -43  42,180 lux           56.1%  70.5%  13.2%    16.3%
+    vault         -28       0 lux
+
+These commands draw the same light, without solving it again:
+
     ./stepwell view $well baori.light -o pool.ppm --from -9,-10,-40 --to 6,10,-36 --angle 75
     ./stepwell view $well baori.light -o gallery.ppm --from -12,19,-25 --to 4,11,-28 --patches
     ./stepwell view $well baori.light -o cutaway.ppm --cut west
@@ -17,28 +48,12 @@ brightness of each landing.
 
 `view` draws in perspective, and its camera may stand right on a wall or in a corner. `section` draws
 to scale, with a chart of the landings, and `--cut up` makes it a plan. Each command has `--help`.
-`landings` says how the light got to each one:
-
-    landing    height  brightness  of open ground    sun    sky  bounced
-    ground          0  75,160 lux          100.0%  73.4%  26.6%     0.1%
-    terrace 1      -7  15,621 lux           20.8%   0.0%  78.2%    21.8%
-    ...
-    terrace 6     -42  10,564 lux           14.1%   0.0%  44.9%    55.1%
-    ...
-    pool          -43  42,180 lux           56.1%  70.5%  13.2%    16.3%
-    vault         -28       0 lux
-
-A section marks each landing that it shows with a letter. A mark that would cover an earlier one moves
-to the nearest free place, and a red line joins it to its floor. They move in the scene's order, and
-once there's no free place left, the rest go unmarked. Every landing is still in the chart.
-
-`solve` replaces only an empty file or a saved solution, of any scene or age, and `-o` only an empty
-file, a PPM or an SVG. Any other file is refused before the work starts, and is left as it was.
 
 ## Describing a well
 
 Space is made of cubic cells, so let one cell be one step. x runs east, y north and z up. The range
-`0..3` is the three cells between 0 and 3. Later blocks replace earlier ones.
+`0..3` is the three cells between 0 and 3. Later blocks replace earlier ones. This scene has every
+kind of line but `day`, which comes in the next section:
 
     stone sand #d9b382                 // a name and a color
     sun 200 55 80000                   // degrees from north, degrees high, and lux; none if left out
@@ -60,12 +75,9 @@ Space is made of cubic cells, so let one cell be one step. x runs east, y north 
 Water fills the open cells below its level, except in a chamber that stone alone seals. A landing
 exactly at that level counts the water's open surface as floor, along with its bare stone.
 
-Changing the blocks, their colors, the water, the sun, the day or the sky makes a saved solution
-invalid. Landings and comments can change freely.
-
 ## Following the sun through a day
 
-When does the sun reach the water? Put a `day` line in place of `sun`:
+When does the sun reach the water? To find out, put a `day` line in place of `sun`:
 
     day 27 06-21 80000                 // degrees north (-66 to 66), MM-DD, and the overhead sun's lux
 
@@ -124,6 +136,21 @@ background and all that's cut keep their colors. **The vault stays black,** sinc
 sealed chamber. Without `--exposure`, a picture is exposed for its daylight alone, however little of
 it is in view, or for the fill if it shows no daylit surface.
 
+## Marks in a section
+
+A section marks each landing that it shows with a letter. A mark that would cover an earlier one moves
+to the nearest free place, and a red line joins it to its floor. They move in the scene's order, and
+once there's no free place left, the rest go unmarked. Every landing is still in the chart.
+
+## Saved files
+
+If you change the blocks, their colors, the water, the sun, the day or the sky, the saved light is
+refused until you solve the scene again. So is light that's damaged, or that came from a version with
+a different solver. You can change landings and comments freely.
+
+`solve` replaces only an empty file or a saved solution, of any scene or age, and `-o` only an empty
+file, a PPM or an SVG. Any other file is refused before the work starts, and is left as it was.
+
 ## How it works
 
 Each exposed face is a patch, which is quartered where a shadow's edge crosses it or its view of the
@@ -136,14 +163,16 @@ A floor with a little sky straight above it gets a closer search of that sky. So
 `--rays`, the floor of an open, straight shaft gets its skylight to within 10%, even if the shaft is
 100 times as deep as it's wide.
 
-**Skylight through any other opening,** such as a window, a door or a shaft that isn't straight
-overhead, is found by the rays alone. It's good to about 10% if 400 of a landing's rays reach the sky,
-which is when its cells × the share of the sky that they see × `--rays` is 400 or more. At the default,
-40 cells need to see 1% of the sky. With 20 such rays it can be a third out, and with one or two it
-can be missed altogether. The same limit applies to the walls of a shaft.
-
 ## Known limits
 
+Skylight that comes through a window, a door or a shaft that isn't straight overhead is found by the
+rays alone. It's good to about 10% if 400 of a landing's rays reach the sky, which is when its cells
+× the share of the sky that they see × `--rays` is 400 or more. At the default, 40 cells need to see
+1% of the sky. With 20 such rays it can be a third out, and with one or two it can be missed
+altogether. The same limit applies to the walls of a shaft. Since light can be missed, "0 lux"
+doesn't prove that a landing is sealed.
+
+There are some smaller limits too:
 - A section prints a very long name over its landing's figure.
 - Water still mirrors what a cutaway has taken away.
 - A cut exactly at a floor's height draws that floor as cut stone from above. From below, it marks
@@ -151,79 +180,46 @@ can be missed altogether. The same limit applies to the walls of a shaft.
 - `mirror z` puts a landing's copy just under the mirrored ceiling, where it has no floor.
 - A scene's lines have to end in LF or CR LF. A lone CR doesn't end a comment.
 - A view of the sky alone is white unless you give it an `--exposure`.
-- If a day's `solve` is ended by SIGTERM, it leaves a hidden file beside LIGHT, whose name ends in
+- If a day's `solve` is ended by SIGTERM, it leaves a hidden file beside the light, whose name ends in
   `.saving~`. You can delete it.
 
 ## What's proved, and what's only tested
 
-The proofs cover runs that don't crash. They start from the grid of cells, so reading a scene and
-laying its blocks in that grid, with air around them, are only tested. Air is *sealed* if stone or
-water cuts it off from the outside.
+Air is *sealed* if stone or water cuts it off from the outside. The proofs start from the grid of cells
+that the blocks fill, and cover the runs that don't crash. These things are proved:
 
-**Water.** These are proved, wherever the water level is:
-- A chamber that stone alone seals has no water in it, and counts as sealed in all that follows.
-- Below the level, water fills each cell of the structure's box that can be reached from the air
-  around it without passing through stone.
+- **A sealed chamber is exactly black** in the light that `solve` saves. Any brightness that's measured
+  on a landing whose air is all sealed is 0. A pixel of a view, or a dot of a section, that shows only
+  such a chamber's surfaces is given pure black, at any exposure and with any fill. In a day's chart,
+  the shade for 0 lux is black, and no other shade is.
+- **Water goes where it can reach.** Below its level, it fills each cell of the structure's box that
+  has a way in from outside. A chamber that stone alone seals stays dry.
+- **The light adds up.** No patch gives out more than it receives, or more than its stone reflects.
+  It does give out that much, apart from the last pass's light and 0.02 lux of rounding. All that's
+  given arrives at a patch or escapes, and the passes end with at most a billionth of the light left.
+- **Splitting keeps the area.** The patches cover each exposed face exactly, with no gap or overlap,
+  as a patch's quarters do the patch.
+- **Only `solve` changes the saved light.** It saves the solution of your scene, or of each hour of
+  its day, with your options. Nothing is saved until its file has passed the check of what may be
+  replaced, and a picture only after a check that its file isn't the light that it shows.
+- **Out-of-date light is refused.** The other commands use only light that was saved with the
+  scene's present blocks, colors, water, sun or day, and sky. If they accept what `solve` saved, they
+  get the very patches and light that were solved.
+- **The places chosen for a section's marks don't overlap.** A mark stays on its floor unless an
+  earlier landing's would overlap it there.
 
-That water goes no higher than its level, and stays inside that box, is only tested.
+Everything else is only tested, and that includes these things:
 
-**Solving.** These are proved of the solution that `solve` saves, and of each hour's in a day:
-- Every patch in a sealed chamber has exactly no light.
-- The patches cover each exposed face once, with no gap or overlap, and add up to exactly its area.
-  The same is true of a patch and its quarters.
-- No patch gives out more light than it receives, or more than its stone reflects.
-- Each patch does give out what its stone reflects, apart from the light that reached it in the last
-  pass. Rounding costs it at most 0.02 lux, whatever `--rays` is.
-- What the patches give is exactly what arrives at patches or escapes. The passes end with at most a
-  billionth of the light left, and the rest is absorbed or has escaped.
+- **That a brightness is right isn't proved.** The tests compare the sun's place, the daylight on a
+  patch and the bounced light with trigonometry, textbook solutions and two separate simulations.
+- Reading a scene, laying its blocks, and keeping the water below its level and inside the box are
+  only tested.
+- So are where a camera may stand, which surface a ray meets, whether a landing is under water, the
+  exposure, and what the fill does to all that isn't sealed.
+- So are finding the floors and the free places for marks, showing the hour that you asked for, and
+  turning the results into tables, charts and files.
+- So are telling a file's kind, accepting light that's up to date, and refusing light that's damaged
+  or from another version. Light that was altered and given a new checksum would be believed.
 
-That a brightness is right isn't proved. How much daylight falls on a patch, what a color reflects,
-where the reflected light goes, and where patches are split are only tested. The tests compare them
-with trigonometry, the textbook's solutions for a pit and a shaft, and two separate simulations.
-Skylight and bounced light are sampled, so what comes through a small opening can be missed. **"0 lux"
-doesn't prove that a landing is sealed.**
-
-**Saving and loading.** These are proved:
-- Only `solve` solves or saves lighting. What it saves as LIGHT is the solution of the scene that it
-  read from SCENE, with the options that it was given.
-- Each hour of a day is solved as any scene is, with the same blocks, water and options.
-- A drawing or a chart is saved only after a check that its file isn't the command's LIGHT.
-- Nothing is saved until its file has passed the check of what may be replaced.
-- The other commands draw and measure only light that they've read from LIGHT, and that was saved
-  with the same blocks, colors, water, sun and sky as they've just read from SCENE.
-- For a day, that light is one of its hours, saved with the same latitude, date and lux too.
-- If a file or an hour that `solve` saved is accepted, it gives the very patches and light that were
-  solved.
-
-These are only tested:
-- You see the hour that you asked for, whether by `--hour` or in a column of the day's table or chart.
-- The sun's place and the daylight's strength at each hour are right, and are printed correctly. The
-  sun's place is compared with the textbook's formulas at every latitude and date.
-- A day's hours are joined in one file, and found there again.
-- A solution that's up to date is accepted, and one from another version is refused.
-- That check tells a file's kind rightly, so nothing is saved over a scene, and no picture over a
-  solution.
-
-A checksum checks for damage, in any of the file's hours, each time it's read. Light that was altered
-and given a new checksum would be believed.
-
-**What you see of a sealed chamber.** These are proved, for a file that `solve` saved:
-- If all the air on a landing is sealed, any brightness that's measured for it is exactly 0.
-- In a view or a cutaway, a pixel whose rays all end on a sealed chamber's surfaces is pure black, at
-  any exposure and with any fill. Neither blending nor a reflection in the water brings light in.
-- In a section, a dot that shows such a surface is given the color black, with any fill.
-- In a day's chart, the shade for 0 lux is black, and no other shade is.
-
-Where a camera may stand, which surface its ray meets, and whether a landing counts as under water are
-only tested. So is turning the results into tables, charts and files, and so are the figures and the
-drawings of all that isn't sealed.
-
-**The fill light.** It's proved to stay out of sealed chambers, and never to change the saved light.
-These are only tested:
-- It changes no figure or bar in a section's chart.
-- It reaches every surface that isn't sealed, is as bright as you asked, and darkens nothing.
-- A picture without `--fill` has none, and is the same as with `--fill 0`.
-
-**A section's marks.** It's proved that no two of the places chosen for them overlap, and that a mark
-stays on its floor unless an earlier landing's would overlap it there. Finding those floors, finding
-room for the marks that move, and drawing them and their lines are only tested.
+`stet prove` checks the proofs, and `stet test --scripts` runs the tests. The tests of the commands
+are in src/commands/, by topic. NOTES.md has the finer rules.
