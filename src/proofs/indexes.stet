@@ -63,18 +63,12 @@ proof fn vaults_start_dry(grid: Grid) {
   require grid.is_unflooded()
 
   claim grid.has_dry_vaults()
-
-  prove every cell: Cell {
-    if grid.bounds.has(cell) { grid.has_air_at(cell) or is_stone(grid, cell) }
-  }
 }
 
 proof fn a_vault_is_sealed(grid: Grid, room: Set<Cell>, cell: Cell) {
   require is_vault(grid, room), room.has(cell)
 
   claim is_sealed(grid, cell)
-
-  prove has_no_way_out(grid, room)
 }
 
 // A room may take in some stone or water, which a pocket can't.
