@@ -4,8 +4,6 @@
 // A step off the grid's side comes back on the opposite one. That does no harm, since both are in
 // the air around the structure.
 
-import hint
-
 pub data Strides { row: Size, layer: Size }
 
 // Cells with consecutive indexes. Searching by these reads memory in order, which is several times
@@ -44,15 +42,17 @@ pub fn find_sealed(take is_open: List<Bool>, strides: Strides) -> List<Bool> {
 
   claim is_pocket(result, old is_open, strides)
 
-  // Inlined into its one caller, this loads the largest flooded scene about 5% more slowly.
-  hint.no_inline()
-
   var is_unreached = is_open, waiting = Deque.of([Run { start: 0, end: 1 }])
   while waiting.pop_front() is some(beside) {
     invariant spares_pockets(old is_open, strides, is_unreached, waiting.items())
     invariant misses_nothing(old is_open, strides, is_unreached, waiting.items(), 0, 0)
 
-    for at in max(beside.start, 0)..min(beside.end, is_unreached.size) {
+    // Most runs are stone, or have been reached from another side. Counting tells that far sooner
+    // than visiting each cell does.
+    (start, end) = (max(beside.start, 0), min(beside.end, is_unreached.size))
+    if start >= end or is_unreached[start..end].count(is_left => is_left) == 0 { continue }
+
+    for at in start..end {
       invariant spares_pockets(old is_open, strides, is_unreached, waiting.items())
       invariant misses_nothing(old is_open, strides, is_unreached, waiting.items(), at, beside.end)
 
